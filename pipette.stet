@@ -3,6 +3,7 @@
 
 pub module
 
+import ./core/deck
 import ./core/shape
 import ./core/units
 
@@ -12,3 +13,7 @@ pub type Nanoliters = units.Nanoliters
 pub type Section = shape.Section
 pub type Shape = shape.Shape
 pub type ShapeError = shape.ShapeError
+
+pub type Deck = deck.Deck
+pub type TooHigh = deck.TooHigh
+pub type Tube = deck.Tube
