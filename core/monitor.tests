@@ -1,0 +1,60 @@
+const band = Band { low: 90, high: 110 }
+
+// The diagnosis, and the number of samples that it took.
+fn diagnose(curve: [Suction]) -> (Diagnosis, Int)? {
+  var monitor = Monitor.new()
+  for tick, suction in curve {
+    if monitor.observe(suction, band) is some(diagnosis) { return (diagnosis, tick + 1) }
+  }
+
+  (try monitor.finish(), curve.size)
+}
+
+test "a curve on its band's edges passes, and so does a glitch" {
+  expect diagnose([90, 90, 90, 110, 110, 110]) is none
+  expect diagnose([100, 900, -900, 100, 100]) is none
+}
+
+test "too much suction is a clot, at the third sample" {
+  expect diagnose([100, 111, 111, 111, 111]) == (:clot, 4)
+}
+
+test "a curve that keeps straying fails, though never twice in a row" {
+  expect diagnose([111, 100, 111, 100, 111, 100, 111, 100]) == (:clot, 7)
+}
+
+test "lost suction is foam if it comes back, and air if it doesn't" {
+  expect diagnose([100, 10, 10, 10, 5, 17]) == (:foam, 6)
+  expect diagnose(List.filled(40, 10)) == (:air, 15)
+}
+
+test "suction that's lost at the very end still fails the draw" {
+  expect diagnose([100, 100, 10, 10, 10]) == (:air, 5)
+}
+
+// The same rules, with the whole curve in hand.
+fn plain_diagnosis(curve: [Suction]) -> (Diagnosis, Int)? {
+  trip = try range_of(curve.size).first_where(end => {
+    range_of(end + 1).any(start => {
+      curve[start..end + 1].sum(each => if 90 <= each <= 110 { -1 } else { 3 }) >= 9
+    })
+  })
+
+  if curve[trip] > 110 { return (:clot, trip + 1) }
+  end = min(trip + 13, curve.size)
+  for tick in trip + 1..end {
+    if curve[trip..tick].any(earlier => curve[tick] >= earlier + 12) { return (:foam, tick + 1) }
+  }
+
+  (:air, end)
+}
+
+fn range_of(size: Int) -> List<Int> { List.filled_by(size, index => index) }
+
+type NearBand = Int where 80 <= it <= 115
+
+test "the monitor agrees with a plain reading of the whole curve" (samples: List<NearBand>) {
+  curve = samples.map(each => Suction(each))
+  expect diagnose(curve) == plain_diagnosis(curve)
+  expect Monitor.new().rejects(curve, _ => band) == (plain_diagnosis(curve) is not none)
+}
