@@ -4,11 +4,13 @@
 pub module
 
 import ./core/deck
+import ./core/envelope
 import ./core/shape
 import ./core/units
 
 pub type Microns = units.Microns
 pub type Nanoliters = units.Nanoliters
+pub type Suction = units.Suction
 
 pub type Section = shape.Section
 pub type Shape = shape.Shape
@@ -17,3 +19,11 @@ pub type ShapeError = shape.ShapeError
 pub type Deck = deck.Deck
 pub type TooHigh = deck.TooHigh
 pub type Tube = deck.Tube
+
+pub type Curve = envelope.Curve
+pub type Envelope = envelope.Envelope
+pub type EnvelopeError = envelope.EnvelopeError
+pub type Flow = envelope.Flow
+pub type Liquid = envelope.Liquid
+pub type Percent = envelope.Percent
+pub type SettleTicks = envelope.SettleTicks

@@ -1,0 +1,130 @@
+// What a good draw of one liquid looks like, learned from recordings at several volumes.
+
+import ./monitor { Band, Monitor }
+import ./units { Nanoliters, Suction }
+
+pub type Flow = Nanoliters where it >= 1
+pub type SettleTicks = Int where 1 <= it <= 3_600_000
+pub type Percent = Int where 0 <= it <= 100
+
+// How to handle a liquid. The defaults suit water.
+pub data Liquid {
+  // Nanoliters a tick, which is also microliters a second.
+  flow: Flow = 50,
+
+  // How long the liquid is given to catch up with the plunger.
+  settle_ticks: SettleTicks = 200,
+
+  // How far the suction may be from what was learned.
+  tolerance: Percent = 15,
+}
+
+// A stroke's last, partial step counts as the first tick of settling.
+pub fn Liquid.ticks_to_move(self, volume: Nanoliters) -> Size { volume / @flow + @settle_ticks }
+
+// The suction at each tick of one draw.
+pub data Curve { volume: Nanoliters, suction: List<Suction> }
+
+// Most cases hold the volume whose curves are at fault.
+pub type EnvelopeError =
+  | too_few_curves
+  | wrong_length(Nanoliters)
+  | curves_disagree(Nanoliters)
+  | too_faint(Nanoliters)
+  | never_settles
+
+// With three curves of a volume, the median ignores one bad draw, which then stands out.
+pub const curves_per_volume = 3
+
+// Pascals that every band allows for sensor noise, and for how deep the tip happens to be.
+const margin = 15
+
+// The bands that were learned at one volume, while the plunger moved and after it had stopped.
+type Rung { volume: Nanoliters, stroke: List<Band>, settling: List<Band> }
+
+pub type Envelope { pub readonly liquid: Liquid, rungs: List<Rung> }
+
+// Learns an envelope for every volume from the curves' smallest to their largest. It's tighter
+// where their volumes are close together.
+pub fn Envelope.new(liquid: Liquid, curves: [Curve]) -> Envelope fails EnvelopeError {
+  sorted = curves.sorted_by(curve => curve.volume)
+  largest = sorted.last() else fail :too_few_curves
+  var rungs = List<Rung>()
+  for repeats in sorted.chunks_by(curve => curve.volume) {
+    volume = repeats[0].volume
+    typical = median_curve(liquid, volume, repeats)
+    bands = typical.map(suction => band_around(suction, liquid.tolerance))
+    if repeats.any(curve => is_rejected(curve.suction, bands)) { fail :curves_disagree(volume) }
+
+    // An envelope that lets a draw of pure air pass would be worse than none.
+    if not is_rejected(List.filled(bands.size, 0), bands) { fail :too_faint(volume) }
+
+    stop = volume / liquid.flow
+    if volume == largest.volume and not comes_to_rest(typical[stop..]) { fail :never_settles }
+    rungs.push(Rung { volume, stroke: bands[..stop], settling: bands[stop..] })
+  }
+
+  Envelope { liquid, rungs }
+}
+
+fn median_curve(liquid: Liquid, volume: Nanoliters, repeats: [Curve]) -> List<Suction>
+    fails EnvelopeError {
+  ticks = liquid.ticks_to_move(volume)
+  if repeats.size < curves_per_volume { fail :too_few_curves }
+  if repeats.any(curve => curve.suction.size != ticks) { fail :wrong_length(volume) }
+  List.filled_by(
+    ticks,
+    tick => repeats.map(curve => curve.suction[tick]).sorted()[repeats.size / 2],
+  )
+}
+
+fn band_around(suction: Suction, tolerance: Percent) -> Band {
+  slack = suction.abs() * tolerance / 100 + margin
+  Band { low: suction - slack, high: suction + slack }
+}
+
+fn is_rejected(curve: [Suction], bands: [Band]) -> Bool {
+  Monitor.new().rejects(curve, tick => bands[tick])
+}
+
+// After the plunger stops, the suction has to fall and then level off. Otherwise liquid is still
+// on its way in, or the tip is blocked, and every draw would come up short in the same way.
+fn comes_to_rest(settling: [Suction]) -> Bool {
+  [first, .., last] = settling else return false
+  middle = settling[settling.size / 2]
+  first - middle > margin and (middle - last) * 8 <= first - middle
+}
+
+// What to expect of one draw. A short stroke is the start of a longer one, and it settles somewhere
+// between the learned volumes on either side of it.
+pub type Profile {
+  pub readonly volume: Nanoliters,
+  pub readonly liquid: Liquid,
+  stroke: [Band],
+  smaller: [Band],
+  larger: [Band],
+}
+
+// Returns none for a volume outside the range that was learned.
+pub fn profile(envelope: Envelope, volume: Nanoliters) -> Profile? {
+  claim if result is some(found) { found.volume == volume }
+
+  below = try envelope.rungs.last_where(rung => rung.volume <= volume)
+  above = try envelope.rungs.first_where(rung => rung.volume >= volume)
+  Profile {
+    volume,
+    liquid: envelope.liquid,
+    stroke: above.stroke[..volume / envelope.liquid.flow],
+    smaller: below.settling,
+    larger: above.settling,
+  }
+}
+
+pub fn Profile.band_at(self, tick: Size) -> Band {
+  require tick < @liquid.ticks_to_move(@volume)
+  claim never allocates
+
+  if tick < @stroke.size { return @stroke[tick] }
+  (smaller, larger) = (@smaller[tick - @stroke.size], @larger[tick - @stroke.size])
+  Band { low: min(smaller.low, larger.low), high: max(smaller.high, larger.high) }
+}
