@@ -24,8 +24,11 @@ pub port Head {
   // Puts the plunger this far back from its stop, where the tip is empty.
   move_plunger(nanoliters: Int) fails Stall
 
-  // Drops the tip into the waste, and fits a clean one.
-  change_tip() fails Stall
+  // Drops the tip, if there is one, and whatever is in it. The head is over the waste.
+  drop_tip() fails Stall
+
+  // Fetches a clean tip, and comes back to where it was.
+  fit_tip() fails Stall
 
   // Reads both sensors at the next tick. Ticks are a millisecond apart, and pace every stroke.
   sample() -> Reading

@@ -42,6 +42,7 @@ pub type Bench {
 
   // The nanoliters that have gone to the waste.
   pub readonly wasted: F64 = 0.0,
+  has_tip: Bool = true,
   tip: Tip = Tip {},
   tip_capacity: Nanoliters,
   fluid_in_tip: Fluid = Fluid {},
@@ -63,6 +64,7 @@ pub fn Bench.in_tip(self) -> F64 { @tip.liquid }
 pub Bench is Head {
   fn go_to(edit self, place: Place) fails Stall {
     if @wells.any(each => @height <= each.tube.rim()) { panic("the tip hit the side of a tube") }
+    if place is not :waste and not @has_tip { panic("the head went to a tube with no tip") }
     @run(:gantry)
     @place = place
     @met = none
@@ -80,11 +82,19 @@ pub Bench is Head {
     @tip.plunger = F64(nanoliters)
   }
 
-  fn change_tip(edit self) fails Stall {
+  fn drop_tip(edit self) fails Stall {
     if @place is not :waste { panic("a tip was dropped into a tube") }
     @run(:ejector)
     @wasted += @tip.liquid
     @tip = Tip { plunger: @tip.plunger, air: @tip.plunger }
+    @has_tip = false
+  }
+
+  fn fit_tip(edit self) fails Stall {
+    if @has_tip { panic("a tip was fitted over another") }
+    @run(:gantry)
+    @tip = Tip { plunger: @tip.plunger, air: @tip.plunger }
+    @has_tip = true
   }
 
   fn sample(edit self) -> Reading {

@@ -1,0 +1,70 @@
+// The plunger, and the record of the liquid that it has moved. No other module moves the plunger,
+// and each move is recorded only once the motor has made it.
+
+import ../hardware { Head, Stall }
+import ./units { Nanoliters }
+
+// Totals since the driver was made, in nanoliters.
+pub type Ledger {
+  pub readonly drawn: Int,
+  pub readonly dispensed: Int,
+  pub readonly discarded: Int,
+  pub readonly held: Nanoliters,
+}
+  claim @drawn == @dispensed + @discarded + @held
+  claim @dispensed >= 0 and @discarded >= 0
+
+// `air_gap` is drawn into each new tip ahead of any liquid. It's the air that tests for the
+// surface, and that blows out the last drop.
+pub type Plunger {
+  pub readonly capacity: Nanoliters,
+  pub readonly air_gap: Nanoliters,
+  pub readonly ledger: Ledger,
+}
+  claim @air_gap + @ledger.held <= @capacity
+
+pub fn Plunger.new(capacity: Nanoliters, air_gap: Nanoliters) -> Plunger {
+  require air_gap <= capacity
+
+  Plunger { capacity, air_gap, ledger: Ledger { drawn: 0, dispensed: 0, discarded: 0, held: 0 } }
+}
+
+// The most liquid that a tip takes.
+pub fn Plunger.room(self) -> Int { @capacity - @air_gap }
+
+// Draws until the tip holds `held` nanoliters.
+pub fn Plunger.draw_to(edit self, held: Nanoliters) fails Stall {
+  require @ledger.held <= held <= @room()
+
+  Head.move_plunger(@air_gap + held)
+  @ledger = Ledger { ..@ledger, drawn: @ledger.drawn + (held - @ledger.held), held }
+}
+
+// Dispenses until the tip holds `held` nanoliters.
+pub fn Plunger.dispense_to(edit self, held: Nanoliters) fails Stall {
+  require held <= @ledger.held
+
+  Head.move_plunger(@air_gap + held)
+  @ledger = Ledger { ..@ledger, dispensed: @ledger.dispensed + (@ledger.held - held), held }
+}
+
+// Pushes out or draws back air, until `air` nanoliters of the gap are left.
+pub fn Plunger.set_air(self, air: Nanoliters) fails Stall {
+  require @ledger.held == 0, air <= @air_gap
+
+  Head.move_plunger(air)
+}
+
+// Throws the liquid away along with its tip, which works even if the tip is blocked.
+pub fn Plunger.drop_tip(edit self) fails Stall {
+  Head.drop_tip()
+  @ledger = Ledger { ..@ledger, discarded: @ledger.discarded + @ledger.held, held: 0 }
+}
+
+pub fn Plunger.fit_tip(self) fails Stall {
+  require @ledger.held == 0
+
+  @set_air(0)
+  Head.fit_tip()
+  @set_air(@air_gap)
+}
