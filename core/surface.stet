@@ -1,0 +1,105 @@
+// Finds a liquid's surface. The capacitance probe is quick, but foam and static fool it too. So
+// each contact is confirmed by a puff of air, which only liquid pushes back against.
+
+import ../hardware { Head, Reading, Stall }
+import ./deck { Tube }
+import ./fault { Cause }
+import ./plunger { Plunger }
+import ./units { Microns, Suction }
+
+// A sensor is believed when it says the same for this many ticks in a row.
+pub const debounce_ticks = 3
+
+const contact_femtofarads = 200
+pub const back_pressure_pascals = 40
+
+const descent_microns_per_tick = 50
+const puff_nanoliters_per_tick = 25
+const zeroing_ticks = 8
+
+// How far under the surface the tip may be by the time that a contact is believed.
+pub const overshoot = debounce_ticks * descent_microns_per_tick
+
+// What the sensors read with the tip in the open air.
+pub data Zero { pressure: i32, capacitance: i32 }
+
+pub fn Zero.measure() -> Zero {
+  var pressure = 0, capacitance = 0
+  for _ in 0..zeroing_ticks {
+    reading = Head.sample()
+    pressure += reading.pressure
+    capacitance += reading.capacitance
+  }
+
+  Zero { pressure: i32(pressure / zeroing_ticks), capacitance: i32(capacitance / zeroing_ticks) }
+}
+
+pub fn Zero.suction(self, reading: Reading) -> Suction { Int(@pressure) - reading.pressure }
+
+pub fn Zero.is_wet(self, reading: Reading) -> Bool {
+  Int(reading.capacitance) - @capacitance >= contact_femtofarads
+}
+
+pub fn Zero.has_back_pressure(self, reading: Reading) -> Bool {
+  @suction(reading) <= -back_pressure_pascals
+}
+
+// Lowers the tip from `start` until the probe is wet, and returns its height there. Returns none
+// if the tip gets as low as it may go.
+pub fn descend(tube: Tube, zero: Zero, start: Int) -> Int? fails Stall {
+  var height = start, wet_ticks = 0
+  loop {
+    height = max(height - descent_microns_per_tick, tube.lowest())
+    Head.move_height(height)
+    wet_ticks = if zero.is_wet(Head.sample()) { wet_ticks + 1 } else { 0 }
+    if wet_ticks == debounce_ticks { return height }
+    if height == tube.lowest() { return none }
+  }
+}
+
+// Pushes out the air gap, and says whether anything resisted. It stops as soon as something does,
+// long before it would blow a bubble. The caller draws the air back.
+fn puff_is_resisted(plunger: Plunger, zero: Zero) -> Bool fails Stall {
+  require plunger.ledger.held == 0
+
+  var air = plunger.air_gap, resisted_ticks = 0
+  while air > 0 {
+    air = max(air - puff_nanoliters_per_tick, 0)
+    plunger.set_air(air)
+    resisted_ticks = if zero.has_back_pressure(Head.sample()) { resisted_ticks + 1 } else { 0 }
+    if resisted_ticks == debounce_ticks { return true }
+  }
+
+  false
+}
+
+// Returns a height just under the surface, and leaves the tip there. It starts at `above`.
+pub fn find_surface(tube: Tube, plunger: Plunger, zero: Zero, above: Microns) -> Int
+    fails Cause | Stall {
+  require plunger.ledger.held == 0
+
+  // A blocked tip would confirm any surface at all.
+  if puff_is_resisted(plunger, zero) { fail Cause.blocked_tip }
+
+  var start = tube.rim(), was_wet = false
+  loop {
+    // Lost air is replaced above the tube, since down in foam the tip would fill with that.
+    Head.move_height(above)
+    plunger.set_air(plunger.air_gap)
+    _ = Head.sample()
+
+    contact = descend(tube, zero, start)
+    is_resisted = puff_is_resisted(plunger, zero)
+    height = contact else {
+      fail if was_wet or is_resisted { Cause.surface_unconfirmed } else { Cause.no_liquid }
+    }
+
+    if is_resisted {
+      plunger.set_air(plunger.air_gap)
+      return height
+    }
+
+    start = height
+    was_wet = true
+  }
+}

@@ -1,0 +1,46 @@
+import ../simulator { Bench, Contents, Defects, Fluid, Well }
+import ./deck { Deck }
+import ./shape { Shape }
+
+fn tube() -> Tube {
+  Tube { shape: Shape.conical(9_000, 18_000, 20_000), floor: 3_000 }
+}
+
+// How far under the real surface the search ends, in microns.
+fn depth_found(contents: Contents, defects: Defects = Defects {}) -> F64 {
+  deck = Deck.new([tube()])
+  plunger = Plunger.new(50_000, 1_000)
+  var bench = Bench.new(deck, 50_000)
+  bench.wells[0].contents = contents
+  bench.defects = defects
+  height = with Head = edit bench {
+    plunger.set_air(1_000)
+    Head.go_to(:tube(0))
+    find_surface(deck.tubes[0], plunger, Zero.measure(), deck.travel_height)
+  }
+
+  expect bench.in_tip() < 10.0
+  bench.wells[0].surface() - F64(height)
+}
+
+type Fill = Int where 100 <= it <= 1_650_000
+type FoamDepth = Int where 0 <= it <= 4_000
+
+test "the surface is found, even under foam" (fill: Fill, foam: FoamDepth) {
+  expect 0.0 < depth_found(Contents { nanoliters: F64(fill), foam: F64(foam) }) <= 150.0
+}
+
+test "an empty tube has no surface" { expect depth_found(Contents {}) fails :no_liquid }
+
+test "one sensor isn't enough" {
+  water = Contents { nanoliters: 500_000.0 }
+  oil = Contents { ..water, fluid: Fluid { conducts: false } }
+  expect depth_found(water, Defects { dead_probe: true }) fails :surface_unconfirmed
+  expect depth_found(water, Defects { dead_pressure_sensor: true }) fails :surface_unconfirmed
+  expect depth_found(oil) fails :surface_unconfirmed
+  expect depth_found(Contents { foam: 3_000.0 }) fails :surface_unconfirmed
+}
+
+test "a blocked tip doesn't take foam for liquid" {
+  expect depth_found(Contents { foam: 3_000.0 }, Defects { blocked_tips: true }) fails :blocked_tip
+}
