@@ -1,0 +1,35 @@
+// A driver and a simulated bench, for tests that use the package as its users do.
+
+import pipette { Deck, Driver, Envelope, Liquid, Nanoliters, Shape, Tube }
+import pipette/hardware { Head }
+import pipette/simulator { Bench, Contents }
+
+// The sites, by the shapes of their tubes.
+pub const conical = 0
+pub const flat = 1
+pub const round = 2
+
+pub unique type Lab { pub driver: Driver, pub bench: Bench }
+
+pub fn Lab.new(contents: Contents, site: Int = conical, seed: Int = 0) -> Lab {
+  deck = Deck.new([
+    Tube { shape: Shape.conical(9_000, 18_000, 20_000), floor: 3_000 },
+    Tube { shape: Shape.flat(6_500, 11_000), floor: 24_000 },
+    Tube { shape: Shape.round(7_000, 10_000), floor: 0 },
+  ])
+  var bench = Bench.new(deck, 101_000, seed)
+  bench.wells[site].contents = contents
+  Lab { driver: Driver.new(deck, 101_000), bench }
+}
+
+pub fn water(microliters: Int) -> Contents { Contents { nanoliters: F64(microliters * 1_000) } }
+
+pub fn Lab.learn(edit self, liquid: Liquid, smallest: Nanoliters, largest: Nanoliters) -> Envelope {
+  with Head = edit @bench { @driver.learn(conical, liquid, smallest, largest) }
+}
+
+// Drawn, dispensed, discarded and held.
+pub fn Lab.totals(self) -> (Int, Int, Int, Int) {
+  ledger = @driver.ledger()
+  (ledger.drawn, ledger.dispensed, ledger.discarded, ledger.held)
+}

@@ -1,0 +1,45 @@
+import pipette { EnvelopeError, Fault, Liquid, Shape }
+import pipette/simulator { Contents, Fluid, Hazard }
+import ./lab { Lab, conical, water }
+
+test "learning draws three of each volume, and sends it all to the waste" {
+  var lab = Lab.new(water(500))
+  _ = lab.learn(Liquid {}, 3_000, 16_000)
+  expect lab.totals() == (93_000, 0, 93_000, 0)
+
+  // The weight of the liquid stretches the air in the tip, by 2.1 microliters over these draws.
+  expect 90_800.0 < lab.bench.wasted < 91_000.0
+}
+
+test "a thick liquid isn't learned until it's given time to settle" {
+  var lab = Lab.new(Contents { ..water(500), fluid: Fluid { viscosity: 10.0 } })
+  expect lab.learn(Liquid {}, 5_000, 10_000) fails EnvelopeError.never_settles
+  expect lab.learn(Liquid { flow: 10, settle_ticks: 1_500 }, 5_000, 10_000) succeeds
+}
+
+test "a volume too small to feel isn't learned" {
+  var lab = Lab.new(water(500))
+  expect lab.learn(Liquid {}, 20, 20) fails EnvelopeError.too_faint(20)
+}
+
+test "a fault that's in every draw isn't learned as normal" {
+  hazard = Hazard { medium: each(:clot, :air, :foam), after: each(100.0, 2_000.0, 7_000.0) }
+  var lab = Lab.new(Contents { ..water(500), hazard })
+  expect lab.learn(Liquid {}, each(1_000, 10_000), 10_000) fails EnvelopeError(_)
+}
+
+test "air or foam from the very start is caught before any draw" {
+  var lab =
+    Lab.new(Contents { ..water(500), hazard: Hazard { medium: each(:air, :foam), after: 0.0 } })
+  expect lab.learn(Liquid {}, 1_000, 10_000) fails Fault {
+    cause: :surface_unconfirmed,
+    drawn: 0,
+    ..,
+  }
+}
+
+test "a tip that falls behind the level stops the learning" {
+  var lab = Lab.new(water(100))
+  lab.bench.wells[conical].tube.shape = Shape.flat(2_000, 38_000)
+  expect lab.learn(Liquid {}, 50_000, 50_000) fails Fault { cause: :air, held: 0, .. }
+}
