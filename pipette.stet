@@ -4,7 +4,7 @@
 pub module
 
 import ./core/deck
-import ./core/envelope { curves_per_volume }
+import ./core/envelope { Profile, curves_per_volume, profile_of }
 import ./core/fault
 import ./core/plunger { Plunger }
 import ./core/shape
@@ -37,6 +37,9 @@ pub type Cause = fault.Cause
 pub type Fault = fault.Fault
 pub type Ledger = plunger.Ledger
 
+// The source and the destination are sites on the deck.
+pub data Request { source: Int, destination: Int, volume: Nanoliters }
+
 // It's unique because a copy would keep a second ledger for the same head.
 pub unique type Driver { pub readonly deck: Deck, plunger: Plunger }
 
@@ -53,6 +56,25 @@ pub fn Driver.new(
 
 pub fn Driver.ledger(self) -> Ledger { @plunger.ledger }
 
+// Moves liquid with a clean tip, and returns the nanoliters that were dispensed.
+pub fn Driver.transfer(edit self, request: Request, learned: Envelope) -> Int fails Fault
+    uses Head {
+  start = @ledger()
+  refusal =
+    @refusal(request.source, request.volume) else @refusal(request.destination, request.volume)
+  if refusal is some(cause) { fail @fault(cause, start) }
+  profile = profile_of(learned, request.volume) else fail @fault(:volume_not_learned, start)
+
+  carry(@deck, edit @plunger, request, profile) catch trouble {
+    match trouble {
+      Cause(cause) => fail @abandon(cause, start)
+      Stall(stall) => fail @abandon(:stalled(stall.motor), start)
+    }
+  }
+
+  @ledger().dispensed - start.dispensed
+}
+
 // Learns an envelope for every volume in a range, from a tube of good liquid. It records three
 // draws of the largest, three of half that and so on, which uses up about six times the largest.
 pub fn Driver.learn(
@@ -61,7 +83,7 @@ pub fn Driver.learn(
   liquid: Liquid,
   smallest: Nanoliters,
   largest: Nanoliters,
-) -> Envelope fails Fault | EnvelopeError uses hardware.Head {
+) -> Envelope fails Fault | EnvelopeError uses Head {
   require smallest <= largest
 
   var curves = List<Curve>(), volume = largest
@@ -74,7 +96,7 @@ pub fn Driver.learn(
 
 // Records the pressure curve of one draw. No envelope vouches for the liquid, so it's discarded.
 pub fn Driver.record(edit self, source: Int, liquid: Liquid, volume: Nanoliters) -> Curve
-    fails Fault uses hardware.Head {
+    fails Fault uses Head {
   start = @ledger()
   if @refusal(source, volume) is some(cause) { fail @fault(cause, start) }
 
@@ -84,12 +106,10 @@ pub fn Driver.record(edit self, source: Int, liquid: Liquid, volume: Nanoliters)
     stroke.aspirate(edit @plunger, found, liquid, volume, (_, sample) => suction.push(sample))
     discard(@deck, edit @plunger)
   } catch trouble {
-    cause = match trouble {
-      Cause(each) => each
-      Stall(stall) => Cause.stalled(stall.motor)
+    match trouble {
+      Cause(cause) => fail @abandon(cause, start)
+      Stall(stall) => fail @abandon(:stalled(stall.motor), start)
     }
-
-    fail @abandon(cause, start)
   }
 
   Curve { volume, suction }
@@ -97,9 +117,7 @@ pub fn Driver.record(edit self, source: Int, liquid: Liquid, volume: Nanoliters)
 
 // Drops the tip and anything in it into the waste. Every job begins with this, so it's only needed
 // after the last one.
-pub fn Driver.discard_tip(edit self) fails Stall uses hardware.Head {
-  discard(@deck, edit @plunger)
-}
+pub fn Driver.discard_tip(edit self) fails Stall uses Head { discard(@deck, edit @plunger) }
 
 // Why a volume can't be moved at a site, if that's known before anything moves.
 fn Driver.refusal(self, site: Int, volume: Nanoliters) -> Cause? {
@@ -122,6 +140,18 @@ fn Driver.fault(self, cause: Cause, start: Ledger) -> Fault {
     dispensed: now.dispensed - start.dispensed,
     held: now.held,
   }
+}
+
+fn carry(deck: Deck, edit plunger: Plunger, request: Request, profile: Profile)
+    fails Cause | Stall {
+  require 0 <= request.source < deck.tubes.size, 0 <= request.destination < deck.tubes.size
+  require profile.volume <= plunger.room()
+
+  source = enter_source(deck, edit plunger, request.source)
+  stroke.draw(edit plunger, source, profile)
+  travel(deck, :tube(request.destination))
+  stroke.dispense(edit plunger, deck.tubes[request.destination], profile, source.zero.pressure)
+  Head.move_height(deck.travel_height)
 }
 
 // Takes a clean tip to just under the surface at a site.

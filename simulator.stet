@@ -47,7 +47,9 @@ pub type Bench {
   tip_capacity: Nanoliters,
   fluid_in_tip: Fluid = Fluid {},
 
-  // The hazard that the tip has met at this place.
+  // What the tip held when it came to this place, and the hazard that it has met since. A clot
+  // stays in the tip when it leaves.
+  arrived_with: F64 = 0.0,
   met: Medium? = none,
   noise: random.Rng,
 }
@@ -67,7 +69,8 @@ pub Bench is Head {
     if place is not :waste and not @has_tip { panic("the head went to a tube with no tip") }
     @run(:gantry)
     @place = place
-    @met = none
+    @arrived_with = @tip.liquid
+    if @met != :clot { @met = none }
   }
 
   fn move_height(edit self, microns: Int) fails Stall {
@@ -88,6 +91,7 @@ pub Bench is Head {
     @wasted += @tip.liquid
     @tip = Tip { plunger: @tip.plunger, air: @tip.plunger }
     @has_tip = false
+    @met = none
   }
 
   fn fit_tip(edit self) fails Stall {
@@ -126,7 +130,7 @@ fn Bench.probe_is_wet(self) -> Bool {
 
 // Moves a tick's worth of liquid and air.
 fn Bench.flow(edit self) {
-  if @defects.blocked_tips { return }
+  if @defects.blocked_tips or @met == :clot { return }
   :tube(site) = @place else {
     @wasted += @drip()
     return
@@ -144,9 +148,8 @@ fn Bench.flow(edit self) {
 fn Bench.meet(edit self, site: Int) -> Medium {
   around = @wells[site].medium_at(@height)
   if around is not :liquid { return around }
-  if @wells[site].contents.hazard is some(hazard) and @tip.liquid >= hazard.after {
-    @met = hazard.medium
-  }
+  moved = (@tip.liquid - @arrived_with).abs()
+  if @wells[site].contents.hazard is some(hazard) and moved >= hazard.after { @met = hazard.medium }
 
   @met else :liquid
 }

@@ -106,7 +106,7 @@ pub type Profile {
 }
 
 // Returns none for a volume outside the range that was learned.
-pub fn profile(envelope: Envelope, volume: Nanoliters) -> Profile? {
+pub fn profile_of(envelope: Envelope, volume: Nanoliters) -> Profile? {
   claim if result is some(found) { found.volume == volume }
 
   below = try envelope.rungs.last_where(rung => rung.volume <= volume)

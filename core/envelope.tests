@@ -6,7 +6,7 @@ const large = Curve { volume: 400, suction: [100, 200, 300, 400, 200, 100, 60, 6
 fn thrice(curve: Curve) -> List<Curve> { [curve, curve, curve] }
 
 fn bands_of(envelope: Envelope, volume: Nanoliters) -> List<(Int, Int)>? {
-  found = try profile(envelope, volume)
+  found = try profile_of(envelope, volume)
   bands = List.filled_by(liquid.ticks_to_move(volume), tick => found.band_at(tick))
   bands.map(band => (band.low, band.high))
 }

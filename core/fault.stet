@@ -5,11 +5,15 @@ import ../hardware { Motor }
 pub type Cause =
   | no_such_site(Int)
   | over_capacity
+  | volume_not_learned
   | blocked_tip
   | no_liquid
   | surface_unconfirmed
   | not_enough_liquid
+  | clot
+  | foam
   | air
+  | destination_full
   | stalled(Motor)
 
 pub Cause is Shown {
@@ -17,11 +21,15 @@ pub Cause is Shown {
     match self {
       :no_such_site(site) => "there's no tube at site {site}"
       :over_capacity => "the tip can't hold that much"
+      :volume_not_learned => "the envelope doesn't cover that volume"
       :blocked_tip => "the tip is blocked"
       :no_liquid => "neither sensor found any liquid"
       :surface_unconfirmed => "only one of the two sensors found a surface"
       :not_enough_liquid => "the source holds too little"
+      :clot => "a clot blocked the draw"
+      :foam => "the tip drew foam"
       :air => "the tip sucked air"
+      :destination_full => "the destination would overflow"
       :stalled(motor) => "the {motor.name} motor stalled"
     }
   }

@@ -2,10 +2,12 @@
 
 import ../hardware { Head, Stall }
 import ./deck { Tube, floor_clearance }
-import ./envelope { Liquid }
+import ./envelope { Liquid, Profile }
 import ./fault { Cause }
+import ./monitor { Band, Diagnosis, Monitor }
 import ./plunger { Plunger }
-import ./surface { Zero, debounce_ticks }
+import ./shape { level_step }
+import ./surface { Zero, back_pressure_pascals, debounce_ticks, descend, overshoot }
 import ./units { Nanoliters, Suction }
 
 // How many microns under the surface the tip is kept, and the least that will do near the floor.
@@ -44,6 +46,69 @@ pub fn aspirate(
     if dry_ticks == debounce_ticks { fail Cause.air }
     watch(tick, source.zero.suction(reading))
   }
+}
+
+// Draws the profile's volume, unless the pressure leaves the profile's bands.
+pub fn draw(edit plunger: Plunger, source: Source, profile: Profile) fails Cause | Stall {
+  require plunger.ledger.held == 0, profile.volume <= plunger.room()
+
+  var monitor = Monitor.new()
+  aspirate(edit plunger, source, profile.liquid, profile.volume, (tick, suction) => {
+    if monitor.observe(suction, profile.band_at(tick)) is some(found) { fail cause_of(found) }
+  })
+
+  if monitor.finish() is some(found) { fail cause_of(found) }
+}
+
+table cause_of(diagnosis: Diagnosis) -> Cause {
+  :clot => :clot
+  :foam => :foam
+  :air  => :air
+}
+
+// Empties the tip into the tube below it, at the surface and rising with it. `room_pressure` comes
+// from the source, since a tip with liquid in it doesn't feel the room's.
+pub fn dispense(edit plunger: Plunger, tube: Tube, profile: Profile, room_pressure: i32)
+    fails Cause | Stall {
+  require plunger.ledger.held == profile.volume
+
+  zero = Zero { ..Zero.measure(), pressure: room_pressure }
+  level = (descend(tube, zero, tube.rim()) else tube.lowest()) - tube.floor
+  if tube.shape.volume_at(level + overshoot + level_step) + profile.volume > tube.shape.capacity() {
+    fail Cause.destination_full
+  }
+
+  full = tube.shape.volume_at(level) + profile.volume
+  var monitor = Monitor.new()
+  for tick in 0..profile.liquid.ticks_to_move(profile.volume) {
+    if plunger.ledger.held > 0 {
+      held = max(plunger.ledger.held - profile.liquid.flow, 0)
+      follow_level(tube, full - held, 0)
+      plunger.dispense_to(held)
+    }
+
+    // Its weight now helps, so liquid needs no more pressure to leave than it needed to come in.
+    band = Band { low: Int.min_value(), high: profile.band_at(tick).high + back_pressure_pascals }
+    if monitor.observe(-zero.suction(Head.sample()), band) is not none { fail Cause.blocked_tip }
+  }
+
+  blow_out(plunger, tube, zero, profile.liquid)
+}
+
+// Pushes the air gap out after the liquid. If the pressure falls again, the tip really is empty.
+fn blow_out(plunger: Plunger, tube: Tube, zero: Zero, liquid: Liquid) fails Cause | Stall {
+  require plunger.ledger.held == 0
+
+  Head.move_height(max(tube.rim(), tube.lowest()))
+  plunger.set_air(0)
+
+  var clear_ticks = 0
+  for _ in 0..liquid.settle_ticks + debounce_ticks {
+    clear_ticks = if zero.has_back_pressure(Head.sample()) { 0 } else { clear_ticks + 1 }
+    if clear_ticks == debounce_ticks { return }
+  }
+
+  fail Cause.blocked_tip
 }
 
 // Puts the tip `depth` microns under the level of a volume, or as near to that as the floor allows.

@@ -10,7 +10,7 @@ pub data Fluid { viscosity: F64 = 1.0, conducts: Bool = true }
 // What the end of the tip is in.
 pub type Medium = air | foam | liquid | clot
 
-// Once a tip has taken `after` nanoliters from the tube, it meets this medium.
+// Once a tip has moved `after` nanoliters into or out of the tube, it meets this medium.
 pub data Hazard { medium: Medium, after: F64 }
 
 pub data Contents {

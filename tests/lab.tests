@@ -1,8 +1,8 @@
 // A driver and a simulated bench, for tests that use the package as its users do.
 
-import pipette { Deck, Driver, Envelope, Liquid, Nanoliters, Shape, Tube }
+import pipette { Deck, Driver, Envelope, Liquid, Nanoliters, Request, Shape, Tube }
 import pipette/hardware { Head }
-import pipette/simulator { Bench, Contents }
+import pipette/simulator { Bench, Contents, Fluid }
 
 // The sites, by the shapes of their tubes.
 pub const conical = 0
@@ -27,6 +27,29 @@ pub fn water(microliters: Int) -> Contents { Contents { nanoliters: F64(microlit
 pub fn Lab.learn(edit self, liquid: Liquid, smallest: Nanoliters, largest: Nanoliters) -> Envelope {
   with Head = edit @bench { @driver.learn(conical, liquid, smallest, largest) }
 }
+
+// An envelope from 1 to 100 microliters, learned in another lab.
+pub fn envelope_for(fluid: Fluid, liquid: Liquid) -> Envelope {
+  var lab = Lab.new(Contents { ..water(1_000), fluid })
+  lab.learn(liquid, 1_000, 100_000)
+}
+
+pub const water_envelope = envelope_for(Fluid {}, Liquid {})
+
+pub fn Lab.transfer(
+  edit self,
+  volume: Nanoliters,
+  source: Int = conical,
+  destination: Int = flat,
+  envelope: Envelope = water_envelope,
+) -> Int {
+  with Head = edit @bench {
+    @driver.transfer(Request { source, destination, volume }, envelope)
+  }
+}
+
+// The nanoliters that are really in a tube.
+pub fn Lab.volume_in(self, site: Int) -> F64 { @bench.wells[site].contents.nanoliters }
 
 // Drawn, dispensed, discarded and held.
 pub fn Lab.totals(self) -> (Int, Int, Int, Int) {
