@@ -12,16 +12,34 @@ pub type Diagnosis = clot | foam | air
 const stray_cost = 3
 const trip_score = 9
 
-// Air and foam both begin with a loss of suction. In foam it comes back between the bubbles, so
-// the monitor waits this many ticks for it to rise by this many pascals.
-const rebound_ticks = 12
-const rebound_pascals = 12
+// Air and foam both show as too little suction. With air it only falls, and with a leak it only
+// rises, but in foam it does both, bubble by bubble. So the monitor waits this many ticks for it
+// to swing each way by this many pascals.
+const swing_ticks = 12
+const swing_pascals = 12
 
 type Score = Int where 0 <= it < trip_score
-type Wait = Int where 0 <= it < rebound_ticks
+type Wait = Int where 0 <= it < swing_ticks
 
-// The suction has been lost, and `trough` is the least that it's been since.
-data Collapse { trough: Suction, waited: Wait }
+// What the suction has done since it was found to be too low.
+data Collapse {
+  trough: Suction,
+  peak: Suction,
+  has_risen: Bool = false,
+  has_fallen: Bool = false,
+  waited: Wait = 0,
+}
+
+fn Collapse.observe(edit self, suction: Suction) -> Diagnosis? {
+  @trough = min(@trough, suction)
+  @peak = max(@peak, suction)
+  @has_risen = @has_risen or suction - @trough >= swing_pascals
+  @has_fallen = @has_fallen or @peak - suction >= swing_pascals
+  if @has_risen and @has_fallen { return :foam }
+
+  @waited = Wait.of(@waited + 1) else return :air
+  none
+}
 
 pub type Monitor { score: Score, collapse: Collapse? }
 
@@ -40,24 +58,22 @@ pub fn Monitor.observe(edit self, suction: Suction, band: Band) -> Diagnosis? {
 
   claim if (old self).finish() is not none { @finish() is not none }
 
-  if @collapse is some(collapse) {
-    if suction - collapse.trough >= rebound_pascals { return :foam }
-    waited = Wait.of(collapse.waited + 1) else return :air
-    @collapse = Collapse { trough: min(collapse.trough, suction), waited }
-  } else if band.low <= suction <= band.high {
+  if edit @collapse is some(collapse) { return collapse.observe(suction) }
+
+  if band.low <= suction <= band.high {
     @score = max(@score - 1, 0)
   } else if @score + stray_cost < trip_score {
     @score += stray_cost
   } else if suction > band.high {
     return :clot
   } else {
-    @collapse = Collapse { trough: suction, waited: 0 }
+    @collapse = Collapse { trough: suction, peak: suction }
   }
 
   none
 }
 
-// The verdict once the samples have ended, which may be while a rebound was still awaited.
+// The verdict once the samples have ended, which may be while a swing was still awaited.
 pub fn Monitor.finish(self) -> Diagnosis? {
   if @collapse is none { none } else { :air }
 }

@@ -23,8 +23,10 @@ test "a curve that keeps straying fails, though never twice in a row" {
   expect diagnose([111, 100, 111, 100, 111, 100, 111, 100]) == (:clot, 7)
 }
 
-test "lost suction is foam if it comes back, and air if it doesn't" {
-  expect diagnose([100, 10, 10, 10, 5, 17]) == (:foam, 6)
+test "lost suction is foam if it swings both ways, and air if it doesn't" {
+  expect diagnose([100, 17, 17, 17, 5, 17]) == (:foam, 6)
+  expect diagnose([0, 10, 20, 40, 60, 80]) == (:air, 6)
+  expect diagnose([80, 70, 60, 40, 20, 0]) == (:air, 6)
   expect diagnose(List.filled(40, 10)) == (:air, 15)
 }
 
@@ -43,10 +45,15 @@ fn plain_diagnosis(curve: [Suction]) -> (Diagnosis, Int)? {
   if curve[trip] > 110 { return (:clot, trip + 1) }
   end = min(trip + 13, curve.size)
   for tick in trip + 1..end {
-    if curve[trip..tick].any(earlier => curve[tick] >= earlier + 12) { return (:foam, tick + 1) }
+    since = curve[trip..tick + 1]
+    if has_rise(since) and has_rise(since.reversed()) { return (:foam, tick + 1) }
   }
 
   (:air, end)
+}
+
+fn has_rise(curve: [Suction]) -> Bool {
+  range_of(curve.size).any(tick => curve[..tick].any(earlier => curve[tick] >= earlier + 12))
 }
 
 fn range_of(size: Int) -> List<Int> { List.filled_by(size, index => index) }

@@ -42,7 +42,7 @@ test "each liquid needs its own envelope" {
   expect lab.transfer(30_000, envelope: envelope) == 30_000
 
   lab.bench.wells[conical].contents = water(300)
-  expect lab.transfer(30_000, envelope: envelope) fails Fault { cause: :foam, .. }
+  expect lab.transfer(30_000, envelope: envelope) fails Fault { cause: :air, .. }
 }
 
 test "a tube can be mixed, by making it its own destination" {
