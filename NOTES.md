@@ -14,5 +14,6 @@
 3. Liquid from a failed draw is never dispensed into the destination.
 4. Recorded volumes drawn equal those dispensed, discarded and still held, in whole nanoliters.
 5. Nothing is drawn until both sensors have confirmed the surface.
-6. A clot, foam or sucked air stops the plunger mid-stroke, and is never reported as a volume.
+6. A clot, foam or sucked air stops the plunger mid-stroke, and is never reported as a volume,
+   unless it comes so late that the loss is too small for the pressure to show.
 7. The tip never moves sideways while it's inside a tube.

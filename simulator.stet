@@ -18,6 +18,9 @@ const room_pressure = 101_325.0
 const dry_capacitance = 4_000.0
 const wet_capacitance = 4_600.0
 
+// In the open, surface tension holds liquid in the tip as well as this many microns of depth would.
+const meniscus = 2_000.0
+
 // Foam reaches the tip as a bubble in one of this many ticks, and as liquid in the rest.
 const foam_period = 9
 
@@ -157,7 +160,7 @@ fn Bench.meet(edit self, site: Int) -> Medium {
 // Returns the nanoliters that leave a tip in the open.
 fn Bench.drip(edit self) -> F64 {
   @tip.vent_in_air()
-  out = (-@tip.inflow(@fluid_in_tip.viscosity, 0.0)).clamp(0.0, @tip.liquid)
+  out = (-@tip.inflow(@fluid_in_tip.viscosity, meniscus)).clamp(0.0, @tip.liquid)
   @tip.liquid -= out
   out
 }

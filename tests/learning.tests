@@ -28,14 +28,23 @@ test "a fault that's in every draw isn't learned as normal" {
   expect lab.learn(Liquid {}, each(1_000, 10_000), 10_000) fails EnvelopeError(_)
 }
 
-test "air or foam from the very start is caught before any draw" {
-  var lab =
-    Lab.new(Contents { ..water(500), hazard: Hazard { medium: each(:air, :foam), after: 0.0 } })
+test "air from the very start is caught before any draw" {
+  var lab = Lab.new(Contents { ..water(500), hazard: Hazard { medium: :air, after: 0.0 } })
   expect lab.learn(Liquid {}, 1_000, 10_000) fails Fault {
     cause: :surface_unconfirmed,
     drawn: 0,
     ..,
   }
+}
+
+test "liquid that's frothy all through has a surface, but isn't learned" {
+  var lab = Lab.new(Contents { ..water(500), hazard: Hazard { medium: :foam, after: 0.0 } })
+  expect lab.learn(Liquid {}, 1_000, 10_000) fails EnvelopeError.curves_disagree(1_000)
+}
+
+test "a clot from the very start isn't learned" {
+  var lab = Lab.new(Contents { ..water(500), hazard: Hazard { medium: :clot, after: 0.0 } })
+  expect lab.learn(Liquid {}, 1_000, 10_000) fails EnvelopeError.never_settles
 }
 
 test "a tip that falls behind the level stops the learning" {
