@@ -42,6 +42,9 @@ pub data Request { source: Int, destination: Int, volume: Nanoliters }
 
 // It's unique because a copy would keep a second ledger for the same head.
 pub unique type Driver { pub readonly deck: Deck, plunger: Plunger }
+  claim every pub method {
+    identical(@deck, old @deck) and @plunger.capacity == old @plunger.capacity
+  }
 
 // The air gap takes up part of the tip. Nothing moves until the first job.
 pub fn Driver.new(
@@ -50,6 +53,7 @@ pub fn Driver.new(
   air_gap: Nanoliters = 1_000,
 ) -> Driver {
   require air_gap <= tip_capacity
+  claim identical(result.deck, deck) and result.plunger.capacity == tip_capacity
 
   Driver { deck, plunger: Plunger.new(tip_capacity, air_gap) }
 }
@@ -59,6 +63,35 @@ pub fn Driver.ledger(self) -> Ledger { @plunger.ledger }
 // Moves liquid with a clean tip, and returns the nanoliters that were dispensed.
 pub fn Driver.transfer(edit self, request: Request, learned: Envelope) -> Int fails Fault
     uses Head {
+  claim before Head.move_height(height) { is_above_floor(old @deck, height) }
+  claim before Head.go_to(_) { is_clear_of_rims(old @deck) }
+  claim before Head.move_plunger(position) { 0 <= position <= old @plunger.capacity }
+  claim before Head.drop_tip() { is_over(:waste) }
+
+  // Once a draw has begun, the tip goes to a tube only if that draw passed. If it failed, the
+  // plunger doesn't move again.
+  claim before Head.go_to(place) {
+    place == :waste
+      or (place == :tube(request.source) and has_new_tip() and stroke.draw never called)
+      or (place == :tube(request.destination) and stroke.draw returned _)
+  }
+
+  claim before Head.move_plunger(_) { stroke.draw never failed }
+  claim before Plunger.dispense_to(_, _) {
+    stroke.draw returned _ and is_over(:tube(request.destination))
+  }
+
+  claim before Plunger.draw_to(_, _) { find_surface returned _ and is_over(:tube(request.source)) }
+
+  // The answer agrees with the ledger.
+  spec was = (old self).ledger()
+  claim if succeeds {
+    result == request.volume
+      and @ledger().held == 0
+      and @ledger().drawn == was.drawn + result
+      and @ledger().dispensed == was.dispensed + result
+  }
+
   start = @ledger()
   refusal =
     @refusal(request.source, request.volume) else @refusal(request.destination, request.volume)
@@ -85,6 +118,7 @@ pub fn Driver.learn(
   largest: Nanoliters,
 ) -> Envelope fails Fault | EnvelopeError uses Head {
   require smallest <= largest
+  claim never uses Head except [Driver.record]
 
   var curves = List<Curve>(), volume = largest
   loop {
@@ -97,6 +131,16 @@ pub fn Driver.learn(
 // Records the pressure curve of one draw. No envelope vouches for the liquid, so it's discarded.
 pub fn Driver.record(edit self, source: Int, liquid: Liquid, volume: Nanoliters) -> Curve
     fails Fault uses Head {
+  claim before Head.move_height(height) { is_above_floor(old @deck, height) }
+  claim before Head.go_to(_) { is_clear_of_rims(old @deck) }
+  claim before Head.move_plunger(position) { 0 <= position <= old @plunger.capacity }
+  claim before Head.drop_tip() { is_over(:waste) }
+  claim before Head.go_to(place) {
+    place == :waste or (place == :tube(source) and has_new_tip() and stroke.aspirate never called)
+  }
+
+  claim before Plunger.draw_to(_, _) { find_surface returned _ and is_over(:tube(source)) }
+
   start = @ledger()
   if @refusal(source, volume) is some(cause) { fail @fault(cause, start) }
 
@@ -117,7 +161,32 @@ pub fn Driver.record(edit self, source: Int, liquid: Liquid, volume: Nanoliters)
 
 // Drops the tip and anything in it into the waste. Every job begins with this, so it's only needed
 // after the last one.
-pub fn Driver.discard_tip(edit self) fails Stall uses Head { discard(@deck, edit @plunger) }
+pub fn Driver.discard_tip(edit self) fails Stall uses Head {
+  claim before Head.move_height(height) { is_above_floor(old @deck, height) }
+  claim before Head.go_to(place) { place == :waste and is_clear_of_rims(old @deck) }
+  claim before Head.drop_tip() { is_over(:waste) }
+  claim never uses Head.move_plunger
+
+  discard(@deck, edit @plunger)
+}
+
+// A height is above every floor, or else above the floor of the tube that the head last went to.
+spec fn is_above_floor(deck: Deck, height: Int) -> Bool {
+  (every tube in deck.tubes { height > tube.floor })
+    or (last Head.go_to(place) returned _
+      and place is :tube(site)
+      and 0 <= site < deck.tubes.size
+      and height > deck.tubes[site].floor)
+}
+
+spec fn is_clear_of_rims(deck: Deck) -> Bool {
+  last Head.move_height(height) returned _
+    and every tube in deck.tubes { height > tube.floor + tube.shape.depth }
+}
+
+spec fn is_over(place: Place) -> Bool { last Head.go_to(latest) returned _ and latest == place }
+
+spec fn has_new_tip() -> Bool { Head.drop_tip returned _ and Head.fit_tip returned _ }
 
 // Why a volume can't be moved at a site, if that's known before anything moves.
 fn Driver.refusal(self, site: Int, volume: Nanoliters) -> Cause? {
@@ -146,6 +215,11 @@ fn carry(deck: Deck, edit plunger: Plunger, request: Request, profile: Profile)
     fails Cause | Stall {
   require 0 <= request.source < deck.tubes.size, 0 <= request.destination < deck.tubes.size
   require profile.volume <= plunger.room()
+  claim if succeeds {
+    plunger.ledger.held == 0
+      and plunger.ledger.drawn == old plunger.ledger.drawn + profile.volume
+      and plunger.ledger.dispensed == old plunger.ledger.dispensed + profile.volume
+  }
 
   source = enter_source(deck, edit plunger, request.source)
   stroke.draw(edit plunger, source, profile)

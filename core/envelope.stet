@@ -1,6 +1,6 @@
 // What a good draw of one liquid looks like, learned from recordings at several volumes.
 
-import ./monitor { Band, Monitor }
+import ./monitor { Band, is_rejected }
 import ./units { Nanoliters, Suction }
 
 pub type Flow = Nanoliters where it >= 1
@@ -81,10 +81,6 @@ fn median_curve(liquid: Liquid, volume: Nanoliters, repeats: [Curve]) -> List<Su
 fn band_around(suction: Suction, tolerance: Percent) -> Band {
   slack = suction.abs() * tolerance / 100 + margin
   Band { low: suction - slack, high: suction + slack }
-}
-
-fn is_rejected(curve: [Suction], bands: [Band]) -> Bool {
-  Monitor.new().rejects(curve, tick => bands[tick])
 }
 
 // After the plunger stops, the suction has to fall and then level off. Otherwise liquid is still

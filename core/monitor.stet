@@ -78,11 +78,14 @@ pub fn Monitor.finish(self) -> Diagnosis? {
   if @collapse is none { none } else { :air }
 }
 
-// Whether these samples fail a draw, when they follow the ones that the monitor has seen.
-pub fn Monitor.rejects(take self, curve: [Suction], band_at: fn(Size) -> Band) -> Bool {
+// Whether a whole curve fails a draw.
+pub fn is_rejected(curve: [Suction], bands: [Band]) -> Bool {
+  require curve.size == bands.size
+
+  var monitor = Monitor.new()
   for tick, suction in curve {
-    if @observe(suction, band_at(tick)) is not none { return true }
+    if monitor.observe(suction, bands[tick]) is not none { return true }
   }
 
-  @finish() is not none
+  monitor.finish() is not none
 }

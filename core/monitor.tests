@@ -63,5 +63,5 @@ type NearBand = Int where 80 <= it <= 115
 test "the monitor agrees with a plain reading of the whole curve" (samples: List<NearBand>) {
   curve = samples.map(each => Suction(each))
   expect diagnose(curve) == plain_diagnosis(curve)
-  expect Monitor.new().rejects(curve, _ => band) == (plain_diagnosis(curve) is not none)
+  expect is_rejected(curve, List.filled(curve.size, band)) == (plain_diagnosis(curve) is not none)
 }

@@ -35,6 +35,14 @@ pub fn Plunger.room(self) -> Int { @capacity - @air_gap }
 // Draws until the tip holds `held` nanoliters.
 pub fn Plunger.draw_to(edit self, held: Nanoliters) fails Stall {
   require @ledger.held <= held <= @room()
+  claim before Head.move_plunger(position) { position == old @air_gap + held }
+  claim if succeeds {
+    Head.move_plunger returned _ and @ledger.held == held
+  } else {
+    @ledger == old @ledger
+  }
+
+  claim @ledger.dispensed == old @ledger.dispensed and @ledger.discarded == old @ledger.discarded
 
   Head.move_plunger(@air_gap + held)
   @ledger = Ledger { ..@ledger, drawn: @ledger.drawn + (held - @ledger.held), held }
@@ -43,6 +51,14 @@ pub fn Plunger.draw_to(edit self, held: Nanoliters) fails Stall {
 // Dispenses until the tip holds `held` nanoliters.
 pub fn Plunger.dispense_to(edit self, held: Nanoliters) fails Stall {
   require held <= @ledger.held
+  claim before Head.move_plunger(position) { position == old @air_gap + held }
+  claim if succeeds {
+    Head.move_plunger returned _ and @ledger.held == held
+  } else {
+    @ledger == old @ledger
+  }
+
+  claim @ledger.drawn == old @ledger.drawn and @ledger.discarded == old @ledger.discarded
 
   Head.move_plunger(@air_gap + held)
   @ledger = Ledger { ..@ledger, dispensed: @ledger.dispensed + (@ledger.held - held), held }
@@ -57,6 +73,14 @@ pub fn Plunger.set_air(self, air: Nanoliters) fails Stall {
 
 // Throws the liquid away along with its tip, which works even if the tip is blocked.
 pub fn Plunger.drop_tip(edit self) fails Stall {
+  claim if succeeds {
+    Head.drop_tip returned _ and @ledger.held == 0
+  } else {
+    @ledger == old @ledger
+  }
+
+  claim @ledger.drawn == old @ledger.drawn and @ledger.dispensed == old @ledger.dispensed
+
   Head.drop_tip()
   @ledger = Ledger { ..@ledger, discarded: @ledger.discarded + @ledger.held, held: 0 }
 }

@@ -26,6 +26,9 @@ pub fn aspirate(
   watch: fn(Size, Suction) fails Cause,
 ) fails Cause | Stall {
   require plunger.ledger.held == 0, volume <= plunger.room()
+  claim if succeeds { plunger.ledger.held == volume }
+  claim plunger.ledger.dispensed == old plunger.ledger.dispensed
+  claim plunger.ledger.discarded == old plunger.ledger.discarded
 
   shape = source.tube.shape
   available = shape.volume_at(source.surface - source.tube.floor)
@@ -35,6 +38,8 @@ pub fn aspirate(
 
   var dry_ticks = 0
   for tick in 0..liquid.ticks_to_move(volume) {
+    invariant plunger.ledger.held == min(tick * liquid.flow, volume)
+
     if plunger.ledger.held < volume {
       held = min(plunger.ledger.held + liquid.flow, volume)
       follow_level(source.tube, available - held, immersion)
@@ -51,6 +56,17 @@ pub fn aspirate(
 // Draws the profile's volume, unless the pressure leaves the profile's bands.
 pub fn draw(edit plunger: Plunger, source: Source, profile: Profile) fails Cause | Stall {
   require plunger.ledger.held == 0, profile.volume <= plunger.room()
+
+  // A draw passes only if the monitor saw every tick and found nothing.
+  claim if succeeds {
+    Monitor.observe.calls.size == profile.liquid.ticks_to_move(profile.volume)
+  }
+
+  claim if succeeds {
+    Monitor.observe never returned some(_) and Monitor.finish returned none
+  }
+
+  claim before Head.move_plunger(_) { Monitor.observe never returned some(_) }
 
   var monitor = Monitor.new()
   aspirate(edit plunger, source, profile.liquid, profile.volume, (tick, suction) => {
@@ -71,6 +87,9 @@ table cause_of(diagnosis: Diagnosis) -> Cause {
 pub fn dispense(edit plunger: Plunger, tube: Tube, profile: Profile, room_pressure: i32)
     fails Cause | Stall {
   require plunger.ledger.held == profile.volume
+  claim if succeeds { plunger.ledger.held == 0 }
+  claim plunger.ledger.drawn == old plunger.ledger.drawn
+  claim plunger.ledger.discarded == old plunger.ledger.discarded
 
   zero = Zero { ..Zero.measure(), pressure: room_pressure }
   level = (descend(tube, zero, tube.rim()) else tube.lowest()) - tube.floor
@@ -81,6 +100,8 @@ pub fn dispense(edit plunger: Plunger, tube: Tube, profile: Profile, room_pressu
   full = tube.shape.volume_at(level) + profile.volume
   var monitor = Monitor.new()
   for tick in 0..profile.liquid.ticks_to_move(profile.volume) {
+    invariant plunger.ledger.held == max(profile.volume - tick * profile.liquid.flow, 0)
+
     if plunger.ledger.held > 0 {
       held = max(plunger.ledger.held - profile.liquid.flow, 0)
       follow_level(tube, full - held, 0)

@@ -47,6 +47,11 @@ pub fn Zero.has_back_pressure(self, reading: Reading) -> Bool {
 // Lowers the tip from `start` until the probe is wet, and returns its height there. Returns none
 // if the tip gets as low as it may go.
 pub fn descend(tube: Tube, zero: Zero, start: Int) -> Int? fails Stall {
+  claim if succeeds and result is not none {
+    last Head.sample returned reading
+      and reading.capacitance >= zero.capacitance + contact_femtofarads
+  }
+
   var height = start, wet_ticks = 0
   loop {
     height = max(height - descent_microns_per_tick, tube.lowest())
@@ -61,6 +66,9 @@ pub fn descend(tube: Tube, zero: Zero, start: Int) -> Int? fails Stall {
 // long before it would blow a bubble. The caller draws the air back.
 fn puff_is_resisted(plunger: Plunger, zero: Zero) -> Bool fails Stall {
   require plunger.ledger.held == 0
+  claim if succeeds and result {
+    last Head.sample returned reading and reading.pressure >= zero.pressure + back_pressure_pascals
+  }
 
   var air = plunger.air_gap, resisted_ticks = 0
   while air > 0 {
@@ -77,6 +85,8 @@ fn puff_is_resisted(plunger: Plunger, zero: Zero) -> Bool fails Stall {
 pub fn find_surface(tube: Tube, plunger: Plunger, zero: Zero, above: Microns) -> Int
     fails Cause | Stall {
   require plunger.ledger.held == 0
+  claim if succeeds { last descend returned some(height) and height == result }
+  claim if succeeds { last puff_is_resisted returned true }
 
   // A blocked tip would confirm any surface at all.
   if puff_is_resisted(plunger, zero) { fail Cause.blocked_tip }
