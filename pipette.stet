@@ -3,6 +3,9 @@
 
 pub module
 
+// A panic in mid-stroke would leave a tip in a tube, and lose the ledger.
+must only panic explicitly
+
 import ./core/deck
 import ./core/envelope { Profile, curves_per_volume, profile_of }
 import ./core/fault

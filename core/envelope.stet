@@ -43,6 +43,9 @@ const margin = 15
 type Rung { volume: Nanoliters, stroke: List<Band>, settling: List<Band> }
 
 pub type Envelope { pub readonly liquid: Liquid, rungs: List<Rung> }
+  claim every rung in @rungs {
+    rung.stroke.size == rung.volume / @liquid.flow and rung.settling.size == @liquid.settle_ticks
+  }
 
 // Learns an envelope for every volume from the curves' smallest to their largest. It's tighter
 // where their volumes are close together.
@@ -69,6 +72,8 @@ pub fn Envelope.new(liquid: Liquid, curves: [Curve]) -> Envelope fails EnvelopeE
 
 fn median_curve(liquid: Liquid, volume: Nanoliters, repeats: [Curve]) -> List<Suction>
     fails EnvelopeError {
+  claim if succeeds { result.size == liquid.ticks_to_move(volume) }
+
   ticks = liquid.ticks_to_move(volume)
   if repeats.size < curves_per_volume { fail :too_few_curves }
   if repeats.any(curve => curve.suction.size != ticks) { fail :wrong_length(volume) }
@@ -100,6 +105,8 @@ pub type Profile {
   smaller: [Band],
   larger: [Band],
 }
+  claim @stroke.size == @volume / @liquid.flow
+  claim @smaller.size == @liquid.settle_ticks and @larger.size == @liquid.settle_ticks
 
 // Returns none for a volume outside the range that was learned.
 pub fn profile_of(envelope: Envelope, volume: Nanoliters) -> Profile? {

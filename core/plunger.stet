@@ -44,8 +44,10 @@ pub fn Plunger.draw_to(edit self, held: Nanoliters) fails Stall {
 
   claim @ledger.dispensed == old @ledger.dispensed and @ledger.discarded == old @ledger.discarded
 
+  drawn =
+    @ledger.drawn.checked_add(held - @ledger.held) else panic("nine billion liters were drawn")
   Head.move_plunger(@air_gap + held)
-  @ledger = Ledger { ..@ledger, drawn: @ledger.drawn + (held - @ledger.held), held }
+  @ledger = Ledger { ..@ledger, drawn, held }
 }
 
 // Dispenses until the tip holds `held` nanoliters.

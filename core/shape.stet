@@ -15,19 +15,25 @@ const cylinder_per_nanoliter = 1_273_240
 
 const sections_in_a_bowl = 16
 
+// No tube is larger than a cubic meter.
+type Volume = Int where 0 <= it <= 1_000_000_000_000
+
 pub type Shape {
   pub readonly sections: List<Section>,
   pub readonly depth: Microns,
 
   // The volume up to each level step above the floor, so that a stroke needs no cube roots. The
   // wells of a plate all share one table.
-  volumes: Frozen<List<Int>>,
+  volumes: Frozen<List<Volume>>,
 }
+  claim @volumes.size * level_step <= @depth
 
 // Makes a shape from its sections, listed from the floor up.
 pub fn Shape.new(sections: [Section]) -> Shape fails ShapeError {
-  var volumes = List<Int>(), bottom: Microns = 0, total = 0
+  var volumes = List<Volume>(), bottom: Microns = 0, total = 0
   for index, section in sections {
+    invariant 0 <= total <= steps_centered_below(bottom) * level_step * max_microns * max_microns
+
     if section.top_diameter == 0 or (index > 0 and section.bottom_diameter == 0) {
       fail :closed_section(index)
     }
@@ -36,6 +42,8 @@ pub fn Shape.new(sections: [Section]) -> Shape fails ShapeError {
 
     // Each step counts as a cylinder that's as wide as the tube is halfway up it.
     for step in steps_centered_below(bottom)..steps_centered_below(top) {
+      invariant 0 <= total <= step * level_step * max_microns * max_microns
+
       diameter = section.diameter_at(step * level_step + level_step / 2 - bottom)
       total += diameter * diameter * level_step
       volumes.push(total / cylinder_per_nanoliter)
@@ -51,7 +59,9 @@ pub fn Shape.new(sections: [Section]) -> Shape fails ShapeError {
 
 fn steps_centered_below(level: Microns) -> Int { (level + level_step / 2 - 1) / level_step }
 
-fn Section.diameter_at(self, rise: Int) -> Int {
+fn Section.diameter_at(self, rise: Microns) -> Microns {
+  require rise < @height
+
   @bottom_diameter + (@top_diameter - @bottom_diameter) * rise / @height
 }
 
@@ -85,11 +95,15 @@ pub fn Shape.round(diameter: Microns, wall: Microns) -> Shape fails ShapeError {
   Shape.new(bowl + [cylinder(diameter, wall)])
 }
 
-fn sphere_width(diameter: Microns, rise: Int) -> Microns { (4 * rise * (diameter - rise)).isqrt() }
+fn sphere_width(diameter: Microns, rise: Microns) -> Microns {
+  require rise <= diameter
+
+  (4 * rise * (diameter - rise)).isqrt()
+}
 
 // The nanoliters that fill the tube to a level above its floor, which is rounded down to a step.
 // A level over the rim gives the whole tube's volume.
-pub fn Shape.volume_at(self, level: Int) -> Int {
+pub fn Shape.volume_at(self, level: Int) -> Volume {
   steps = min(level / level_step, @volumes.size)
   if steps <= 0 { 0 } else { @volumes[steps - 1] }
 }
@@ -98,6 +112,6 @@ pub fn Shape.volume_at(self, level: Int) -> Int {
 pub fn Shape.capacity(self) -> Int { @volume_at(@depth) }
 
 // How far above the floor a volume reaches, rounded down to a step.
-pub fn Shape.level_of(self, volume: Int) -> Int {
+pub fn Shape.level_of(self, volume: Int) -> Microns {
   @volumes.partition_point(below => below <= volume) * level_step
 }

@@ -4,18 +4,18 @@ import ../hardware { Head, Stall }
 import ./deck { Tube, floor_clearance }
 import ./envelope { Liquid, Profile }
 import ./fault { Cause }
-import ./monitor { Band, Diagnosis, Monitor }
+import ./monitor { Diagnosis, Monitor }
 import ./plunger { Plunger }
 import ./shape { level_step }
 import ./surface { Zero, back_pressure_pascals, debounce_ticks, descend, overshoot }
-import ./units { Nanoliters, Suction }
+import ./units { Microns, Nanoliters, Suction }
 
 // How many microns under the surface the tip is kept, and the least that will do near the floor.
 const immersion = 1_500
 const least_immersion = 500
 
 // The tube that the tip is in, the height of its surface, and the sensors' zero above it.
-pub data Source { tube: read Tube, surface: Int, zero: Zero }
+pub data Source { tube: read Tube, surface: Size, zero: Zero }
 
 // Draws a volume, and shows `watch` the suction at each tick. It stops at once if that fails.
 pub fn aspirate(
@@ -98,7 +98,7 @@ pub fn dispense(edit plunger: Plunger, tube: Tube, profile: Profile, room_pressu
   }
 
   full = tube.shape.volume_at(level) + profile.volume
-  var monitor = Monitor.new()
+  var high_ticks = 0
   for tick in 0..profile.liquid.ticks_to_move(profile.volume) {
     invariant plunger.ledger.held == max(profile.volume - tick * profile.liquid.flow, 0)
 
@@ -109,8 +109,10 @@ pub fn dispense(edit plunger: Plunger, tube: Tube, profile: Profile, room_pressu
     }
 
     // Its weight now helps, so liquid needs no more pressure to leave than it needed to come in.
-    band = Band { low: Int.min_value(), high: profile.band_at(tick).high + back_pressure_pascals }
-    if monitor.observe(-zero.suction(Head.sample()), band) is not none { fail Cause.blocked_tip }
+    pressure = -zero.suction(Head.sample())
+    is_high = pressure - back_pressure_pascals > profile.band_at(tick).high
+    high_ticks = if is_high { high_ticks + 1 } else { 0 }
+    if high_ticks == debounce_ticks { fail Cause.blocked_tip }
   }
 
   blow_out(plunger, tube, zero, profile.liquid)
@@ -133,6 +135,6 @@ fn blow_out(plunger: Plunger, tube: Tube, zero: Zero, liquid: Liquid) fails Caus
 }
 
 // Puts the tip `depth` microns under the level of a volume, or as near to that as the floor allows.
-fn follow_level(tube: Tube, volume: Int, depth: Int) fails Stall {
+fn follow_level(tube: Tube, volume: Int, depth: Microns) fails Stall {
   Head.move_height(max(tube.floor + tube.shape.level_of(volume) - depth, tube.lowest()))
 }

@@ -46,7 +46,7 @@ pub fn Zero.has_back_pressure(self, reading: Reading) -> Bool {
 
 // Lowers the tip from `start` until the probe is wet, and returns its height there. Returns none
 // if the tip gets as low as it may go.
-pub fn descend(tube: Tube, zero: Zero, start: Int) -> Int? fails Stall {
+pub fn descend(tube: Tube, zero: Zero, start: Size) -> Size? fails Stall {
   claim if succeeds and result is not none {
     last Head.sample returned reading
       and reading.capacitance >= zero.capacitance + contact_femtofarads
@@ -82,7 +82,7 @@ fn puff_is_resisted(plunger: Plunger, zero: Zero) -> Bool fails Stall {
 }
 
 // Returns a height just under the surface, and leaves the tip there. It starts at `above`.
-pub fn find_surface(tube: Tube, plunger: Plunger, zero: Zero, above: Microns) -> Int
+pub fn find_surface(tube: Tube, plunger: Plunger, zero: Zero, above: Microns) -> Size
     fails Cause | Stall {
   require plunger.ledger.held == 0
   claim if succeeds { last descend returned some(height) and height == result }
