@@ -79,6 +79,13 @@ test "a tip that blocks as it dispenses reports how far it got" {
   expect lab.totals() == (20_000, fault.dispensed, 20_000 - fault.dispensed, 0)
 }
 
+test "a blockage too late for the stroke to show is caught by the blow-out" {
+  var lab = Lab.new(water(300))
+  hazard = Hazard { medium: :clot, after: 19_500.0 }
+  lab.bench.wells[flat].contents = Contents { ..water(100), hazard }
+  expect lab.transfer(20_000) fails Fault { cause: :blocked_tip, dispensed: 20_000, .. }
+}
+
 test "a stall at any move of a failed draw keeps its liquid from both destinations" {
   var dry_run = lab_with(:foam, 1_000)
   _ = fault_of(edit dry_run, 5_000)

@@ -52,3 +52,10 @@ test "a tip that falls behind the level stops the learning" {
   lab.bench.wells[conical].tube.shape = Shape.flat(2_000, 38_000)
   expect lab.learn(Liquid {}, 50_000, 50_000) fails Fault { cause: :air, held: 0, .. }
 }
+
+test "learning reports a volume that's too large, and a stall" {
+  var lab = Lab.new(water(500))
+  lab.bench.defects.stalls = 1
+  expect lab.learn(Liquid {}, 1_000, 100_001) fails Fault { cause: :over_capacity, .. }
+  expect lab.learn(Liquid {}, 1_000, 10_000) fails Fault { cause: :stalled(:height), .. }
+}
