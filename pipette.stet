@@ -69,6 +69,7 @@ pub fn Driver.transfer(edit self, request: Request, learned: Envelope) -> Int fa
   claim before Head.move_height(height) { is_above_floor(old @deck, height) }
   claim before Head.go_to(_) { is_clear_of_rims(old @deck) }
   claim before Head.move_plunger(position) { 0 <= position <= old @plunger.capacity }
+  claim before Head.move_plunger(_) { Head.drop_tip returned _ }
   claim before Head.drop_tip() { is_over(:waste) }
 
   // Once a draw has begun, the tip goes to a tube only if that draw passed. If it failed, the
@@ -137,6 +138,7 @@ pub fn Driver.record(edit self, source: Int, liquid: Liquid, volume: Nanoliters)
   claim before Head.move_height(height) { is_above_floor(old @deck, height) }
   claim before Head.go_to(_) { is_clear_of_rims(old @deck) }
   claim before Head.move_plunger(position) { 0 <= position <= old @plunger.capacity }
+  claim before Head.move_plunger(_) { Head.drop_tip returned _ }
   claim before Head.drop_tip() { is_over(:waste) }
   claim before Head.go_to(place) {
     place == :waste or (place == :tube(source) and has_new_tip() and stroke.aspirate never called)
