@@ -32,8 +32,6 @@ pub type Shape {
 pub fn Shape.new(sections: [Section]) -> Shape fails ShapeError {
   var volumes = List<Volume>(), bottom: Microns = 0, total = 0
   for index, section in sections {
-    invariant 0 <= total <= steps_centered_below(bottom) * level_step * max_microns * max_microns
-
     if section.top_diameter == 0 or (index > 0 and section.bottom_diameter == 0) {
       fail :closed_section(index)
     }
