@@ -36,7 +36,7 @@ pub Cause is Shown {
 }
 
 // The volumes are the failed call's, in nanoliters. `dispensed` is 0 unless the draw was good and
-// the fault came later. `held` is 0 unless a stall kept the tip from the waste.
+// the fault came later. `held` is 0 unless a stall has kept a tip from the waste.
 pub data Fault { cause: Cause, drawn: Int, dispensed: Int, held: Int }
 
 pub Fault is Shown {
