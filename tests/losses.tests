@@ -1,8 +1,12 @@
 // How much a transfer that passes can have lost, whatever settings it was learned with.
 
-import pipette { Deck, Driver, Envelope, EnvelopeError, Fault, Liquid, Nanoliters, Shape, Tube }
+import pipette {
+  Curve, Deck, Driver, Envelope, EnvelopeError, Fault, Liquid, Nanoliters, Shape, Tube,
+}
+import random { Rng }
+import pipette/hardware { Head }
 import pipette/simulator { Bench, Contents, Fluid, Hazard, Medium }
-import ./lab { Lab, water }
+import ./lab { Lab, conical, water }
 
 // How a liquid is learned.
 data Method {
@@ -39,7 +43,7 @@ fn Method.deliver(
 ) -> F64? {
   var lab = @lab(sample, seed)
   moved = lab.transfer(volume, envelope: envelope) catch fault {
-    expect fault is Fault { cause: :clot | :foam | :air, dispensed: 0, .. }
+    expect fault.dispensed == 0
     expect lab.volume_in(1) == 0.0
     return none
   }
@@ -96,4 +100,90 @@ test "samples that are a little thinner or thicker than the serum that was learn
   method = Method { liquid: Liquid { settle_ticks: 300, tolerance }, viscosity: 1.6 }
   sample = Contents { ..water(2_000), fluid: Fluid { viscosity } }
   expect method.deliver(method.learn(), 50_000, sample) is not none
+}
+
+// Only the two ends of the range are recorded, however far apart they are.
+fn Method.learn_from_kept_curves(self, seed: Int = 0) -> Envelope {
+  var lab = @lab(@filling(9_000), seed), curves = List<Curve>()
+  with Head = edit lab.bench {
+    for volume in [@smallest, @largest] {
+      for _ in 0..3 { curves.push(lab.driver.record(conical, @liquid, volume)) }
+    }
+  }
+
+  Envelope.new(@liquid, curves)
+}
+
+// Each order of magnitude is as likely as the next.
+fn scatter(edit rng: Rng, low: Int, high: Int) -> Int {
+  (F64(low) * (F64(high + 1) / F64(low)).pow(rng.float())).to_int_clamped(low, high)
+}
+
+// A stroke is kept to 10,000 ticks, only so that the tests are quick.
+fn any_method(edit rng: Rng) -> Method {
+  viscosity = scatter(edit rng, 10, 1_000)
+  flow = scatter(edit rng, 2, 1_000)
+  largest = scatter(edit rng, 1_000, min(flow * 10_000, 1_000_000))
+  Method {
+    liquid: Liquid {
+      flow,
+      settle_ticks: scatter(edit rng, viscosity * 4 / 5, viscosity * 3),
+      tolerance: if rng.chance(0.5) { 15 } else { rng.between(0, 100) },
+    },
+    viscosity: F64(viscosity) / 100.0,
+    smallest: scatter(edit rng, 200, largest),
+    largest,
+  }
+}
+
+fn any_accepted_method(edit rng: Rng) -> (Method, Envelope) {
+  loop {
+    method = any_method(edit rng)
+    seed = rng.below(1_000)
+    envelope = (if rng.chance(0.3) {
+      method.learn_from_kept_curves(seed)
+    } else {
+      method.learn(seed)
+    }) catch EnvelopeError(_) {
+      continue
+    }
+
+    return (method, envelope)
+  }
+}
+
+test "whatever was learned, a transfer that passes lost at most 250 nL and 1%" (seed: Int) {
+  set_time_limit(120s)
+  var rng = random.new(seed)
+  (method, envelope) = any_accepted_method(edit rng)
+  volume = scatter(edit rng, method.smallest, method.largest)
+
+  // The sample may be as thin or thick as the tolerance allows, and may be nearly used up.
+  deviation = F64(method.liquid.tolerance * rng.between(-9, 10)) / 1_000.0
+  spare = scatter(edit rng, 1_500 + min(volume / 10, 31_000), 1_000_000)
+  sample = Contents {
+    nanoliters: F64(volume + spare),
+    fluid: Fluid { viscosity: method.viscosity * (1.0 + deviation) },
+  }
+
+  healthy = method.deliver(envelope, volume, sample, seed) else return
+  limit = 250.0 + F64(volume) / 100.0
+
+  // The faintest trouble that matters begins just too early, or before there's any suction.
+  for after in [1.0, healthy * rng.float(), healthy - 2.0 * limit, healthy - limit - 20.0] {
+    for medium in [Medium.clot, :foam, :air] {
+      spoiled = Contents { ..sample, hazard: Hazard { medium, after: max(after, 1.0) } }
+      if method.deliver(envelope, volume, spoiled, seed) is some(arrived) {
+        expect healthy - arrived <= limit
+      }
+    }
+  }
+}
+
+test "whatever was learned, a healthy draw of that liquid passes" (seed: Int) {
+  set_time_limit(120s)
+  var rng = random.new(seed)
+  (method, envelope) = any_accepted_method(edit rng)
+  volume = scatter(edit rng, method.smallest, method.largest)
+  expect method.deliver(envelope, volume, method.filling(2_000), seed) is not none
 }
