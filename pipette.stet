@@ -18,6 +18,7 @@ import ./hardware { Head, Place, Stall }
 
 pub type Microns = units.Microns
 pub type Nanoliters = units.Nanoliters
+pub type Percent = units.Percent
 pub type Suction = units.Suction
 
 pub type Section = shape.Section
@@ -33,7 +34,6 @@ pub type Envelope = envelope.Envelope
 pub type EnvelopeError = envelope.EnvelopeError
 pub type Flow = envelope.Flow
 pub type Liquid = envelope.Liquid
-pub type Percent = envelope.Percent
 pub type SettleTicks = envelope.SettleTicks
 
 pub type Cause = fault.Cause

@@ -1,11 +1,11 @@
 // What a good draw of one liquid looks like, learned from recordings at several volumes.
 
-import ./monitor { Band, is_rejected }
-import ./units { Nanoliters, Suction }
+import ./bubble { Signs, Watch }
+import ./monitor { Band, is_rejected, margin }
+import ./units { Nanoliters, Percent, Suction }
 
 pub type Flow = Nanoliters where it >= 1
 pub type SettleTicks = Int where 1 <= it <= 3_600_000
-pub type Percent = Int where 0 <= it <= 100
 
 // How to handle a liquid. The defaults suit water.
 pub data Liquid {
@@ -36,15 +36,17 @@ pub type EnvelopeError =
 // With three curves of a volume, the median ignores one bad draw, which then stands out.
 pub const curves_per_volume = 3
 
-// Pascals that every band allows for sensor noise, and for how deep the tip happens to be.
-const margin = 15
+// It takes three samples to see the suction fall and then level off.
+const least_settle_ticks = 3
 
 // The bands that were learned at one volume, while the plunger moved and after it had stopped.
-type Rung { volume: Nanoliters, stroke: List<Band>, settling: List<Band> }
+type Rung { volume: Nanoliters, stroke: List<Band>, settling: List<Band>, signs: Signs }
 
 pub type Envelope { pub readonly liquid: Liquid, rungs: List<Rung> }
   claim every rung in @rungs {
-    rung.stroke.size == rung.volume / @liquid.flow and rung.settling.size == @liquid.settle_ticks
+    rung.stroke.size == rung.volume / @liquid.flow
+      and rung.settling.size == @liquid.settle_ticks
+      and rung.signs.air_levels.size == rung.stroke.size
   }
 
 // Learns an envelope for every volume from the curves' smallest to their largest. It's tighter
@@ -52,6 +54,8 @@ pub type Envelope { pub readonly liquid: Liquid, rungs: List<Rung> }
 pub fn Envelope.new(liquid: Liquid, curves: [Curve]) -> Envelope fails EnvelopeError {
   sorted = curves.sorted_by(curve => curve.volume)
   largest = sorted.last() else fail :too_few_curves
+  if liquid.settle_ticks < least_settle_ticks { fail :never_settles }
+
   var rungs = List<Rung>()
   for repeats in sorted.chunks_by(curve => curve.volume) {
     volume = repeats[0].volume
@@ -64,7 +68,12 @@ pub fn Envelope.new(liquid: Liquid, curves: [Curve]) -> Envelope fails EnvelopeE
 
     stop = volume / liquid.flow
     if volume == largest.volume and not comes_to_rest(typical[stop..]) { fail :never_settles }
-    rungs.push(Rung { volume, stroke: bands[..stop], settling: bands[stop..] })
+
+    // Foam that was in every draw would otherwise be learned as normal.
+    signs = Signs.new(typical[..stop], typical[stop..], bands, liquid.tolerance)
+    watch = Watch.new(signs, stop, bands[bands.size - 1].low)
+    if repeats.any(curve => watch.finds_any(curve.suction)) { fail :curves_disagree(volume) }
+    rungs.push(Rung { volume, stroke: bands[..stop], settling: bands[stop..], signs })
   }
 
   Envelope { liquid, rungs }
@@ -104,8 +113,9 @@ pub type Profile {
   stroke: [Band],
   smaller: [Band],
   larger: [Band],
+  signs: read Signs,
 }
-  claim @stroke.size == @volume / @liquid.flow
+  claim @stroke.size == @volume / @liquid.flow and @stroke.size <= @signs.air_levels.size
   claim @smaller.size == @liquid.settle_ticks and @larger.size == @liquid.settle_ticks
 
 // Returns none for a volume outside the range that was learned.
@@ -120,7 +130,12 @@ pub fn profile_of(envelope: Envelope, volume: Nanoliters) -> Profile? {
     stroke: above.stroke[..volume / envelope.liquid.flow],
     smaller: below.settling,
     larger: above.settling,
+    signs: above.signs,
   }
+}
+
+pub fn Profile.watch(self) -> Watch {
+  Watch.new(@signs, @stroke.size, @band_at(@liquid.ticks_to_move(@volume) - 1).low)
 }
 
 pub fn Profile.band_at(self, tick: Size) -> Band {

@@ -3,7 +3,13 @@
 import ./units { Suction }
 
 // The suction that's normal at one tick, in pascals.
-pub data Band { low: Int, high: Int }
+pub data Band { low: Edge, high: Edge }
+
+// Even the widest band around a suction has its edges in this range.
+pub type Edge = Int where -(1 << 34) <= it <= 1 << 34
+
+// Pascals that every band allows for sensor noise, and for how deep the tip happens to be.
+pub const margin = 15
 
 pub type Diagnosis = clot | foam | air
 
@@ -71,6 +77,13 @@ pub fn Monitor.observe(edit self, suction: Suction, band: Band) -> Diagnosis? {
   }
 
   none
+}
+
+// Fails the draw for a bubble that left the suction at `dip`. The next samples tell foam from air.
+pub fn Monitor.report_bubble(edit self, dip: Suction) {
+  claim @finish() is not none
+
+  if @collapse is none { @collapse = Collapse { trough: dip, peak: dip } }
 }
 
 // The verdict once the samples have ended, which may be while a swing was still awaited.

@@ -1,6 +1,7 @@
 // Strokes of the plunger, with the tip following the level and the sensors read at every tick.
 
 import ../hardware { Head, Stall }
+import ./bubble { Watch }
 import ./deck { Tube, floor_clearance }
 import ./envelope { Liquid, Profile }
 import ./fault { Cause }
@@ -53,7 +54,7 @@ pub fn aspirate(
   }
 }
 
-// Draws the profile's volume, unless the pressure leaves the profile's bands.
+// Draws the profile's volume, unless the pressure leaves the profile's bands or shows a bubble.
 pub fn draw(edit plunger: Plunger, source: Source, profile: Profile) fails Cause | Stall {
   require plunger.ledger.held == 0, profile.volume <= plunger.room()
 
@@ -66,11 +67,18 @@ pub fn draw(edit plunger: Plunger, source: Source, profile: Profile) fails Cause
     Monitor.observe never returned some(_) and Monitor.finish returned none
   }
 
+  // The same goes for the watch for bubbles.
+  claim if succeeds {
+    Watch.observe.calls.size == profile.liquid.ticks_to_move(profile.volume)
+      and Watch.observe never returned some(_)
+  }
+
   claim before Head.move_plunger(_) { Monitor.observe never returned some(_) }
 
-  var monitor = Monitor.new()
+  var monitor = Monitor.new(), bubbles = profile.watch()
   aspirate(edit plunger, source, profile.liquid, profile.volume, (tick, suction) => {
     if monitor.observe(suction, profile.band_at(tick)) is some(found) { fail cause_of(found) }
+    if bubbles.observe(tick, suction) is some(dip) { monitor.report_bubble(dip) }
   })
 
   if monitor.finish() is some(found) { fail cause_of(found) }

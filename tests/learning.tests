@@ -28,6 +28,18 @@ test "a fault that's in every draw isn't learned as normal" {
   expect lab.learn(Liquid {}, each(1_000, 10_000), 10_000) fails EnvelopeError(_)
 }
 
+test "nor is foam that's faint enough to stay inside the bands" {
+  hazard = Hazard { medium: :foam, after: 45_000.0 }
+  var lab = Lab.new(Contents { ..water(500), hazard })
+  expect lab.learn(Liquid { flow: 10 }, 50_000, 50_000) fails EnvelopeError.curves_disagree(50_000)
+}
+
+test "two ticks are too few to see a liquid come to rest" {
+  var lab = Lab.new(water(500))
+  liquid = Liquid { flow: 500, settle_ticks: 2 }
+  expect lab.learn(liquid, 50_000, 50_000) fails EnvelopeError.never_settles
+}
+
 test "air from the very start is caught before any draw" {
   var lab = Lab.new(Contents { ..water(500), hazard: Hazard { medium: :air, after: 0.0 } })
   expect lab.learn(Liquid {}, 1_000, 10_000) fails Fault {

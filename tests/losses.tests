@@ -1,7 +1,7 @@
 // How much a transfer that passes can have lost, whatever settings it was learned with.
 
 import pipette {
-  Curve, Deck, Driver, Envelope, EnvelopeError, Fault, Liquid, Nanoliters, Shape, Tube,
+  Cause, Curve, Deck, Driver, Envelope, EnvelopeError, Fault, Liquid, Nanoliters, Shape, Tube,
 }
 import random { Rng }
 import pipette/hardware { Head }
@@ -93,6 +93,27 @@ test "air isn't missed under the weight of a full milliliter" {
 
 test "air isn't missed with a wide tolerance" {
   expect Method { liquid: Liquid { tolerance: 80 } }.is_refused_or_fails(100_000, :air, 20_000)
+}
+
+test "trouble in a slow draw is named, and stops the plunger within half a microliter" {
+  method = Method { liquid: Liquid { flow: 10 }, smallest: 100_000, largest: 100_000 }
+  (medium, cause) = each((Medium.foam, Cause.foam), (:air, :air))
+  var lab = method.lab(method.spoiled(medium, 80_000))
+  _ = lab.transfer(100_000, envelope: method.learn()) catch Fault(fault) {
+    // The liquid is 0.8 microliters behind the plunger by then.
+    expect fault.cause == cause and fault.drawn < 81_300
+    return
+  }
+
+  panic("the transfer passed")
+}
+
+test "a slow draw passes though it nearly empties a cone, which takes the tip deeper" {
+  method = Method { liquid: Liquid { flow: 10 }, smallest: 199_000 }
+  envelope = method.learn()
+  for microliters in [208, 210, 215, 230] {
+    expect method.deliver(envelope, 199_000, water(microliters)) is not none
+  }
 }
 
 test "samples that are a little thinner or thicker than the serum that was learned pass" {
