@@ -1,6 +1,7 @@
 // What a good draw of one liquid looks like, learned from recordings at several volumes.
 
 import ./bubble { Signs, Watch }
+import ./loss { Sensitivity, check_limit }
 import ./monitor { Band, is_rejected, margin }
 import ./units { Nanoliters, Percent, Suction }
 
@@ -32,6 +33,31 @@ pub type EnvelopeError =
   | curves_disagree(Nanoliters)
   | too_faint(Nanoliters)
   | never_settles
+  | flow_too_slow
+  | flow_too_fast(Nanoliters)
+  | tolerance_too_wide(Nanoliters)
+  | volumes_too_far_apart(Nanoliters)
+
+pub EnvelopeError is Shown {
+  fn text(self) -> Text {
+    match self {
+      :too_few_curves => "each volume needs {curves_per_volume} curves"
+      :wrong_length(volume) => "a curve of {volume} nL doesn't fit this flow and settle_ticks"
+      :curves_disagree(volume) => "a draw of {volume} nL met trouble, or differed from the others"
+      :too_faint(volume) =>
+        "{volume} nL can't be told from air: raise the flow or the volume, or lower the tolerance"
+      :never_settles =>
+        "the suction didn't fall and level off: raise settle_ticks, or the flow if it's slow"
+      :flow_too_slow => "the liquid resists too little for air or foam to show: raise the flow"
+      :flow_too_fast(volume) =>
+        "late trouble could hide in {volume} nL: lower the flow, or else the tolerance"
+      :tolerance_too_wide(volume) =>
+        "a late clot could hide in {volume} nL: lower the tolerance, or learn only larger volumes"
+      :volumes_too_far_apart(volume) =>
+        "late trouble could hide between {volume} nL and the next volume: record volumes in between"
+    }
+  }
+}
 
 // With three curves of a volume, the median ignores one bad draw, which then stands out.
 pub const curves_per_volume = 3
@@ -50,13 +76,13 @@ pub type Envelope { pub readonly liquid: Liquid, rungs: List<Rung> }
   }
 
 // Learns an envelope for every volume from the curves' smallest to their largest. It's tighter
-// where their volumes are close together.
+// where their volumes are close together. It fails if a draw could lose too much unnoticed.
 pub fn Envelope.new(liquid: Liquid, curves: [Curve]) -> Envelope fails EnvelopeError {
   sorted = curves.sorted_by(curve => curve.volume)
   largest = sorted.last() else fail :too_few_curves
   if liquid.settle_ticks < least_settle_ticks { fail :never_settles }
 
-  var rungs = List<Rung>()
+  var rungs = List<Rung>(), sensitivities = List<Sensitivity>()
   for repeats in sorted.chunks_by(curve => curve.volume) {
     volume = repeats[0].volume
     typical = median_curve(liquid, volume, repeats)
@@ -73,9 +99,14 @@ pub fn Envelope.new(liquid: Liquid, curves: [Curve]) -> Envelope fails EnvelopeE
     signs = Signs.new(typical[..stop], typical[stop..], bands, liquid.tolerance)
     watch = Watch.new(signs, stop, bands[bands.size - 1].low)
     if repeats.any(curve => watch.finds_any(curve.suction)) { fail :curves_disagree(volume) }
+
+    sensitivities.push(
+      Sensitivity.new(liquid, volume, typical[..stop], typical[stop..], bands[stop..], signs)
+    )
     rungs.push(Rung { volume, stroke: bands[..stop], settling: bands[stop..], signs })
   }
 
+  check_limit(liquid, sensitivities)
   Envelope { liquid, rungs }
 }
 

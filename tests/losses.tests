@@ -43,9 +43,13 @@ fn Method.deliver(
 ) -> F64? {
   var lab = @lab(sample, seed)
   moved = lab.transfer(volume, envelope: envelope) catch fault {
-    expect fault.dispensed == 0
     expect lab.volume_in(1) == 0.0
-    return none
+    if fault.dispensed == 0 { return none }
+
+    // A clot that's too late to fail the draw still blocks the dispense. What the draw got is then
+    // in the waste, and is held to the same limit.
+    expect fault.cause == :blocked_tip and sample.hazard?.medium == :clot
+    return lab.bench.wasted
   }
 
   expect moved == volume
@@ -133,6 +137,55 @@ fn Method.learn_from_kept_curves(self, seed: Int = 0) -> Envelope {
   }
 
   Envelope.new(@liquid, curves)
+}
+
+fn Method.refusal(self) -> Text? {
+  _ = @learn() catch EnvelopeError(error) { return "{error}" }
+  none
+}
+
+test "a refusal names the setting to change, and changing it works" {
+  (refused, advice, accepted) = each(
+    (Liquid { flow: 2 }, "or the flow if it's slow", Liquid {}),
+    (Liquid { flow: 5 }, "raise the flow", Liquid { flow: 10 }),
+    (Liquid { tolerance: 80 }, "lower the tolerance", Liquid { tolerance: 40 }),
+    (Liquid { tolerance: 100 }, "lower the tolerance", Liquid {}),
+  )
+  expect Method { liquid: refused, largest: 40_000 }.refusal() is some(message)
+    and message.contains(advice)
+  expect Method { liquid: accepted, largest: 40_000 }.refusal() is none
+}
+
+test "a liquid that would come to rest within a tick or two has to be drawn slower" {
+  method = Method { liquid: Liquid { flow: 2_000 }, viscosity: 0.05, smallest: 100_000 }
+  expect method.learn() fails EnvelopeError.flow_too_fast(100_000)
+  expect Method { ..method, liquid: Liquid { flow: 400 } }.learn() succeeds
+}
+
+test "kept curves are held to the limit too" {
+  expect Method {}.learn_from_kept_curves() fails EnvelopeError.volumes_too_far_apart(10_000)
+  expect Method { smallest: 80_000 }.learn_from_kept_curves() succeeds
+
+  slow = Method { liquid: Liquid { flow: 5 }, smallest: 20_000, largest: 20_000 }
+  expect slow.learn_from_kept_curves() fails EnvelopeError.flow_too_slow
+}
+
+test "water is learned at the defaults up to a milliliter, and keeps its tighter limit" {
+  method = Method { smallest: 1_000, largest: 1_000_000 }
+  envelope = method.learn()
+  for volume in [1_000, 130_000, 510_000, 999_999] {
+    healthy = method.deliver(envelope, volume, water(2_000)) else panic("a healthy draw failed")
+    after = (healthy - F64(250 + volume / 400)).to_int() else panic("it's a volume")
+    for medium in [Medium.clot, :foam, :air] {
+      expect method.deliver(envelope, volume, method.spoiled(medium, after - 60)) is none
+    }
+  }
+}
+
+test "slow water is learned whatever the noise" (seed: Int) {
+  expect Method { liquid: Liquid { flow: 10 }, smallest: 1_000, largest: 30_000 }.learn(
+    seed
+  ) succeeds
 }
 
 // Each order of magnitude is as likely as the next.

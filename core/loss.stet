@@ -1,0 +1,135 @@
+// Works out how much a clot, foam or air could take from a draw that still passes, so that learning
+// can refuse the settings where that's too much. Each estimate errs on the high side.
+
+import ./bubble { Signs, air_over_rest, noise }
+import ./envelope { EnvelopeError, Liquid }
+import ./monitor { Band, Edge, margin }
+import ./units { Nanoliters, Percent, Suction }
+
+// The most nanoliters that a transfer may lose unnoticed.
+fn limit(volume: Nanoliters) -> F64 { 250.0 + F64(volume) / 100.0 }
+
+// How well the pressure shows a loss, at one learned volume.
+pub type Sensitivity {
+  volume: Nanoliters,
+
+  // The nanoliters that are drawn before a bubble is sure to show.
+  blind_start: F64,
+
+  // The nanoliters that are still to come for each pascal of drag.
+  compliance: F64,
+
+  // The drag when the plunger stops, and how fast that dies away.
+  drag: F64,
+  decay: Percent,
+
+  // The suction at rest, and the least and the most that a draw can end with.
+  rest: Suction,
+  least_rest: Edge,
+  most_rest: Edge,
+}
+
+// Measures it from the two parts of a good curve, and the bands of the second.
+pub fn Sensitivity.new(
+  liquid: Liquid,
+  volume: Nanoliters,
+  stroke: [Suction],
+  settling: [Suction],
+  bands: [Band],
+  signs: Signs,
+) -> Sensitivity {
+  require settling.size >= 3, bands.size == settling.size
+
+  flow = F64(liquid.flow)
+  rest = settling[settling.size - 1]
+  drag = max(stroke.last() else rest, settling[0]) - rest
+  last_blind = signs.air_levels.find_last_where(level => level is none) else -1
+
+  Sensitivity {
+    volume,
+    blind_start: F64(last_blind + 1) * flow,
+    compliance: min(
+      compliance_by_rise(flow, volume, stroke + settling),
+      compliance_by_fall(flow, drag, settling),
+    ),
+    drag: F64(drag),
+    decay: signs.decay,
+    rest,
+    least_rest: bands[bands.size - 1].low,
+
+    // It takes three samples to fail a draw.
+    most_rest: bands.last_items(3).map(band => band.high).max() else panic("there are three"),
+  }
+}
+
+// Suction comes only from stretching the air in the tip, by no more than the plunger has moved.
+// This is close when little liquid has come in yet, as in a short stroke.
+fn compliance_by_rise(flow: F64, volume: Nanoliters, curve: [Suction]) -> F64 {
+  var least = F64.infinity()
+  for tick, suction in curve {
+    moved = min(F64(tick + 1) * flow, F64(volume))
+    if suction > noise { least = min(least, moved / F64(suction - noise)) }
+  }
+
+  least
+}
+
+// After the stop, the suction falls as liquid comes in. That's no faster than the plunger moved,
+// and it slows along with the drag. This is close when the stroke was long enough to be steady.
+fn compliance_by_fall(flow: F64, full_drag: Int, settling: [Suction]) -> F64 {
+  [first, .., rest] = settling else return F64.infinity()
+  if full_drag <= 0 { return F64.infinity() }
+
+  var arrived = 0.0
+  for suction in settling[1..] {
+    arrived += flow * F64(suction - rest + noise / 2) / F64(full_drag)
+
+    // Later samples would add more noise than anything else.
+    if 4 * (suction - rest) < first - rest - 4 * noise {
+      return arrived / F64(first - suction - noise)
+    }
+  }
+
+  F64.infinity()
+}
+
+// A clot holds back what the stretched air would still have drawn in.
+fn late_clot(smaller: Sensitivity, larger: Sensitivity) -> F64 {
+  highest = max(smaller.most_rest, larger.most_rest) + noise
+  healthy = min(smaller.rest, larger.rest) - margin
+  larger.compliance * F64(highest - healthy)
+}
+
+// As the drag dies away, air takes less of it, until that's no more than liquid loses in a tick.
+fn late_bubble(liquid: Liquid, smaller: Sensitivity, larger: Sensitivity) -> F64 {
+  spread = F64(max(smaller.rest, larger.rest) - min(smaller.least_rest, larger.least_rest))
+  hidden = (spread + F64(air_over_rest + margin)) / (1.0 - share(larger.decay)) - spread
+  loss = larger.compliance * min(hidden, larger.drag * (1.0 + share(liquid.tolerance)))
+
+  // If it's hidden from the very stop, the stroke's last, partial step can be lost too.
+  is_all_hidden = hidden >= larger.drag * (1.0 - share(liquid.tolerance))
+  if is_all_hidden { loss + F64(liquid.flow) } else { loss }
+}
+
+fn share(percent: Percent) -> F64 { F64(percent) / 100.0 }
+
+// Fails unless every volume from the first to the last is within its limit. It names the largest
+// volume that isn't, so that a range which starts above that one will do.
+pub fn check_limit(liquid: Liquid, ascending: [Sensitivity]) fails EnvelopeError {
+  for index, larger in reverse ascending {
+    smaller = ascending[max(index - 1, 0)]
+    allowed = limit(smaller.volume)
+    if F64(larger.volume) <= allowed { continue }
+    if larger.blind_start > allowed { fail :flow_too_slow }
+
+    clot = late_clot(smaller, larger)
+    if clot <= allowed and late_bubble(liquid, smaller, larger) <= allowed { continue }
+
+    // `learn` never leaves a gap wider than this, so it only comes from kept curves.
+    if larger.volume / 2 > smaller.volume { fail :volumes_too_far_apart(smaller.volume) }
+
+    from_tolerance = larger.compliance * F64(larger.rest) * share(liquid.tolerance)
+    if allowed < clot <= allowed + from_tolerance { fail :tolerance_too_wide(smaller.volume) }
+    fail :flow_too_fast(smaller.volume)
+  }
+}
