@@ -120,6 +120,18 @@ test "a slow draw passes though it nearly empties a cone, which takes the tip de
   }
 }
 
+test "a healthy draw passes, whatever the size of its last step" {
+  method = Method {
+    liquid: Liquid { flow: 619, settle_ticks: 23, tolerance: 1 },
+    viscosity: 0.24,
+    smallest: 15_752,
+    largest: 21_260,
+  }
+
+  volume = each(19_104, 19_188, 19_189)
+  expect method.deliver(method.learn(), volume, method.filling(2_000)) is not none
+}
+
 test "samples that are a little thinner or thicker than the serum that was learned pass" {
   (tolerance, viscosity) = each((15, 1.4), (15, 1.6), (15, 1.8), (30, 1.3), (30, 2.0))
   method = Method { liquid: Liquid { settle_ticks: 300, tolerance }, viscosity: 1.6 }
