@@ -145,6 +145,9 @@ pub type Profile {
   smaller: [Band],
   larger: [Band],
   signs: read Signs,
+
+  // If its last step isn't the size of theirs, it can settle a tick sooner or later.
+  slip: Size,
 }
   claim @stroke.size == @volume / @liquid.flow and @stroke.size <= @signs.air_levels.size
   claim @smaller.size == @liquid.settle_ticks and @larger.size == @liquid.settle_ticks
@@ -153,15 +156,17 @@ pub type Profile {
 pub fn profile_of(envelope: Envelope, volume: Nanoliters) -> Profile? {
   claim if result is some(found) { found.volume == volume }
 
+  flow = envelope.liquid.flow
   below = try envelope.rungs.last_where(rung => rung.volume <= volume)
   above = try envelope.rungs.first_where(rung => rung.volume >= volume)
   Profile {
     volume,
     liquid: envelope.liquid,
-    stroke: above.stroke[..volume / envelope.liquid.flow],
+    stroke: above.stroke[..volume / flow],
     smaller: below.settling,
     larger: above.settling,
     signs: above.signs,
+    slip: if below.volume % flow == volume % flow == above.volume % flow { 0 } else { 1 },
   }
 }
 
@@ -174,6 +179,10 @@ pub fn Profile.band_at(self, tick: Size) -> Band {
   claim never allocates
 
   if tick < @stroke.size { return @stroke[tick] }
-  (smaller, larger) = (@smaller[tick - @stroke.size], @larger[tick - @stroke.size])
-  Band { low: min(smaller.low, larger.low), high: max(smaller.high, larger.high) }
+  earlier = max(tick - @stroke.size - @slip, 0)
+  later = min(tick - @stroke.size + @slip, @liquid.settle_ticks - 1)
+  Band {
+    low: min(@smaller[later].low, @larger[later].low),
+    high: max(@smaller[earlier].high, @larger[earlier].high),
+  }
 }

@@ -20,8 +20,12 @@ test "a learned volume's bands lie around its median curve" {
 
 test "a volume between two that were learned settles between them, whatever their order" {
   envelope = Envelope.new(liquid, [large, small, large, small, small, large])
-  expect bands_of(envelope, 350)
+  expect bands_of(envelope, 300)
     == [(75, 125), (165, 235), (255, 345), (75, 235), (21, 125), (3, 81), (3, 81), (3, 81)]
+
+  // Half a step more could put it a tick out from them.
+  expect bands_of(envelope, 350)
+    == [(75, 125), (165, 235), (255, 345), (21, 235), (3, 235), (3, 125), (3, 81), (3, 81)]
   expect bands_of(envelope, each(0, 199, 401)) is none
 }
 

@@ -57,8 +57,8 @@ pub fn Sensitivity.new(
     rest,
     least_rest: bands[bands.size - 1].low,
 
-    // It takes three samples to fail a draw.
-    most_rest: bands.last_items(3).map(band => band.high).max() else panic("there are three"),
+    // It takes three samples to fail a draw, and their bands may have slipped by a tick.
+    most_rest: bands.last_items(4).map(band => band.high).max() else panic("there are three"),
   }
 }
 
