@@ -59,12 +59,13 @@ fn least_drag(stroke: [Suction], settling: [Suction], tick: Size) -> Int {
 
   // Drag builds up after the start in just the way that it dies away after the stop.
   last = settling.size - 1
-  mirrored = stroke[stroke.size - 1] - settling[min(tick, last)]
+  peak = stroke[stroke.size - 1]
+  mirrored = peak - settling[min(tick, last)]
 
   // A short stroke ends before it has its full drag, and then the fall has to be scaled up.
   fall = settling[0] - settling[min(tick + 1, last)] - noise
   whole_fall = settling[0] - settling[min(stroke.size, last)] + noise
-  scaled = Suction.of(fall.mul_div(settling[0] - settling[last], whole_fall, :floor) else 0) else 0
+  scaled = Suction.of(fall.mul_div(peak - settling[last], whole_fall, :floor) else 0) else 0
 
   // The weight never gets beyond what it is at rest.
   max(max(mirrored, scaled), stroke[tick] - settling[last])

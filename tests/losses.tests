@@ -99,6 +99,21 @@ test "air isn't missed with a wide tolerance" {
   expect Method { liquid: Liquid { tolerance: 80 } }.is_refused_or_fails(100_000, :air, 20_000)
 }
 
+test "foam isn't missed in a stroke of two steps and a part" {
+  method = Method {
+    liquid: Liquid { flow: 293, settle_ticks: 143, tolerance: 13 },
+    viscosity: 0.51,
+    smallest: 124,
+    largest: 836,
+  }
+
+  envelope = method.learn_from_kept_curves()
+
+  // The level sets the tick at which the draw starts, and so where the first bubble falls.
+  sample = Contents { ..method.spoiled(:foam, 1), nanoliters: 3_233.0 }
+  expect method.deliver(envelope, 698, sample, each(0..20)) is none
+}
+
 test "trouble in a slow draw is named, and stops the plunger within half a microliter" {
   method = Method { liquid: Liquid { flow: 10 }, smallest: 100_000, largest: 100_000 }
   (medium, cause) = each((Medium.foam, Cause.foam), (:air, :air))
