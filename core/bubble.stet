@@ -18,6 +18,9 @@ pub const air_over_rest = 22
 // to 4 mm deeper as it empties a cone.
 const depth_allowance = 40
 
+// A stroke of up to this many ticks is over before the suction stops climbing fast.
+const short_stroke_ticks = 5
+
 // What a bubble looks like in a draw of one liquid.
 pub type Signs {
   // For each tick of the stroke, the suction under which there's no drag. It's none where a healthy
@@ -104,8 +107,10 @@ pub fn Watch.observe(edit self, tick: Size, suction: Suction) -> Suction? {
     is_low = air_level is some(level) and dip < level
     (is_low or before - dip > @signs.rebound + noise) and climb <= @signs.rebound
   } else {
-    healthy_fall = max(before - @least_rest, 0) * @signs.decay / 100
-    before - dip > healthy_fall + margin and climb <= noise
+    // After a very short stroke, the suction was still climbing through those three.
+    top = if tick - 2 <= short_stroke_ticks { min(third, before + @signs.rebound) } else { before }
+    healthy_fall = max(top - @least_rest, 0) * @signs.decay / 100
+    top - dip > healthy_fall + margin and climb <= noise
   }
 
   if is_bubble { dip } else { none }

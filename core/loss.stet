@@ -23,8 +23,11 @@ pub type Sensitivity {
   drag: F64,
   decay: Percent,
 
-  // The suction at rest, and the least and the most that a draw can end with.
+  // The suction at the end, and how much of that is drag which a thinner sample has lost by then.
   rest: Suction,
+  unsettled: F64,
+
+  // The least and the most suction that a draw can end with.
   least_rest: Edge,
   most_rest: Edge,
 }
@@ -55,6 +58,9 @@ pub fn Sensitivity.new(
     drag: F64(drag),
     decay: signs.decay,
     rest,
+
+    // The second half of settling has at most an eighth of the first's fall, and so on after it.
+    unsettled: F64(max(settling[settling.size / 2] - rest, 0)) / 7.0,
     least_rest: bands[bands.size - 1].low,
 
     // It takes three samples to fail a draw, and their bands may have slipped by a tick.
@@ -93,11 +99,19 @@ fn compliance_by_fall(flow: F64, full_drag: Int, settling: [Suction]) -> F64 {
   F64.infinity()
 }
 
+// All that's drawn before a bubble would show can be lost. If a draw's whole steps end by then, so
+// can its partial one.
+fn early_bubble(liquid: Liquid, smaller: Sensitivity, larger: Sensitivity) -> F64 {
+  with_partial = larger.blind_start + F64(liquid.flow)
+  if larger.blind_start == 0.0 or F64(smaller.volume) >= with_partial { return larger.blind_start }
+  min(with_partial, F64(larger.volume))
+}
+
 // A clot holds back what the stretched air would still have drawn in.
 fn late_clot(smaller: Sensitivity, larger: Sensitivity) -> F64 {
   highest = max(smaller.most_rest, larger.most_rest) + noise
   healthy = min(smaller.rest, larger.rest) - margin
-  larger.compliance * F64(highest - healthy)
+  larger.compliance * (F64(highest - healthy) + smaller.unsettled)
 }
 
 // As the drag dies away, air takes less of it, until that's no more than liquid loses in a tick.
@@ -120,7 +134,7 @@ pub fn check_limit(liquid: Liquid, ascending: [Sensitivity]) fails EnvelopeError
     smaller = ascending[max(index - 1, 0)]
     allowed = limit(smaller.volume)
     if F64(larger.volume) <= allowed { continue }
-    if larger.blind_start > allowed { fail :flow_too_slow }
+    if early_bubble(liquid, smaller, larger) > allowed { fail :flow_too_slow }
 
     clot = late_clot(smaller, larger)
     if clot <= allowed and late_bubble(liquid, smaller, larger) <= allowed { continue }

@@ -114,6 +114,24 @@ test "foam isn't missed in a stroke of two steps and a part" {
   expect method.deliver(envelope, 698, sample, each(0..20)) is none
 }
 
+test "air isn't missed in the partial step that ends a very short stroke" {
+  method = Method {
+    liquid: Liquid { flow: 103, settle_ticks: 28 },
+    viscosity: 0.27,
+    smallest: 175,
+    largest: 488,
+  }
+
+  envelope = method.learn_from_kept_curves()
+  expect method.deliver(envelope, 395, method.spoiled(:air, 71), each(0..50)) is none
+}
+
+test "a draw that's over before air could show is refused, counting its partial step" {
+  liquid = Liquid { flow: 27, settle_ticks: 25 }
+  method = Method { liquid, viscosity: 0.19, smallest: 265, largest: 265 }
+  expect method.learn(each(0..50)) fails EnvelopeError(_)
+}
+
 test "trouble in a slow draw is named, and stops the plunger within half a microliter" {
   method = Method { liquid: Liquid { flow: 10 }, smallest: 100_000, largest: 100_000 }
   (medium, cause) = each((Medium.foam, Cause.foam), (:air, :air))
