@@ -153,6 +153,14 @@ test "a slow draw passes though it nearly empties a cone, which takes the tip de
   }
 }
 
+test "a draw that nearly empties a cone passes even with no tolerance" {
+  method = Method { liquid: Liquid { tolerance: 0 }, smallest: 500_000, largest: 500_000 }
+  envelope = method.learn()
+  for microliters in 515..520 {
+    expect method.deliver(envelope, 500_000, water(microliters)) is not none
+  }
+}
+
 test "a healthy draw passes, whatever the size of its last step" {
   method = Method {
     liquid: Liquid { flow: 619, settle_ticks: 23, tolerance: 1 },
