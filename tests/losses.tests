@@ -314,3 +314,20 @@ test "whatever was learned, a healthy draw of that liquid passes" (seed: Int) {
   volume = scatter(edit rng, method.smallest, method.largest)
   expect method.deliver(envelope, volume, method.filling(2_000), seed) is not none
 }
+
+test "however tight the tolerance, a healthy draw passes with little to spare" (seed: Int) {
+  set_time_limit(120s)
+  var rng = random.new(seed)
+  volume = rng.between(10_000, 1_000_000)
+  liquid = Liquid { flow: scatter(edit rng, 200, 1_000), tolerance: scatter(edit rng, 1, 16) - 1 }
+  method = Method { liquid, smallest: volume, largest: volume }
+  envelope = method.learn(seed)
+  for _ in 0..4 {
+    sample = Contents { nanoliters: F64(volume + scatter(edit rng, 3_000, 40_000)) }
+    var lab = method.lab(sample, seed)
+    _ = lab.transfer(volume, envelope: envelope) catch fault {
+      expect fault.cause == :not_enough_liquid and fault.drawn == 0
+      continue
+    }
+  }
+}
