@@ -16,7 +16,7 @@ pub const air_over_rest = 22
 
 // A healthy draw can have this many pascals less suction than was learned, since the tip gets up
 // to 4 mm deeper as it empties a cone.
-const depth_allowance = 40
+pub const depth_allowance = 40
 
 // A stroke of up to this many ticks is over before the suction stops climbing fast.
 const short_stroke_ticks = 5

@@ -1,6 +1,6 @@
 // What a good draw of one liquid looks like, learned from recordings at several volumes.
 
-import ./bubble { Signs, Watch }
+import ./bubble { Signs, Watch, depth_allowance }
 import ./loss { Sensitivity, check_limit }
 import ./monitor { Band, is_rejected, margin }
 import ./units { Nanoliters, Percent, Suction }
@@ -124,8 +124,12 @@ fn median_curve(liquid: Liquid, volume: Nanoliters, repeats: [Curve]) -> List<Su
 }
 
 fn band_around(suction: Suction, tolerance: Percent) -> Band {
-  slack = suction.abs() * tolerance / 100 + margin
-  Band { low: suction - slack, high: suction + slack }
+  slack = suction.abs() * tolerance / 100
+
+  // However tight the tolerance, there's room for the tip to get deeper as it empties a cone. That
+  // takes a large draw, and came to less than a twentieth of its suction in the simulator.
+  deeper = min(suction.abs() / 20, depth_allowance)
+  Band { low: suction - max(slack, deeper) - margin, high: suction + slack + margin }
 }
 
 // After the plunger stops, the suction has to fall and then level off. Otherwise liquid is still
