@@ -1,15 +1,11 @@
 # Notes
 
 ## Open questions
-- Does a tip's capacity include the air that's drawn ahead of the liquid? We assume so, since the
-  tip then can't overfill even if liquid takes that air's place. The largest transfer is the
-  capacity less the air gap.
-- May liquid from a failed draw go back to its source? We assume not, and send it to the waste.
-- Is a volume what the plunger displaced, or what a balance would weigh? We record the first. The
-  air in the tip stretches, so a little less liquid moves, and nothing corrects for that.
-- Will it drive real hardware? We assume a simulated head, as the spec says. `Head`'s operations
-  have no timeouts, so a provider can't wait on a timer or a socket, and the sensors' thresholds
-  are constants that suit the simulator.
+- May learning trust its liquid? We assume so. It refuses most trouble in its draws, but the same
+  late clot in all three draws of a volume can be learned as normal, and so can foam that falls the
+  same way in draws of a microliter or less. The limit on the loss is then not assured.
+- Should learning refuse a very thick liquid at over about 1.3 mL/s? We assume nobody draws so. The
+  suction nears a vacuum, and a healthy draw passes, but its dispense is reported as a blocked tip.
 
 ## Rules that must always hold
 1. The tip is never commanded below a tube's floor.
@@ -17,11 +13,21 @@
 3. Liquid from a failed draw is never dispensed into the destination.
 4. Recorded volumes drawn equal those dispensed, discarded and still held, in whole nanoliters.
 5. Nothing is drawn until both sensors have confirmed the surface.
-6. A clot, foam or sucked air stops the plunger mid-stroke, and is never reported as a volume,
-   unless it comes so late that the loss is too small for the pressure to show.
+6. A clot, foam or sucked air stops the plunger mid-stroke. A transfer that reports its volume has
+   lost at most 250 nL plus 1% of it to them, whatever settings it was learned with. For water at
+   the defaults, it's 250 nL plus 0.25%.
 7. The tip never moves sideways while it's inside a tube.
+8. A healthy draw of the learned liquid passes.
 
 ## Other rules
+- A tip's capacity includes the air gap, so the largest transfer is the capacity less that gap.
+- Liquid from a failed draw goes to the waste, and never back to its source.
+- A recorded volume is what the plunger displaced. The air in the tip stretches, so a little less
+  liquid moves, and nothing corrects for that.
+- Only a simulated head is needed. `Head`'s operations have no timeouts, and the sensors'
+  thresholds are constants that suit the simulator.
+- These are always learned: water at 10 µL/s up to 199 µL, water at the defaults up to 1 mL, and
+  serum of viscosity 1.6 at 50 µL/s, with 300 ms of settling and a tolerance of 15% or 30%.
 - Every transfer and every recorded draw takes a new tip.
 - A request for an unknown site, or for a volume that's over capacity or outside the envelope's
   range, is refused before anything moves. It's never split, and a fault is never retried.
@@ -33,11 +39,16 @@
 - Too much suction is a clot. Too little is foam if it swings both ways, and otherwise air. So a
   liquid that's thicker than its envelope's reads as a clot, and a thinner one as air. A probe that
   goes dry during a draw is also air.
+- A sudden loss of the liquid's drag is air or foam, even inside the tolerance. So a sample that's
+  thin enough to look like air fails, however wide the tolerance is.
+- However tight the tolerance, the suction may be 5% low, up to 40 Pa, since the tip
+  gets deeper as it empties a cone.
 - Liquid is dispensed at the destination's surface, which the probe alone finds, so contents that
   don't conduct count as none. If it would come within about 0.2 mm of the rim, it's discarded.
-- A fault while dispensing reports the plunger's travel as dispensed, and less may have arrived.
+- A fault while dispensing reports the plunger's travel as dispensed, and less may have arrived. A
+  clot that comes too late to fail the draw shows up this way, as a blocked tip.
 - A move that stalls isn't recorded. If a stall keeps a tip from the waste, its liquid stays held
   until the next job discards it.
-- Learning needs three draws of each volume, and discards them all. It fails if they disagree,
-  can't be told from air, or haven't come to rest. An envelope only suits the kind of tip that it
-  was learned with.
+- Learning needs three draws of each volume, and discards them all. It fails if they disagree or
+  show a bubble, as well as for the settings that README.md lists. An envelope only suits the kind
+  of tip that it was learned with.
