@@ -87,6 +87,14 @@ pub fn Driver.transfer(edit self, request: Request, learned: Envelope) -> Int fa
 
   claim before Plunger.draw_to(_, _) { find_surface returned _ and is_over(:tube(request.source)) }
 
+  // The draw is judged by what was learned for this volume, and by a zero from the open air.
+  claim before stroke.draw(_, source, profile) {
+    identical(profile_of(learned, request.volume), some(profile))
+      and last Zero.measure returned source.zero
+  }
+
+  claim before Zero.measure() { is_clear_of_rims(old @deck) }
+
   // The answer agrees with the ledger.
   spec was = (old self).ledger()
   claim if succeeds {

@@ -158,7 +158,19 @@ pub type Profile {
 
 // Returns none for a volume outside the range that was learned.
 pub fn profile_of(envelope: Envelope, volume: Nanoliters) -> Profile? {
-  claim if result is some(found) { found.volume == volume }
+  claim if result is some(found) { found.volume == volume and found.liquid == envelope.liquid }
+  claim (result is none)
+    == (envelope.rungs.all(rung => rung.volume > volume)
+      or envelope.rungs.all(rung => rung.volume < volume))
+
+  // Each tick of the stroke gets the band that was learned for that same tick.
+  claim if result is some(found) {
+    any rung in envelope.rungs {
+      rung.volume >= volume and every tick in 0..volume / envelope.liquid.flow {
+        found.band_at(tick) == rung.stroke[tick]
+      }
+    }
+  }
 
   flow = envelope.liquid.flow
   below = try envelope.rungs.last_where(rung => rung.volume <= volume)

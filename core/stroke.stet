@@ -31,6 +31,12 @@ pub fn aspirate(
   claim plunger.ledger.dispensed == old plunger.ledger.dispensed
   claim plunger.ledger.discarded == old plunger.ledger.discarded
 
+  // The plunger takes one step for each reading, which is what keeps it in time with the bands.
+  claim before Head.move_plunger(position) {
+    steps = Head.sample.calls.size + 1
+    position == old plunger.air_gap + min(steps * liquid.flow, volume)
+  }
+
   shape = source.tube.shape
   available = shape.volume_at(source.surface - source.tube.floor)
   if available - volume < shape.volume_at(floor_clearance + least_immersion) {
@@ -75,6 +81,19 @@ pub fn draw(edit plunger: Plunger, source: Source, profile: Profile) fails Cause
 
   claim before Head.move_plunger(_) { Monitor.observe never returned some(_) }
 
+  // Each tick takes one reading. The monitor gets it with that tick's band, and the watch gets it
+  // with that tick's number.
+  claim before Monitor.observe(_, suction, band) {
+    tick = Monitor.observe.calls.size
+    is_reading_of(tick, source.zero, suction)
+      and tick < profile.liquid.ticks_to_move(profile.volume)
+      and band == profile.band_at(tick)
+  }
+
+  claim before Watch.observe(_, tick, suction) {
+    tick == Watch.observe.calls.size and is_reading_of(tick, source.zero, suction)
+  }
+
   var monitor = Monitor.new(), bubbles = profile.watch()
   aspirate(edit plunger, source, profile.liquid, profile.volume, (tick, suction) => {
     if monitor.observe(suction, profile.band_at(tick)) is some(found) { fail cause_of(found) }
@@ -82,6 +101,13 @@ pub fn draw(edit plunger: Plunger, source: Source, profile: Profile) fails Cause
   })
 
   if monitor.finish() is some(found) { fail cause_of(found) }
+}
+
+// The latest reading is this tick's, and its pressure is this far below the zero.
+spec fn is_reading_of(tick: Int, zero: Zero, suction: Int) -> Bool {
+  Head.sample.calls.size == tick + 1
+    and last Head.sample returned reading
+    and suction == zero.pressure - reading.pressure
 }
 
 table cause_of(diagnosis: Diagnosis) -> Cause {
