@@ -149,7 +149,7 @@ pub fn Driver.record(edit self, source: Int, liquid: Liquid, volume: Nanoliters)
   claim before Head.move_plunger(_) { Head.drop_tip returned _ }
   claim before Head.drop_tip() { is_over(:waste) }
   claim before Head.go_to(place) {
-    place == :waste or (place == :tube(source) and has_new_tip() and stroke.aspirate never called)
+    place == :waste or (place == :tube(source) and has_new_tip() and stroke.record never called)
   }
 
   claim before Plunger.draw_to(_, _) { find_surface returned _ and is_over(:tube(source)) }
@@ -157,19 +157,17 @@ pub fn Driver.record(edit self, source: Int, liquid: Liquid, volume: Nanoliters)
   start = @ledger()
   if @refusal(source, volume) is some(cause) { fail @fault(cause, start) }
 
-  var suction = List<Suction>()
   {
     found = enter_source(@deck, edit @plunger, source)
-    stroke.aspirate(edit @plunger, found, liquid, volume, (_, sample) => suction.push(sample))
+    suction = stroke.record(edit @plunger, found, liquid, volume)
     discard(@deck, edit @plunger)
+    Curve { volume, suction }
   } catch trouble {
     match trouble {
       Cause(cause) => fail @abandon(cause, start)
       Stall(stall) => fail @abandon(:stalled(stall.motor), start)
     }
   }
-
-  Curve { volume, suction }
 }
 
 // Drops the tip and anything in it into the waste. Every job begins with this, so it's only needed

@@ -3,7 +3,7 @@
 import ../hardware { Head, Stall }
 import ./bubble { Watch }
 import ./deck { Tube, floor_clearance }
-import ./envelope { Liquid, Profile }
+import ./envelope { Flow, Liquid, Profile }
 import ./fault { Cause }
 import ./monitor { Diagnosis, Monitor }
 import ./plunger { Plunger }
@@ -18,51 +18,75 @@ const least_immersion = 500
 // The tube that the tip is in, the height of its surface, and the sensors' zero above it.
 pub data Source { tube: read Tube, surface: Size, zero: Zero }
 
-// Draws a volume, and shows `watch` the suction at each tick. It stops at once if that fails.
-pub fn aspirate(
-  edit plunger: Plunger,
-  source: Source,
-  liquid: Liquid,
-  volume: Nanoliters,
-  watch: fn(Size, Suction) fails Cause,
-) fails Cause | Stall {
-  require plunger.ledger.held == 0, volume <= plunger.room()
-  claim if succeeds { plunger.ledger.held == volume }
-  claim plunger.ledger.dispensed == old plunger.ledger.dispensed
-  claim plunger.ledger.discarded == old plunger.ledger.discarded
+// A draw that's under way. `available` is what the source held when it began.
+type Intake { source: Source, flow: Flow, volume: Nanoliters, available: Size, dry_ticks: Dry = 0 }
 
-  // The plunger takes one step for each reading, which is what keeps it in time with the bands.
-  claim before Head.move_plunger(position) {
-    steps = Head.sample.calls.size + 1
-    position == old plunger.air_gap + min(steps * liquid.flow, volume)
-  }
+type Dry = Int where 0 <= it < debounce_ticks
 
+fn Intake.begin(source: Source, flow: Flow, volume: Nanoliters) -> Intake fails Cause {
   shape = source.tube.shape
   available = shape.volume_at(source.surface - source.tube.floor)
   if available - volume < shape.volume_at(floor_clearance + least_immersion) {
     fail Cause.not_enough_liquid
   }
 
-  var dry_ticks = 0
+  Intake { source, flow, volume, available }
+}
+
+// Takes the next step, if there's any left to draw, and returns the tick's suction.
+fn Intake.tick(edit self, edit plunger: Plunger) -> Suction fails Cause | Stall {
+  require @volume <= plunger.room()
+
+  if plunger.ledger.held < @volume {
+    held = min(plunger.ledger.held + @flow, @volume)
+    follow_level(@source.tube, @available - held, immersion)
+    plunger.draw_to(held)
+  }
+
+  reading = Head.sample()
+  @dry_ticks = if @source.zero.is_wet(reading) {
+    0
+  } else {
+    Dry.of(@dry_ticks + 1) else fail Cause.air
+  }
+
+  @source.zero.suction(reading)
+}
+
+// Draws a volume with no envelope to judge it by, and returns the suction at each tick.
+pub fn record(
+  edit plunger: Plunger,
+  source: Source,
+  liquid: Liquid,
+  volume: Nanoliters,
+) -> List<Suction> fails Cause | Stall {
+  require plunger.ledger.held == 0, volume <= plunger.room()
+  claim if succeeds { plunger.ledger.held == volume }
+  claim plunger.ledger.dispensed == old plunger.ledger.dispensed
+  claim plunger.ledger.discarded == old plunger.ledger.discarded
+  claim before Head.move_plunger(position) {
+    position == old plunger.air_gap + next_held(liquid, volume)
+  }
+
+  var intake = Intake.begin(source, liquid.flow, volume), curve = List<Suction>()
   for tick in 0..liquid.ticks_to_move(volume) {
     invariant plunger.ledger.held == min(tick * liquid.flow, volume)
 
-    if plunger.ledger.held < volume {
-      held = min(plunger.ledger.held + liquid.flow, volume)
-      follow_level(source.tube, available - held, immersion)
-      plunger.draw_to(held)
-    }
-
-    reading = Head.sample()
-    dry_ticks = if source.zero.is_wet(reading) { 0 } else { dry_ticks + 1 }
-    if dry_ticks == debounce_ticks { fail Cause.air }
-    watch(tick, source.zero.suction(reading))
+    curve.push(intake.tick(edit plunger))
   }
+
+  curve
 }
 
 // Draws the profile's volume, unless the pressure leaves the profile's bands or shows a bubble.
 pub fn draw(edit plunger: Plunger, source: Source, profile: Profile) fails Cause | Stall {
   require plunger.ledger.held == 0, profile.volume <= plunger.room()
+  claim if succeeds { plunger.ledger.held == profile.volume }
+  claim plunger.ledger.dispensed == old plunger.ledger.dispensed
+  claim plunger.ledger.discarded == old plunger.ledger.discarded
+  claim before Head.move_plunger(position) {
+    position == old plunger.air_gap + next_held(profile.liquid, profile.volume)
+  }
 
   // A draw passes only if the monitor saw every tick and found nothing.
   claim if succeeds {
@@ -94,13 +118,22 @@ pub fn draw(edit plunger: Plunger, source: Source, profile: Profile) fails Cause
     tick == Watch.observe.calls.size and is_reading_of(tick, source.zero, suction)
   }
 
+  var intake = Intake.begin(source, profile.liquid.flow, profile.volume)
   var monitor = Monitor.new(), bubbles = profile.watch()
-  aspirate(edit plunger, source, profile.liquid, profile.volume, (tick, suction) => {
+  for tick in 0..profile.liquid.ticks_to_move(profile.volume) {
+    invariant plunger.ledger.held == min(tick * profile.liquid.flow, profile.volume)
+
+    suction = intake.tick(edit plunger)
     if monitor.observe(suction, profile.band_at(tick)) is some(found) { fail cause_of(found) }
     if bubbles.observe(tick, suction) is some(dip) { monitor.report_bubble(dip) }
-  })
+  }
 
   if monitor.finish() is some(found) { fail cause_of(found) }
+}
+
+// The plunger takes one step for each reading, which is what keeps it in time with the bands.
+spec fn next_held(liquid: Liquid, volume: Int) -> Int {
+  min((Head.sample.calls.size + 1) * liquid.flow, volume)
 }
 
 // The latest reading is this tick's, and its pressure is this far below the zero.
