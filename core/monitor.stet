@@ -51,6 +51,16 @@ pub type Monitor { score: Score, collapse: Collapse? }
 
 pub fn Monitor.new() -> Monitor { Monitor { score: 0, collapse: none } }
 
+// The draw has failed, and the diagnosis will take at most this many more samples.
+pub spec fn Monitor.is_due_within(self, samples: Int) -> Bool {
+  @collapse is some(collapse) and swing_ticks - collapse.waited <= samples
+}
+
+// The draw has failed, or else this many samples outside their bands still count against it.
+pub spec fn Monitor.has_counted(self, strays: Int) -> Bool {
+  @collapse is not none or @score >= strays * stray_cost
+}
+
 // Takes the next sample. A diagnosis means that the draw has failed, and the plunger has to stop.
 pub fn Monitor.observe(edit self, suction: Suction, band: Band) -> Diagnosis? {
   claim never allocates

@@ -118,10 +118,40 @@ pub fn draw(edit plunger: Plunger, source: Source, profile: Profile) fails Cause
     tick == Watch.observe.calls.size and is_reading_of(tick, source.zero, suction)
   }
 
+  // The plunger takes at most 12 more steps once the watch has found a bubble.
+  claim before Head.move_plunger(_) {
+    every Watch.observe(_, tick, _) returned dip {
+      dip is none or Head.sample.calls.size <= tick + 12
+    }
+  }
+
+  // The same goes for the third reading in a row that's outside its band, and the draw then fails.
+  claim before Head.move_plunger(_) {
+    every tick in 2..Head.sample.calls.size - 12 { not is_third_stray(source.zero, profile, tick) }
+  }
+
+  claim if succeeds {
+    every tick in 2..Head.sample.calls.size { not is_third_stray(source.zero, profile, tick) }
+  }
+
   var intake = Intake.begin(source, profile.liquid.flow, profile.volume)
   var monitor = Monitor.new(), bubbles = profile.watch()
   for tick in 0..profile.liquid.ticks_to_move(profile.volume) {
     invariant plunger.ledger.held == min(tick * profile.liquid.flow, profile.volume)
+    invariant Head.sample.calls.size == tick
+    invariant every Watch.observe(_, earlier, _) returned dip {
+      dip is none or monitor.is_due_within(earlier + 13 - tick)
+    }
+
+    invariant every earlier in 2..tick {
+      if is_third_stray(source.zero, profile, earlier) {
+        monitor.is_due_within(earlier + 13 - tick)
+      }
+    }
+
+    invariant if strays(source.zero, profile, tick - 1) {
+      monitor.has_counted(if strays(source.zero, profile, tick - 2) { 2 } else { 1 })
+    }
 
     suction = intake.tick(edit plunger)
     if monitor.observe(suction, profile.band_at(tick)) is some(found) { fail cause_of(found) }
@@ -141,6 +171,21 @@ spec fn is_reading_of(tick: Int, zero: Zero, suction: Int) -> Bool {
   Head.sample.calls.size == tick + 1
     and last Head.sample returned reading
     and suction == zero.pressure - reading.pressure
+}
+
+// The reading that was taken at this tick is outside the tick's band.
+spec fn strays(zero: Zero, profile: Profile, tick: Int) -> Bool {
+  0 <= tick < min(Head.sample.calls.size, profile.liquid.ticks_to_move(profile.volume))
+    and Head.sample.calls[tick].result is some(reading)
+    and not (profile.band_at(tick).low
+      <= zero.pressure - reading.pressure
+      <= profile.band_at(tick).high)
+}
+
+spec fn is_third_stray(zero: Zero, profile: Profile, tick: Int) -> Bool {
+  strays(zero, profile, tick - 2)
+    and strays(zero, profile, tick - 1)
+    and strays(zero, profile, tick)
 }
 
 table cause_of(diagnosis: Diagnosis) -> Cause {
