@@ -134,11 +134,19 @@ pub fn draw(edit plunger: Plunger, source: Source, profile: Profile) fails Cause
     every tick in 2..Head.sample.calls.size { not is_third_stray(source.zero, profile, tick) }
   }
 
+  // Once it has begun, only a stall or something that the sensors showed can fail it.
+  claim if fails Cause(_) {
+    Head.sample never called
+      or has_shown_trouble(source.zero, profile)
+      or (last Head.sample returned reading and not source.zero.is_wet(reading))
+  }
+
   var intake = Intake.begin(source, profile.liquid.flow, profile.volume)
   var monitor = Monitor.new(), bubbles = profile.watch()
   for tick in 0..profile.liquid.ticks_to_move(profile.volume) {
     invariant plunger.ledger.held == min(tick * profile.liquid.flow, profile.volume)
     invariant Head.sample.calls.size == tick
+    invariant monitor.finish() is none or has_shown_trouble(source.zero, profile)
     invariant every Watch.observe(_, earlier, _) returned dip {
       dip is none or monitor.is_due_within(earlier + 13 - tick)
     }
@@ -186,6 +194,11 @@ spec fn is_third_stray(zero: Zero, profile: Profile, tick: Int) -> Bool {
   strays(zero, profile, tick - 2)
     and strays(zero, profile, tick - 1)
     and strays(zero, profile, tick)
+}
+
+spec fn has_shown_trouble(zero: Zero, profile: Profile) -> Bool {
+  Watch.observe returned some(_)
+    or any tick in 0..Head.sample.calls.size { strays(zero, profile, tick) }
 }
 
 table cause_of(diagnosis: Diagnosis) -> Cause {
