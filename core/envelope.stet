@@ -1,7 +1,7 @@
 // What a good draw of one liquid looks like, learned from recordings at several volumes.
 
 import ./bubble { Signs, Watch, depth_allowance }
-import ./loss { Sensitivity, check_limit }
+import ./loss { Sensitivity, check_limit, keeps_limit }
 import ./monitor { Band, is_rejected, margin }
 import ./units { Nanoliters, Percent, Suction }
 
@@ -66,13 +66,30 @@ pub const curves_per_volume = 3
 const least_settle_ticks = 3
 
 // The bands that were learned at one volume, while the plunger moved and after it had stopped.
-type Rung { volume: Nanoliters, stroke: List<Band>, settling: List<Band>, signs: Signs }
+type Rung {
+  volume: Nanoliters,
+  stroke: List<Band>,
+  settling: List<Band>,
+  signs: Signs,
+  sensitivity: Sensitivity,
+}
 
 pub type Envelope { pub readonly liquid: Liquid, rungs: List<Rung> }
   claim every rung in @rungs {
     rung.stroke.size == rung.volume / @liquid.flow
       and rung.settling.size == @liquid.settle_ticks
       and rung.signs.air_levels.size == rung.stroke.size
+  }
+
+  // However it was made, it has passed the check of the limit on the loss, for every learned volume
+  // and the gap below it, and with the bands and signs that its draws are judged by.
+  claim every index, rung in @rungs {
+    below = @rungs[max(index - 1, 0)]
+    below.volume <= rung.volume and keeps_limit(@liquid, below.sensitivity, rung.sensitivity)
+  }
+
+  claim every rung in @rungs {
+    rung.sensitivity.describes(rung.volume, rung.settling, rung.signs)
   }
 
 // Learns an envelope for every volume from the curves' smallest to their largest. It's tighter
@@ -82,8 +99,13 @@ pub fn Envelope.new(liquid: Liquid, curves: [Curve]) -> Envelope fails EnvelopeE
   largest = sorted.last() else fail :too_few_curves
   if liquid.settle_ticks < least_settle_ticks { fail :never_settles }
 
-  var rungs = List<Rung>(), sensitivities = List<Sensitivity>()
-  for repeats in sorted.chunks_by(curve => curve.volume) {
+  var rungs = List<Rung>()
+  groups = sorted.chunks_by(curve => curve.volume)
+  proof groups_ascend(sorted)
+  for index, repeats in groups {
+    invariant rungs.size == index
+      and every at, rung in rungs { rung.volume == groups[at][0].volume }
+
     volume = repeats[0].volume
     typical = median_curve(liquid, volume, repeats)
     bands = typical.map(suction => band_around(suction, liquid.tolerance))
@@ -100,14 +122,27 @@ pub fn Envelope.new(liquid: Liquid, curves: [Curve]) -> Envelope fails EnvelopeE
     watch = Watch.new(signs, stop, bands[bands.size - 1].low)
     if repeats.any(curve => watch.finds_any(curve.suction)) { fail :curves_disagree(volume) }
 
-    sensitivities.push(
+    sensitivity =
       Sensitivity.new(liquid, volume, typical[..stop], typical[stop..], bands[stop..], signs)
-    )
-    rungs.push(Rung { volume, stroke: bands[..stop], settling: bands[stop..], signs })
+    rungs.push(Rung { volume, stroke: bands[..stop], settling: bands[stop..], signs, sensitivity })
   }
 
-  check_limit(liquid, sensitivities)
+  check_limit(liquid, rungs.map(rung => rung.sensitivity))
   Envelope { liquid, rungs }
+}
+
+proof fn groups_ascend(curves: [Curve]) {
+  require every index in 1..curves.size { curves[index - 1].volume <= curves[index].volume }
+
+  spec groups = curves.chunks_by(curve => curve.volume)
+  claim every index in 1..groups.size { groups[index - 1][0].volume <= groups[index][0].volume }
+  claim if curves.size > 0 { groups[0][0].volume == curves[0].volume }
+
+  if curves.size > 0 {
+    rest = curves[groups[0].size..]
+    groups_ascend(rest)
+    prove identical(groups[1..], rest.chunks_by(curve => curve.volume))
+  }
 }
 
 fn median_curve(liquid: Liquid, volume: Nanoliters, repeats: [Curve]) -> List<Suction>

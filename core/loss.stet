@@ -32,6 +32,15 @@ pub type Sensitivity {
   most_rest: Edge,
 }
 
+// It was measured at this volume, with these bands for settling and these signs of a bubble.
+pub spec fn Sensitivity.describes(self, volume: Int, bands: [Band], signs: Signs) -> Bool {
+  @volume == volume
+    and @decay == signs.decay
+    and bands.last() is some(band)
+    and @least_rest == band.low
+    and @most_rest >= band.high
+}
+
 // Measures it from the two parts of a good curve, and the bands of the second.
 pub fn Sensitivity.new(
   liquid: Liquid,
@@ -42,6 +51,7 @@ pub fn Sensitivity.new(
   signs: Signs,
 ) -> Sensitivity {
   require settling.size >= 3, bands.size == settling.size
+  claim result.describes(volume, bands, signs)
 
   flow = F64(liquid.flow)
   rest = settling[settling.size - 1]
@@ -127,14 +137,30 @@ fn late_bubble(liquid: Liquid, smaller: Sensitivity, larger: Sensitivity) -> F64
 
 fn share(percent: Percent) -> F64 { F64(percent) / 100.0 }
 
+// No draw between two learned volumes is estimated to lose more than 250 nL and 1% of the smaller.
+// The figures are repeated here so that a change to `limit` can't go unnoticed.
+pub spec fn keeps_limit(liquid: Liquid, smaller: Sensitivity, larger: Sensitivity) -> Bool {
+  allowed = 250.0 + F64(smaller.volume) / 100.0
+  F64(larger.volume) <= allowed
+    or (early_bubble(liquid, smaller, larger) <= allowed
+      and late_clot(smaller, larger) <= allowed
+      and late_bubble(liquid, smaller, larger) <= allowed)
+}
+
 // Fails unless every volume from the first to the last is within its limit. It names the largest
 // volume that isn't, so that a range which starts above that one will do.
 pub fn check_limit(liquid: Liquid, ascending: [Sensitivity]) fails EnvelopeError {
+  claim succeeds == every index, larger in ascending {
+    keeps_limit(liquid, ascending[max(index - 1, 0)], larger)
+  }
+
   for index, larger in reverse ascending {
     smaller = ascending[max(index - 1, 0)]
     allowed = limit(smaller.volume)
     if F64(larger.volume) <= allowed { continue }
-    if early_bubble(liquid, smaller, larger) > allowed { fail :flow_too_slow }
+
+    // Each test is written so that an estimate that's NaN fails it.
+    if not (early_bubble(liquid, smaller, larger) <= allowed) { fail :flow_too_slow }
 
     clot = late_clot(smaller, larger)
     if clot <= allowed and late_bubble(liquid, smaller, larger) <= allowed { continue }
