@@ -96,7 +96,8 @@ fn compliance_by_fall(flow: F64, full_drag: Int, settling: [Suction]) -> F64 {
   [first, .., rest] = settling else return F64.infinity()
   if full_drag <= 0 { return F64.infinity() }
 
-  var arrived = 0.0
+  // The samples' own noise evens out over a slow fall, but a quick one is over in one or two.
+  var arrived = flow * F64(noise) / F64(full_drag)
   for suction in settling[1..] {
     arrived += flow * F64(suction - rest + noise / 2) / F64(full_drag)
 

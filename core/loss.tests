@@ -164,6 +164,11 @@ test "the compliance is never understated, and after the blind start air always 
   }
 }
 
+test "nor is it understated by noise in a fall that's over in two ticks" {
+  model = Model { compliance: 3.0, lag_ticks: 1.0, flow: 997, volume: 596_755 }
+  expect model.measure(each(0..100)).0.compliance >= 3.0
+}
+
 test "the compliance isn't much overstated, in a short stroke or a long one" {
   model = Model {
     compliance: each(1.0, 2.5, 5.0),
