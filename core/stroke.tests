@@ -163,3 +163,81 @@ test "a recording has each tick's suction, however odd" {
   expect curve == healthy[..10] + [-7, -7, -7, -7, -7] + healthy[15..]
   expect rig.head.positions.size == 41 and rig.plunger.ledger.held == volume
 }
+
+// A full tip over a tube whose probe first reads wet `dry_steps` steps under the rim. It takes 8
+// readings for the zero and 3 to believe the contact, and `pressures` follow those.
+fn Rig.over(dry_steps: Size, pressures: [Int]) -> Rig {
+  var rig = Rig.new(
+    List.filled(8 + dry_steps, dry(100))
+      + List.filled(3, wet(100))
+      + pressures.map(each => wet(-each))
+  )
+
+  with Head = edit rig.head { rig.plunger.draw_to(volume) }
+  rig.head.positions.clear()
+  rig
+}
+
+fn Rig.dispense(edit self) {
+  profile = profile_of(learned, volume) else panic("it was learned")
+  with Head = edit @head {
+    dispense(edit @plunger, narrow_tube(), profile, zero.pressure)
+  }
+}
+
+test "a dispense takes a step before each reading, settles, and then blows out at the rim" {
+  var rig = Rig.over(97, [0])
+  rig.dispense()
+  steps = List.filled_by(40, tick => (108 + tick, 4_950 - 100 * tick))
+  expect rig.head.positions == steps + [(148, 1_000), (178, 0)]
+  expect rig.head.heights.last() == (178, 11_000) and rig.head.samples == 181
+  expect rig.plunger.ledger.dispensed == volume and rig.plunger.ledger.held == 0
+}
+
+test "the tip rises with the level, from the surface or from just above an empty floor" {
+  (dry_steps, start) = each((97, 6_000), (196, 1_200))
+  var rig = Rig.over(dry_steps, [0])
+  rig.dispense()
+  heights = rig.head.heights.last_items(42)[..41]
+  for tick, (_, height) in heights {
+    expect 0 <= start + min(100 * (tick + 1), volume) / 5 - height <= level_step
+  }
+}
+
+test "a destination that's too full gets nothing" {
+  var rig = Rig.over(each(0, 10, 17), [0])
+  expect rig.dispense() fails Cause.destination_full
+  expect rig.head.positions.is_empty() and rig.plunger.ledger.held == volume
+}
+
+test "a dispense is blocked at its third reading of over 40 pascals above the draw's band" {
+  profile = profile_of(learned, volume) else panic("it was learned")
+  most = List.filled_by(70, tick => profile.band_at(tick).high + 40)
+  expect Rig.over(97, most + [0]).dispense() succeeds
+  expect Rig.over(97, most[..20] + [900, 900, 0, 900, 900, 0]).dispense() succeeds
+
+  from = each(0, 20, 67)
+  var rig = Rig.over(97, most[..from] + most[from..].map(pressure => pressure + 1) + [0])
+  expect rig.dispense() fails Cause.blocked_tip
+  expect rig.head.samples == 108 + from + 3
+  expect rig.plunger.ledger.dispensed == min(100 * (from + 3), volume)
+}
+
+test "a blow-out has as long as the liquid takes to settle, to read clear three times in a row" {
+  quiet = List.filled(70, 0)
+  expect Rig.over(97, quiet + List.filled(30, 40) + [39]).dispense() succeeds
+  expect Rig.over(97, quiet + List.filled(31, 40) + [39]).dispense() fails Cause.blocked_tip
+
+  flickering = List.filled_by(33, tick => if tick % 3 == 2 { 40 } else { 0 })
+  var rig = Rig.over(97, quiet + flickering + [0])
+  expect rig.dispense() fails Cause.blocked_tip
+  expect rig.plunger.ledger.dispensed == volume
+}
+
+test "a stall in a dispense or a blow-out leaves the ledger at the last step that was made" {
+  (position, held) = each((4_950, 4_050), (2_950, 2_050), (0, 0))
+  var rig = Rig.over(97, [0])
+  rig.head.stalls_at = position
+  expect rig.dispense() fails Stall { motor: :plunger }
+  expect rig.plunger.ledger.held == held and rig.plunger.ledger.dispensed == volume - held
+}
