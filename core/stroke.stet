@@ -15,6 +15,9 @@ import ./units { Microns, Nanoliters, Suction }
 const immersion = 1_500
 const least_immersion = 500
 
+// The fewest microns that a dispense leaves under the rim. Doubt about the level adds up to 100.
+const headroom = 150
+
 // The tube that the tip is in, the height of its surface, and the sensors' zero above it.
 pub data Source { tube: read Tube, surface: Size, zero: Zero }
 
@@ -218,7 +221,8 @@ pub fn dispense(edit plunger: Plunger, tube: Tube, profile: Profile, room_pressu
 
   zero = Zero { ..Zero.measure(), pressure: room_pressure }
   level = (descend(tube, zero, tube.rim()) else tube.lowest()) - tube.floor
-  if tube.shape.volume_at(level + overshoot + level_step) + profile.volume > tube.shape.capacity() {
+  most = tube.shape.volume_at(level + overshoot + level_step)
+  if most + profile.volume > tube.shape.volume_at(tube.shape.depth - headroom) {
     fail Cause.destination_full
   }
 
