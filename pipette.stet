@@ -95,6 +95,13 @@ pub fn Driver.transfer(edit self, request: Request, learned: Envelope) -> Int fa
 
   claim before Zero.measure() { is_clear_of_rims(old @deck) }
 
+  // Only `dispense` puts liquid in a tube, and it judges the room by the destination's own shape.
+  claim never uses Plunger.dispense_to except [stroke.dispense]
+  claim before stroke.dispense(_, tube, _, _) {
+    0 <= request.destination < old @deck.tubes.size
+      and identical(tube, (old @deck).tubes[request.destination])
+  }
+
   // The answer agrees with the ledger.
   spec was = (old self).ledger()
   claim if succeeds {

@@ -219,6 +219,20 @@ pub fn dispense(edit plunger: Plunger, tube: Tube, profile: Profile, room_pressu
   claim plunger.ledger.drawn == old plunger.ledger.drawn
   claim plunger.ledger.discarded == old plunger.ledger.discarded
 
+  // Nothing is dispensed until the probe has searched down from the rim, and the volume has been
+  // found to fit. That's also the only reason for calling the tube full.
+  claim before descend(searched, _, start) {
+    identical(searched, tube) and start == tube.floor + tube.shape.depth
+  }
+
+  claim before Head.move_plunger(_) {
+    last descend returned contact and has_room(tube, contact else tube.lowest(), profile.volume)
+  }
+
+  claim if fails Cause.destination_full {
+    last descend returned contact and not has_room(tube, contact else tube.lowest(), profile.volume)
+  }
+
   zero = Zero { ..Zero.measure(), pressure: room_pressure }
   level = (descend(tube, zero, tube.rim()) else tube.lowest()) - tube.floor
   most = tube.shape.volume_at(level + overshoot + level_step)
@@ -245,6 +259,12 @@ pub fn dispense(edit plunger: Plunger, tube: Tube, profile: Profile, room_pressu
   }
 
   blow_out(plunger, tube, zero, profile.liquid)
+}
+
+// If the surface is up to 0.2 mm above this height, the volume leaves it 0.15 mm under the rim.
+spec fn has_room(tube: Tube, height: Size, volume: Int) -> Bool {
+  tube.shape.volume_at(height + 200 - tube.floor) + volume
+    <= tube.shape.volume_at(tube.shape.depth - 150)
 }
 
 // Pushes the air gap out after the liquid. If the pressure falls again, the tip really is empty.

@@ -52,13 +52,32 @@ pub fn descend(tube: Tube, zero: Zero, start: Size) -> Size? fails Stall {
       and reading.capacitance >= zero.capacitance + contact_femtofarads
   }
 
+  // It ends within 0.15 mm of its start, or of a height where the probe read dry.
+  claim if succeeds {
+    end = result else tube.lowest()
+    start <= end + 150 or was_dry_by(zero, end + 150)
+  }
+
   var height = start, wet_ticks = 0
   loop {
+    invariant Head.move_height.calls.size == Head.sample.calls.size
+    invariant 0 <= wet_ticks < debounce_ticks
+    invariant start <= height + 50 * wet_ticks or was_dry_by(zero, height + 50 * wet_ticks)
+
     height = max(height - descent_microns_per_tick, tube.lowest())
     Head.move_height(height)
     wet_ticks = if zero.is_wet(Head.sample()) { wet_ticks + 1 } else { 0 }
     if wet_ticks == debounce_ticks { return height }
     if height == tube.lowest() { return none }
+  }
+}
+
+// In a descent, where each reading follows one move, the probe read dry at this height or under it.
+spec fn was_dry_by(zero: Zero, height: Int) -> Bool {
+  any tick in 0..min(Head.sample.calls.size, Head.move_height.calls.size) {
+    Head.move_height.calls[tick].args.microns <= height
+      and Head.sample.calls[tick].result is some(reading)
+      and reading.capacitance < zero.capacitance + contact_femtofarads
   }
 }
 
