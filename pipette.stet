@@ -49,6 +49,26 @@ pub unique type Driver { pub readonly deck: Deck, plunger: Plunger }
     identical(@deck, old @deck) and @plunger.capacity == old @plunger.capacity
   }
 
+  // These hold for every job, including any that's added later. Fetching a tip is a sideways move.
+  claim every pub method {
+    before Head.move_height(height) { is_above_floor(old @deck, height) }
+  }
+  claim every pub method {
+    before Head.go_to(_) { is_clear_of_rims(old @deck) }
+  }
+  claim every pub method {
+    before Head.fit_tip() { is_clear_of_rims(old @deck) }
+  }
+  claim every pub method {
+    before Head.move_plunger(position) { 0 <= position <= old @plunger.capacity }
+  }
+  claim every pub method {
+    before Head.move_plunger(_) { Head.drop_tip returned _ }
+  }
+  claim every pub method {
+    before Head.drop_tip() { is_over(:waste) }
+  }
+
 // The air gap takes up part of the tip. Nothing moves until the first job.
 pub fn Driver.new(
   take deck: Deck,
@@ -66,12 +86,6 @@ pub fn Driver.ledger(self) -> Ledger { @plunger.ledger }
 // Moves liquid with a clean tip, and returns the nanoliters that were dispensed.
 pub fn Driver.transfer(edit self, request: Request, learned: Envelope) -> Int fails Fault
     uses Head {
-  claim before Head.move_height(height) { is_above_floor(old @deck, height) }
-  claim before Head.go_to(_) { is_clear_of_rims(old @deck) }
-  claim before Head.move_plunger(position) { 0 <= position <= old @plunger.capacity }
-  claim before Head.move_plunger(_) { Head.drop_tip returned _ }
-  claim before Head.drop_tip() { is_over(:waste) }
-
   // Once a draw has begun, the tip goes to a tube only if that draw passed. If it failed, the
   // plunger doesn't move again.
   claim before Head.go_to(place) {
@@ -150,11 +164,6 @@ pub fn Driver.learn(
 // Records the pressure curve of one draw. No envelope vouches for the liquid, so it's discarded.
 pub fn Driver.record(edit self, source: Int, liquid: Liquid, volume: Nanoliters) -> Curve
     fails Fault uses Head {
-  claim before Head.move_height(height) { is_above_floor(old @deck, height) }
-  claim before Head.go_to(_) { is_clear_of_rims(old @deck) }
-  claim before Head.move_plunger(position) { 0 <= position <= old @plunger.capacity }
-  claim before Head.move_plunger(_) { Head.drop_tip returned _ }
-  claim before Head.drop_tip() { is_over(:waste) }
   claim before Head.go_to(place) {
     place == :waste or (place == :tube(source) and has_new_tip() and stroke.record never called)
   }
@@ -180,9 +189,7 @@ pub fn Driver.record(edit self, source: Int, liquid: Liquid, volume: Nanoliters)
 // Drops the tip and anything in it into the waste. Every job begins with this, so it's only needed
 // after the last one.
 pub fn Driver.discard_tip(edit self) fails Stall uses Head {
-  claim before Head.move_height(height) { is_above_floor(old @deck, height) }
-  claim before Head.go_to(place) { place == :waste and is_clear_of_rims(old @deck) }
-  claim before Head.drop_tip() { is_over(:waste) }
+  claim before Head.go_to(place) { place == :waste }
   claim never uses Head.move_plunger
 
   discard(@deck, edit @plunger)
