@@ -125,6 +125,15 @@ pub fn Driver.transfer(edit self, request: Request, learned: Envelope) -> Int fa
       and @ledger().dispensed == was.dispensed + result
   }
 
+  // So does a fault. One for a clot, foam or air has put nothing in the destination.
+  claim if fails Fault(found) {
+    @ledger().drawn == was.drawn + found.drawn
+      and @ledger().dispensed == was.dispensed + found.dispensed
+      and @ledger().held == found.held
+  }
+
+  claim if fails Fault(found) and found.cause is :clot | :foam | :air { found.dispensed == 0 }
+
   start = @ledger()
   refusal =
     @refusal(request.source, request.volume) else @refusal(request.destination, request.volume)
@@ -244,6 +253,10 @@ fn carry(deck: Deck, edit plunger: Plunger, request: Request, profile: Profile)
     plunger.ledger.held == 0
       and plunger.ledger.drawn == old plunger.ledger.drawn + profile.volume
       and plunger.ledger.dispensed == old plunger.ledger.dispensed + profile.volume
+  }
+
+  claim if fails Cause(cause) and cause is :clot | :foam | :air {
+    plunger.ledger.dispensed == old plunger.ledger.dispensed
   }
 
   source = enter_source(deck, edit plunger, request.source)

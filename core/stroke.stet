@@ -216,6 +216,7 @@ pub fn dispense(edit plunger: Plunger, tube: Tube, profile: Profile, room_pressu
     fails Cause | Stall {
   require plunger.ledger.held == profile.volume
   claim if succeeds { plunger.ledger.held == 0 }
+  claim if fails Cause(cause) { cause is :blocked_tip | :destination_full }
   claim plunger.ledger.drawn == old plunger.ledger.drawn
   claim plunger.ledger.discarded == old plunger.ledger.discarded
 
