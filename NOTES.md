@@ -21,6 +21,7 @@
 
 ## Other rules
 - A tip's capacity includes the air gap, so the largest transfer is the capacity less that gap.
+  An `AirGap` is at least 175 nL, since less can't be relied on to confirm a surface.
 - Liquid from a failed draw goes to the waste, and never back to its source.
 - A recorded volume is what the plunger displaced. The air in the tip stretches, so a little less
   liquid moves, and nothing corrects for that.

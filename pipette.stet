@@ -16,6 +16,7 @@ import ./core/surface { Zero, find_surface }
 import ./core/units
 import ./hardware { Head, Place, Stall }
 
+pub type AirGap = surface.AirGap
 pub type Microns = units.Microns
 pub type Nanoliters = units.Nanoliters
 pub type Percent = units.Percent
@@ -69,12 +70,8 @@ pub unique type Driver { pub readonly deck: Deck, plunger: Plunger }
     before Head.drop_tip() { is_over(:waste) }
   }
 
-// The air gap takes up part of the tip. Nothing moves until the first job.
-pub fn Driver.new(
-  take deck: Deck,
-  tip_capacity: Nanoliters,
-  air_gap: Nanoliters = 1_000,
-) -> Driver {
+// The air gap takes up part of the tip, and is at least 175 nL. Nothing moves until the first job.
+pub fn Driver.new(take deck: Deck, tip_capacity: Nanoliters, air_gap: AirGap = 1_000) -> Driver {
   require air_gap <= tip_capacity
   claim identical(result.deck, deck) and result.plunger.capacity == tip_capacity
 

@@ -5,7 +5,7 @@ import ../hardware { Head, Reading, Stall }
 import ./deck { Tube }
 import ./fault { Cause }
 import ./plunger { Plunger }
-import ./units { Microns, Suction }
+import ./units { Microns, Nanoliters, Suction }
 
 // A sensor is believed when it says the same for this many ticks in a row.
 pub const debounce_ticks = 3
@@ -16,6 +16,10 @@ pub const back_pressure_pascals = 40
 const descent_microns_per_tick = 50
 const puff_nanoliters_per_tick = 25
 const zeroing_ticks = 8
+
+// It takes up to four puffs to build the back pressure, and three more to believe it. With less
+// air, noise decides whether a surface is confirmed, and the search can end far under it.
+pub type AirGap = Nanoliters where it >= (4 + debounce_ticks) * puff_nanoliters_per_tick
 
 // How far under the surface the tip may be by the time that a contact is believed.
 pub const overshoot = debounce_ticks * descent_microns_per_tick

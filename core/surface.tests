@@ -7,14 +7,19 @@ fn tube() -> Tube {
 }
 
 // How far under the real surface the search ends, in microns.
-fn depth_found(contents: Contents, defects: Defects = Defects {}) -> F64 {
+fn depth_found(
+  contents: Contents,
+  defects: Defects = Defects {},
+  air_gap: AirGap = 1_000,
+  seed: Int = 0,
+) -> F64 {
   deck = Deck.new([tube()])
-  plunger = Plunger.new(50_000, 1_000)
-  var bench = Bench.new(deck, 50_000)
+  plunger = Plunger.new(50_000, air_gap)
+  var bench = Bench.new(deck, 50_000, seed)
   bench.wells[0].contents = contents
   bench.defects = defects
   height = with Head = edit bench {
-    plunger.set_air(1_000)
+    plunger.set_air(air_gap)
     Head.go_to(:tube(0))
     find_surface(deck.tubes[0], plunger, Zero.measure(), deck.travel_height)
   }
@@ -28,6 +33,11 @@ type FoamDepth = Int where 0 <= it <= 4_000
 
 test "the surface is found, even under foam" (fill: Fill, foam: FoamDepth) {
   expect 0.0 < depth_found(Contents { nanoliters: F64(fill), foam: F64(foam) }) <= 150.0
+}
+
+test "the least air gap finds it at the first try, whatever the noise" (fill: Fill, seed: Int) {
+  contents = Contents { nanoliters: F64(fill) }
+  expect 0.0 < depth_found(contents, air_gap: 175, seed: seed) <= 150.0
 }
 
 test "an empty tube has no surface" { expect depth_found(Contents {}) fails :no_liquid }

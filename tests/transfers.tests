@@ -1,4 +1,4 @@
-import pipette { Fault, Liquid }
+import pipette { AirGap, Fault, Liquid }
 import pipette/simulator { Contents, Fluid }
 import ./lab { Lab, conical, envelope_for, flat, round, water }
 
@@ -71,4 +71,8 @@ test "a request that can't be met is refused before anything moves" {
   expect lab.transfer(5_000, source: -1) fails Fault { cause: :no_such_site(-1), .. }
   expect lab.transfer(5_000, destination: 3) fails Fault { cause: :no_such_site(3), .. }
   expect lab.bench.moves == 0
+}
+
+test "an air gap that's too small to confirm a surface is refused" {
+  expect AirGap.of(each(0, 115, 174)) is none and AirGap.of(175) == 175
 }
