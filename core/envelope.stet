@@ -159,7 +159,9 @@ fn median_curve(liquid: Liquid, volume: Nanoliters, repeats: [Curve]) -> List<Su
 }
 
 fn band_around(suction: Suction, tolerance: Percent) -> Band {
-  slack = suction.abs() * tolerance / 100
+  // The liquid lags behind the plunger, so in a narrow tube the tip runs deeper than in a wide one.
+  // That changes the suction by under a hundredth, down to a width of 2 mm.
+  slack = suction.abs() * max(tolerance, 1) / 100
 
   // However tight the tolerance, there's room for the tip to get deeper as it empties a cone. That
   // takes a large draw, and came to less than a twentieth of its suction in the simulator.

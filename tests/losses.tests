@@ -1,7 +1,8 @@
 // How much a transfer that passes can have lost, whatever settings it was learned with.
 
 import pipette {
-  Cause, Curve, Deck, Driver, Envelope, EnvelopeError, Fault, Liquid, Nanoliters, Shape, Tube,
+  AirGap, Cause, Curve, Deck, Driver, Envelope, EnvelopeError, Fault, Liquid, Microns, Nanoliters,
+  Shape, Tube,
 }
 import random { Rng }
 import pipette/hardware { Head }
@@ -14,14 +15,27 @@ data Method {
   viscosity: F64 = 1.0,
   smallest: Nanoliters = 10_000,
   largest: Nanoliters = 199_000,
+  air_gap: AirGap = 1_000,
+  vessel: Vessel = :conical(14_000, 20_000, 60_000),
+}
+
+// The arguments of a `Shape`, which a failing test can print.
+type Vessel = flat(Microns, Microns) | conical(Microns, Microns, Microns) | round(Microns, Microns)
+
+fn Vessel.shape(self) -> Shape {
+  match self {
+    :flat(diameter, depth) => Shape.flat(diameter, depth)
+    :conical(diameter, cone, wall) => Shape.conical(diameter, cone, wall)
+    :round(diameter, wall) => Shape.round(diameter, wall)
+  }
 }
 
 // A lab whose tip just holds the largest volume.
 fn Method.lab(self, contents: Contents, seed: Int = 0) -> Lab {
-  deck = Deck.new(List.filled(2, Tube { shape: Shape.conical(14_000, 20_000, 60_000), floor: 0 }))
-  var bench = Bench.new(deck, @largest + 1_000, seed)
+  deck = Deck.new(List.filled(2, Tube { shape: @vessel.shape(), floor: 0 }))
+  var bench = Bench.new(deck, @largest + @air_gap, seed)
   bench.wells[0].contents = contents
-  Lab { driver: Driver.new(deck, @largest + 1_000), bench }
+  Lab { driver: Driver.new(deck, @largest + @air_gap, @air_gap), bench }
 }
 
 fn Method.filling(self, microliters: Int) -> Contents {
@@ -159,6 +173,13 @@ test "a draw that nearly empties a cone passes even with no tolerance" {
   for microliters in 515..520 {
     expect method.deliver(envelope, 500_000, water(microliters)) is not none
   }
+}
+
+test "a fast draw passes with no tolerance, though its tube is far narrower than was learned in" {
+  liquid = Liquid { flow: 913, settle_ticks: 868, tolerance: 0 }
+  method = Method { liquid, viscosity: 5.37, smallest: 370_000, largest: 370_000 }
+  narrow = Method { ..method, vessel: :flat(3_000, 72_000) }
+  expect narrow.deliver(method.learn(), 370_000, method.filling(443)) is not none
 }
 
 test "a healthy draw passes, whatever the size of its last step" {
