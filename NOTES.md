@@ -36,7 +36,8 @@
 - Foam on top of a liquid isn't a fault, since the search goes on to the liquid under it. A liquid
   that only one sensor can find, such as oil, is refused.
 - The tip stays 1.5 mm under the surface, and at least 0.2 mm above the floor. A draw that would
-  leave less than 0.7 mm of liquid is refused before it starts.
+  leave less than 0.7 mm of liquid is refused before it starts. So is one that would end so near
+  the point of a long, slender cone that the tip could get deeper than its envelope allows for.
 - Too much suction is a clot. Too little is foam if it swings both ways, and otherwise air. So a
   liquid that's thicker than its envelope's reads as a clot, and a thinner one as air. A probe that
   goes dry during a draw is also air.

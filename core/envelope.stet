@@ -1,9 +1,10 @@
 // What a good draw of one liquid looks like, learned from recordings at several volumes.
 
-import ./bubble { Signs, Watch, depth_allowance }
+import arrays
+import ./bubble { Signs, Watch, air_over_rest, depth_allowance, noise }
 import ./loss { Sensitivity, check_limit, keeps_limit }
 import ./monitor { Band, is_rejected, margin }
-import ./units { Nanoliters, Percent, Suction }
+import ./units { Microns, Nanoliters, Percent, Suction, max_microns }
 
 pub type Flow = Nanoliters where it >= 1
 pub type SettleTicks = Int where 1 <= it <= 3_600_000
@@ -189,6 +190,9 @@ pub type Profile {
 
   // If its last step isn't the size of theirs, it can settle a tick sooner or later.
   slip: Size,
+
+  // As the plunger stops, twice as the drag dies away, and at rest.
+  pub readonly leeways: [Leeway; 4],
 }
   claim @stroke.size == @volume / @liquid.flow and @stroke.size <= @signs.air_levels.size
   claim @smaller.size == @liquid.settle_ticks and @larger.size == @liquid.settle_ticks
@@ -220,6 +224,36 @@ pub fn profile_of(envelope: Envelope, volume: Nanoliters) -> Profile? {
     larger: above.settling,
     signs: above.signs,
     slip: if below.volume % flow == volume % flow == above.volume % flow { 0 } else { 1 },
+    leeways: arrays.map([1.0, 0.25, 0.0625, 0.0], share => {
+      leeway(envelope.liquid, volume, below.sensitivity.rest, above.sensitivity, share)
+    }),
+  }
+}
+
+// At one moment near a draw's end: the most liquid that the stretched air has left in the source,
+// and how much deeper than usual the tip can be before the draw looks like air.
+pub data Leeway { shortfall: Nanoliters, depth: Microns }
+
+// Works it out for when a share of the drag is left.
+fn leeway(
+  liquid: Liquid,
+  volume: Nanoliters,
+  rest: Suction,
+  larger: Sensitivity,
+  share: F64,
+) -> Leeway {
+  suction = (F64(rest) + share * larger.drag).to_int_clamped(0, 1 << 32)
+  in_band = F64(suction - band_around(suction, liquid.tolerance).low)
+  in_watch = max(larger.drag - F64(air_over_rest), F64(depth_allowance))
+
+  // The zero has noise too, and each pascal is a hundred microns of water.
+  pascals = min(in_band, in_watch) - 1.5 * F64(noise)
+
+  // The suction takes a while to answer to the depth, so it's an earlier shortfall that counts.
+  stretch = F64(rest) + share.sqrt() * larger.drag
+  Leeway {
+    shortfall: (larger.compliance * stretch).to_int_clamped(0, volume),
+    depth: (100.0 * pascals).to_int_clamped(0, max_microns),
   }
 }
 

@@ -17,14 +17,14 @@ pub type Sensitivity {
   blind_start: F64,
 
   // The nanoliters that are still to come for each pascal of drag.
-  compliance: F64,
+  pub readonly compliance: F64,
 
   // The drag when the plunger stops, and how fast that dies away.
-  drag: F64,
+  pub readonly drag: F64,
   decay: Percent,
 
   // The suction at the end, and how much of that is drag which a thinner sample has lost by then.
-  rest: Suction,
+  pub readonly rest: Suction,
   unsettled: F64,
 
   // The least and the most suction that a draw can end with.

@@ -144,6 +144,8 @@ pub fn draw(edit plunger: Plunger, source: Source, profile: Profile) fails Cause
       or (last Head.sample returned reading and not source.zero.is_wet(reading))
   }
 
+  if could_get_too_deep(source, profile) { fail Cause.not_enough_liquid }
+
   var intake = Intake.begin(source, profile.liquid.flow, profile.volume)
   var monitor = Monitor.new(), bubbles = profile.watch()
   for tick in 0..profile.liquid.ticks_to_move(profile.volume) {
@@ -170,6 +172,17 @@ pub fn draw(edit plunger: Plunger, source: Source, profile: Profile) fails Cause
   }
 
   if monitor.finish() is some(found) { fail cause_of(found) }
+}
+
+// The tip follows the least that the source could hold. Near the point of a long cone, a few more
+// microliters stand so much higher that their pressure would make a healthy draw look like air.
+fn could_get_too_deep(source: Source, profile: Profile) -> Bool {
+  shape = source.tube.shape
+  level = source.surface - source.tube.floor
+  least_left = shape.volume_at(level) - profile.volume
+  most_left = shape.volume_at(level + overshoot + level_step - 1) - profile.volume
+  followed = max(shape.level_of(least_left), floor_clearance + immersion)
+  profile.leeways.any(each => shape.level_of(most_left + each.shortfall) - followed > each.depth)
 }
 
 // The plunger takes one step for each reading, which is what keeps it in time with the bands.

@@ -175,6 +175,29 @@ test "a draw that nearly empties a cone passes even with no tolerance" {
   }
 }
 
+test "near the point of a long cone, a healthy draw is refused before it starts or else passes" {
+  // These left the band at rest, lost their drag, and left the band as they settled.
+  (liquid, viscosity, volume) = each(
+    (Liquid { flow: 181, settle_ticks: 45 }, 0.2, 52_734),
+    (Liquid { flow: 21, settle_ticks: 124, tolerance: 45 }, 0.45, 314_601),
+    (Liquid { flow: 140, settle_ticks: 572, tolerance: 3 }, 1.91, 20_172),
+  )
+  method = Method { liquid, viscosity, smallest: volume, largest: volume }
+  envelope = method.learn()
+  slender = Method {
+    ..method,
+    vessel: each(Vessel.conical(4_325, 28_891, 20_000), :conical(7_218, 38_111, 9_716)),
+  }
+
+  for spare in 1_000..=16_000 by 250 {
+    var lab = slender.lab(Contents { ..method.filling(0), nanoliters: F64(volume + spare) }, spare)
+    _ = lab.transfer(volume, envelope: envelope) catch fault {
+      expect fault.cause == :not_enough_liquid and fault.drawn == 0 and spare < 16_000
+      continue
+    }
+  }
+}
+
 test "a fast draw passes with no tolerance, though its tube is far narrower than was learned in" {
   liquid = Liquid { flow: 913, settle_ticks: 868, tolerance: 0 }
   method = Method { liquid, viscosity: 5.37, smallest: 370_000, largest: 370_000 }
