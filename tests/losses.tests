@@ -42,8 +42,12 @@ fn Method.filling(self, microliters: Int) -> Contents {
   Contents { ..water(microliters), fluid: Fluid { viscosity: @viscosity } }
 }
 
+fn Method.stock(self) -> Contents {
+  @filling(min(@vessel.shape().capacity() * 9 / 10_000, 9_000))
+}
+
 fn Method.learn(self, seed: Int = 0) -> Envelope {
-  var lab = @lab(@filling(9_000), seed)
+  var lab = @lab(@stock(), seed)
   lab.learn(@liquid, @smallest, @largest)
 }
 
@@ -226,7 +230,7 @@ test "samples that are a little thinner or thicker than the serum that was learn
 
 // Only the two ends of the range are recorded, however far apart they are.
 fn Method.learn_from_kept_curves(self, seed: Int = 0) -> Envelope {
-  var lab = @lab(@filling(9_000), seed), curves = List<Curve>()
+  var lab = @lab(@stock(), seed), curves = List<Curve>()
   with Head = edit lab.bench {
     for volume in [@smallest, @largest] {
       for _ in 0..3 { curves.push(lab.driver.record(conical, @liquid, volume)) }
@@ -290,6 +294,18 @@ fn scatter(edit rng: Rng, low: Int, high: Int) -> Int {
   (F64(low) * (F64(high + 1) / F64(low)).pow(rng.float())).to_int_clamped(low, high)
 }
 
+// A tube of any usual kind, 3 to 30 mm wide, that holds this much with 3 mm or more to spare.
+fn any_vessel(edit rng: Rng, nanoliters: Int) -> Vessel {
+  // Its wall is kept to about 100 mm, only so that the tests are quick.
+  diameter = scatter(edit rng, max(3_000, (nanoliters * 13).isqrt()), 30_000)
+  wall = nanoliters * 1_273_240 / (diameter * diameter) + rng.between(3_000, 6_000)
+  match rng.below(3) {
+    0 => :flat(diameter, wall)
+    1 => :round(diameter, wall)
+    else => :conical(diameter, scatter(edit rng, diameter / 4, 40_000), wall)
+  }
+}
+
 // A stroke is kept to 10,000 ticks, only so that the tests are quick.
 fn any_method(edit rng: Rng) -> Method {
   viscosity = scatter(edit rng, 10, 1_000)
@@ -304,59 +320,140 @@ fn any_method(edit rng: Rng) -> Method {
     viscosity: F64(viscosity) / 100.0,
     smallest: scatter(edit rng, 200, largest),
     largest,
+    air_gap: scatter(edit rng, 175, 50_000),
+    vessel: any_vessel(edit rng, 7 * largest + 50_000),
   }
 }
 
+// Settings that are well clear of every refusal that README.md lists.
+fn Method.is_ordinary(self) -> Bool {
+  @viscosity >= 0.4
+    and F64(@liquid.flow) * @viscosity >= 15.0
+    and F64(@liquid.settle_ticks) >= 150.0 * @viscosity
+    and @liquid.tolerance <= 25
+    and @smallest >= 1_000
+}
+
+// About half of all methods are learned, so thirty refusals in a row mean that something is wrong.
 fn any_accepted_method(edit rng: Rng) -> (Method, Envelope) {
-  loop {
+  for _ in 0..30 {
     method = any_method(edit rng)
     seed = rng.below(1_000)
     envelope = (if rng.chance(0.3) {
       method.learn_from_kept_curves(seed)
     } else {
       method.learn(seed)
-    }) catch EnvelopeError(_) {
+    }) catch EnvelopeError(error) {
+      expect error is :volumes_too_far_apart(_) or not method.is_ordinary()
       continue
     }
 
     return (method, envelope)
   }
+
+  panic("learning refused thirty methods in a row")
+}
+
+// A draw of the learned liquid, from a tube that's not the one it was learned in.
+data Trial { method: Method, envelope: Envelope, volume: Nanoliters, sample: Contents, seed: Int }
+
+// The sample may be nearly used up. If it's refused as too little, it gets twice as much to spare.
+fn any_trial(edit rng: Rng) -> Trial {
+  (learned, envelope) = any_accepted_method(edit rng)
+  volume = scatter(edit rng, learned.smallest, learned.largest)
+  seed = rng.below(1_000)
+  extra = scatter(edit rng, 500, 1_000_000)
+  method = Method { ..learned, vessel: any_vessel(edit rng, volume + extra + 40_000) }
+
+  // A film of under 0.4 mm may not be found at all.
+  shape = method.vessel.shape()
+  var spare = shape.volume_at(400) + extra
+
+  // The bottom millimeter, the doubt about the level, and the point of a slender cone.
+  ample = shape.volume_at(1_000) + shape.capacity() - shape.volume_at(shape.depth - 250) + 20_000
+  loop {
+    sample = Contents { ..method.filling(0), nanoliters: F64(volume + spare) }
+    var lab = method.lab(sample, seed)
+    _ = lab.transfer(volume, envelope: envelope) catch fault {
+      expect fault.cause == :not_enough_liquid and fault.drawn == 0 and spare < ample
+      spare *= 2
+      continue
+    }
+
+    return Trial { method, envelope, volume, sample, seed }
+  }
+}
+
+fn Trial.deliver(self, sample: Contents) -> F64? {
+  @method.deliver(@envelope, @volume, sample, @seed)
+}
+
+// The sample, but up to as thin or thick as the tolerance allows.
+fn Trial.any_deviant(self, edit rng: Rng) -> Contents {
+  deviation = F64(@method.liquid.tolerance * rng.between(-9, 10)) / 1_000.0
+  Contents { ..@sample, fluid: Fluid { viscosity: @method.viscosity * (1.0 + deviation) } }
 }
 
 test "whatever was learned, a transfer that passes lost at most 250 nL and 1%" (seed: Int) {
   set_time_limit(120s)
   var rng = random.new(seed)
-  (method, envelope) = any_accepted_method(edit rng)
-  volume = scatter(edit rng, method.smallest, method.largest)
+  trial = any_trial(edit rng)
 
-  // The sample may be as thin or thick as the tolerance allows, and may be nearly used up.
-  deviation = F64(method.liquid.tolerance * rng.between(-9, 10)) / 1_000.0
-  spare = scatter(edit rng, 1_500 + min(volume / 10, 31_000), 1_000_000)
-  sample = Contents {
-    nanoliters: F64(volume + spare),
-    fluid: Fluid { viscosity: method.viscosity * (1.0 + deviation) },
+  // A deviant sample may rightly fail, and then the liquid that was learned is spoiled instead.
+  deviant = trial.any_deviant(edit rng)
+  (sample, healthy) = if trial.deliver(deviant) is some(arrived) {
+    (deviant, arrived)
+  } else {
+    (trial.sample, trial.deliver(trial.sample) else panic("a healthy draw failed"))
   }
 
-  healthy = method.deliver(envelope, volume, sample, seed) else return
-  limit = 250.0 + F64(volume) / 100.0
+  limit = 250.0 + F64(trial.volume) / 100.0
 
   // The faintest trouble that matters begins just too early, or before there's any suction.
   for after in [1.0, healthy * rng.float(), healthy - 2.0 * limit, healthy - limit - 20.0] {
     for medium in [Medium.clot, :foam, :air] {
       spoiled = Contents { ..sample, hazard: Hazard { medium, after: max(after, 1.0) } }
-      if method.deliver(envelope, volume, spoiled, seed) is some(arrived) {
-        expect healthy - arrived <= limit
-      }
+      if trial.deliver(spoiled) is some(arrived) { expect healthy - arrived <= limit }
     }
   }
 }
 
-test "whatever was learned, a healthy draw of that liquid passes" (seed: Int) {
+test "whatever was learned, a healthy draw of that liquid passes and arrives" (seed: Int) {
   set_time_limit(120s)
   var rng = random.new(seed)
-  (method, envelope) = any_accepted_method(edit rng)
-  volume = scatter(edit rng, method.smallest, method.largest)
-  expect method.deliver(envelope, volume, method.filling(2_000), seed) is not none
+  trial = any_trial(edit rng)
+
+  // The weight of the liquid keeps a little of it out of the tip.
+  volume = F64(trial.volume)
+  expect trial.deliver(trial.sample) is some(arrived) and 0.88 * volume < arrived < volume + 50.0
+}
+
+// The generated tests pass over what's refused or fails, so these two say how much that may be.
+test "about half of all methods are learned" {
+  set_time_limit(120s)
+  var rng = random.new(0), learned = 0
+  for seed in 0..200 {
+    method = any_method(edit rng)
+    _ = method.learn(seed) catch EnvelopeError(_) {
+      expect not method.is_ordinary()
+      continue
+    }
+
+    learned += 1
+  }
+
+  expect (learned - 90).abs() <= 4
+}
+
+test "nine in ten samples that are within the tolerance pass" {
+  set_time_limit(120s)
+  var rng = random.new(0), passed = 0
+  for _ in 0..100 {
+    trial = any_trial(edit rng)
+    if trial.deliver(trial.any_deviant(edit rng)) is not none { passed += 1 }
+  }
+
+  expect passed >= 88
 }
 
 test "however tight the tolerance, a healthy draw passes with little to spare" (seed: Int) {
