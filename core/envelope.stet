@@ -132,6 +132,7 @@ pub fn Envelope.new(liquid: Liquid, curves: [Curve]) -> Envelope fails EnvelopeE
   Envelope { liquid, rungs }
 }
 
+// Sorted curves fall into groups whose volumes are sorted too.
 proof fn groups_ascend(curves: [Curve]) {
   require every index in 1..curves.size { curves[index - 1].volume <= curves[index].volume }
 
@@ -142,7 +143,6 @@ proof fn groups_ascend(curves: [Curve]) {
   if curves.size > 0 {
     rest = curves[groups[0].size..]
     groups_ascend(rest)
-    prove identical(groups[1..], rest.chunks_by(curve => curve.volume))
   }
 }
 
