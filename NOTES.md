@@ -6,6 +6,8 @@
   same way in draws of a microliter or less. The limit on the loss is then not assured.
 - Should learning refuse a very thick liquid at over about 1.3 mL/s? We assume nobody draws so. The
   suction nears a vacuum, and a healthy draw passes, but its dispense is reported as a blocked tip.
+- May a draw be refused near the point of a long, slender cone? We assume so, since that keeps a
+  sample which might be thrown away as air. Most of the draws that this refuses would have passed.
 
 ## Rules that must always hold
 1. The tip is never commanded below a tube's floor.
@@ -18,6 +20,7 @@
    the defaults, it's 250 nL plus 0.25%.
 7. The tip never moves sideways while it's inside a tube.
 8. A healthy draw of the learned liquid passes.
+9. A destination isn't filled over its rim, if the probe can see what it holds.
 
 ## Other rules
 - A tip's capacity includes the air gap, so the largest transfer is the capacity less that gap.
@@ -28,7 +31,9 @@
 - Only a simulated head is needed. `Head`'s operations have no timeouts, and the sensors'
   thresholds are constants that suit the simulator.
 - These are always learned: water at 10 µL/s up to 199 µL, water at the defaults up to 1 mL, and
-  serum of viscosity 1.6 at 50 µL/s, with 300 ms of settling and a tolerance of 15% or 30%.
+  serum of viscosity 1.6 at 50 µL/s, with 300 ms of settling and a tolerance of 15% or 30%. So is a
+  range within 1 µL to 1 mL, if the viscosity is 0.4 to 10, the flow is up to 1 mL/s and at least 15 µL/s
+  over the viscosity, settling takes 150 ms times the viscosity, and the tolerance is 25% or less.
 - Every transfer and every recorded draw takes a new tip.
 - A request for an unknown site, or for a volume that's over capacity or outside the envelope's
   range, is refused before anything moves. It's never split, and a fault is never retried.
@@ -49,7 +54,8 @@
 - However tight the tolerance, the suction may be 5% low, up to 40 Pa, since the tip
   gets deeper as it empties a cone.
 - Liquid is dispensed at the destination's surface, which the probe alone finds, so contents that
-  don't conduct count as none. If it would come within about 0.2 mm of the rim, it's discarded.
+  don't conduct count as none. If it would come within about 0.2 mm of the rim, it's discarded,
+  though a few nanoliters may have seeped out as the tip touched the surface.
 - A fault while dispensing reports the plunger's travel as dispensed, and less may have arrived. A
   clot that comes too late to fail the draw shows up this way, as a blocked tip.
 - A move that stalls isn't recorded. If a stall keeps a tip from the waste, its liquid stays held
