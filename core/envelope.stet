@@ -1,6 +1,5 @@
 // What a good draw of one liquid looks like, learned from recordings at several volumes.
 
-import arrays
 import ./bubble { Signs, Watch, air_over_rest, depth_allowance, noise }
 import ./loss { Sensitivity, check_limit, keeps_limit }
 import ./monitor { Band, is_rejected, margin }
@@ -192,7 +191,7 @@ pub type Profile {
   slip: Size,
 
   // As the plunger stops, twice as the drag dies away, and at rest.
-  pub readonly leeways: [Leeway; 4],
+  pub readonly leeways: List<Leeway>,
 }
   claim @stroke.size == @volume / @liquid.flow and @stroke.size <= @signs.air_levels.size
   claim @smaller.size == @liquid.settle_ticks and @larger.size == @liquid.settle_ticks
@@ -224,7 +223,7 @@ pub fn profile_of(envelope: Envelope, volume: Nanoliters) -> Profile? {
     larger: above.settling,
     signs: above.signs,
     slip: if below.volume % flow == volume % flow == above.volume % flow { 0 } else { 1 },
-    leeways: arrays.map([1.0, 0.25, 0.0625, 0.0], share => {
+    leeways: [1.0, 0.25, 0.0625, 0.0].map(share => {
       leeway(envelope.liquid, volume, below.sensitivity.rest, above.sensitivity, share)
     }),
   }
