@@ -31,9 +31,10 @@
 - Only a simulated head is needed. `Head`'s operations have no timeouts, and the sensors'
   thresholds are constants that suit the simulator.
 - These are always learned: water at 10 µL/s up to 199 µL, water at the defaults up to 1 mL, and
-  serum of viscosity 1.6 at 50 µL/s, with 300 ms of settling and a tolerance of 15% or 30%. So is a
-  range within 1 µL to 1 mL, if the viscosity is 0.4 to 10, the flow is up to 1 mL/s and at least 15 µL/s
-  over the viscosity, settling takes 150 ms times the viscosity, and the tolerance is 25% or less.
+  serum of viscosity 1.6 at 50 µL/s, with 300 ms of settling and a tolerance of 15% or 30%.
+- So is any range within 1 µL to 1 mL, with strokes of up to 10 s, if the viscosity is 0.4 to 10,
+  the flow times the viscosity is at least 15 µL/s, the flow is at most 1 mL/s, settling takes 150 to
+  300 ms times the viscosity, and the tolerance is at most 25%.
 - Every transfer and every recorded draw takes a new tip.
 - A request for an unknown site, or for a volume that's over capacity or outside the envelope's
   range, is refused before anything moves. It's never split, and a fault is never retried.
@@ -50,7 +51,7 @@
   thin enough to look like air fails, however wide the tolerance is.
 - A spike of one or two readings in mid-stroke is ignored. At the very first tick, or just after the
   plunger stops, its end can look like a bubble, and then the draw fails.
-- A tolerance of 0 is taken as 1%, since the tube's width alone can change the suction by nearly that.
+- A tolerance of 0 is taken as 1%, since the tube's width alone can change the suction so much.
 - However tight the tolerance, the suction may be 5% low, up to 40 Pa, since the tip
   gets deeper as it empties a cone.
 - Liquid is dispensed at the destination's surface, which the probe alone finds, so contents that
