@@ -1,0 +1,37 @@
+// Deep under a surface, the liquid's own weight pushes it into the tip, with no help from the
+// plunger. So a sensor that misses the surface mustn't let the tip sink.
+
+import pipette { AirGap, Deck, Driver, Fault, Nanoliters, Shape, Tube }
+import pipette/simulator { Bench, Contents, Fluid }
+import ./lab { Lab, water }
+
+const oil = Contents { ..water(14_000), fluid: Fluid { conducts: false } }
+
+// Two tubes of 15 milliliters, in which 14 stand 99 mm deep.
+fn lab_of(
+  source: Contents,
+  destination: Contents,
+  tip_capacity: Nanoliters,
+  air_gap: AirGap,
+) -> Lab {
+  deck = Deck.new(List.filled(2, Tube { shape: Shape.conical(14_500, 22_000, 95_000), floor: 0 }))
+  var bench = Bench.new(deck, tip_capacity)
+  bench.wells[0].contents = source
+  bench.wells[1].contents = destination
+  Lab { driver: Driver.new(deck, tip_capacity, air_gap), bench }
+}
+
+test "a full tip isn't overfilled by a destination of oil, and takes next to none of it" {
+  var lab = lab_of(water(300), oil, 101_000, 1_000)
+  expect lab.transfer(100_000) fails Fault(_)
+  expect lab.bench.wasted <= 101_000.0
+  expect oil.nanoliters - lab.volume_in(1) < 175.0
+}
+
+test "a small tip isn't overfilled by a source that only one sensor can find" {
+  is_oil = each(true, false)
+  var lab = lab_of(if is_oil { oil } else { water(15_500) }, Contents {}, 2_000, 175)
+  lab.bench.defects.dead_pressure_sensor = not is_oil
+  expect lab.transfer(1_000) fails Fault { cause: :surface_unconfirmed, drawn: 0, .. }
+  expect lab.bench.wasted <= 2_000.0
+}
