@@ -172,6 +172,7 @@ fn Bench.flow_submerged(edit self, site: Int) {
   depth = max(@wells[site].surface() - F64(@height), 0.0)
   inflow = @tip.inflow(@fluid_in_tip.viscosity, depth).clamp(-@tip.liquid, contents.nanoliters)
   @tip.liquid += inflow
+  if @tip.liquid > F64(@tip_capacity) { panic("the tip was filled beyond its capacity") }
   @wells[site].contents.nanoliters -= inflow
   @tip.vent_in_liquid(depth)
 }

@@ -35,3 +35,30 @@ test "a small tip isn't overfilled by a source that only one sensor can find" {
   expect lab.transfer(1_000) fails Fault { cause: :surface_unconfirmed, drawn: 0, .. }
   expect lab.bench.wasted <= 2_000.0
 }
+
+type Microliters = Int where 0 <= it <= 16_000
+type Gap = Int where 175 <= it <= 2_000
+type Blindness = nothing | oil_in_source | oil_in_destination | dead_probe | dead_pressure_sensor
+
+// The simulator panics if the tip ever holds more than its capacity.
+test "while either sensor can find the liquid, a tip that's just large enough isn't overfilled" (
+  in_source: Microliters,
+  in_destination: Microliters,
+  air_gap: Gap,
+) {
+  (volume, blindness) = (each(1_000, 20_000), each(Blindness.all))
+  var lab = lab_of(water(in_source), water(in_destination), volume + air_gap, air_gap)
+  match blindness {
+    :nothing => {}
+    :oil_in_source => lab.bench.wells[0].contents.fluid = oil.fluid
+    :oil_in_destination => lab.bench.wells[1].contents.fluid = oil.fluid
+    :dead_probe => lab.bench.defects.dead_probe = true
+    :dead_pressure_sensor => lab.bench.defects.dead_pressure_sensor = true
+  }
+
+  _ = lab.transfer(volume) catch fault {
+    // Nothing here blocks the tip, so no fault may come once the dispense has begun.
+    expect fault.dispensed == 0
+    expect blindness != :nothing or in_source < 30 or fault.cause == :destination_full
+  }
+}
