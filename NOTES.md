@@ -40,7 +40,8 @@
   range, is refused before anything moves. It's never split, and a fault is never retried.
 - A tube may be its own destination, which mixes it.
 - Foam on top of a liquid isn't a fault, since the search goes on to the liquid under it. A liquid
-  that only one sensor can find, such as oil, is refused.
+  that only one sensor can find, such as oil, is refused. So is foam that's deeper than 40 mm for
+  each microliter of the tip's capacity, since it could be liquid that a dead sensor has missed.
 - The tip stays 1.5 mm under the surface, and at least 0.2 mm above the floor. A draw that would
   leave less than 0.7 mm of liquid is refused before it starts. So is one that would end so near
   the point of a long, slender cone that the tip could get deeper than its envelope allows for.
@@ -54,9 +55,11 @@
 - A tolerance of 0 is taken as 1%, since the tube's width alone can change the suction so much.
 - However tight the tolerance, the suction may be 5% low, up to 40 Pa, since the tip
   gets deeper as it empties a cone.
-- Liquid is dispensed at the destination's surface, which the probe alone finds, so contents that
-  don't conduct count as none. If it would come within about 0.2 mm of the rim, it's discarded,
-  though a few nanoliters may have seeped out as the tip touched the surface.
+- Liquid is dispensed at the destination's surface, which the probe alone finds. If it would come
+  within about 0.2 mm of the rim, it's discarded, though a few nanoliters may have seeped out as the
+  tip touched the surface.
+- A destination's contents that don't conduct count as none, if they're under about 7 mm deep. Any
+  deeper, the pressure shows them, and the transfer fails as `surface_unconfirmed`.
 - A fault while dispensing reports the plunger's travel as dispensed, and less may have arrived. A
   clot that comes too late to fail the draw shows up this way, as a blocked tip.
 - A move that stalls isn't recorded. If a stall keeps a tip from the waste, its liquid stays held

@@ -229,7 +229,10 @@ pub fn dispense(edit plunger: Plunger, tube: Tube, profile: Profile, room_pressu
     fails Cause | Stall {
   require plunger.ledger.held == profile.volume
   claim if succeeds { plunger.ledger.held == 0 }
-  claim if fails Cause(cause) { cause is :blocked_tip | :destination_full }
+  claim if fails Cause(cause) {
+    cause is :blocked_tip | :destination_full | :surface_unconfirmed
+  }
+
   claim plunger.ledger.drawn == old plunger.ledger.drawn
   claim plunger.ledger.discarded == old plunger.ledger.discarded
 
@@ -247,8 +250,10 @@ pub fn dispense(edit plunger: Plunger, tube: Tube, profile: Profile, room_pressu
     last descend returned contact and not has_room(tube, contact else tube.lowest(), profile.volume)
   }
 
-  zero = Zero { ..Zero.measure(), pressure: room_pressure }
-  level = (descend(tube, zero, tube.rim()) else tube.lowest()) - tube.floor
+  // The descent watches for a change from the pressure that the full tip has in the open.
+  in_open = Zero.measure()
+  zero = Zero { ..in_open, pressure: room_pressure }
+  level = (descend(tube, in_open, tube.rim()) else tube.lowest()) - tube.floor
   most = tube.shape.volume_at(level + overshoot + level_step)
   if most + profile.volume > tube.shape.volume_at(tube.shape.depth - headroom) {
     fail Cause.destination_full

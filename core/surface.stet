@@ -17,6 +17,10 @@ const descent_microns_per_tick = 50
 const puff_nanoliters_per_tick = 25
 const zeroing_ticks = 8
 
+// Under a surface, the liquid's own weight pushes a nanoliter into the tip for each this many
+// microns of depth.
+const microns_per_nanoliter = 40
+
 // It takes up to four puffs to build the back pressure, and three more to believe it. With less
 // air, noise decides whether a surface is confirmed, and the search can end far under it.
 pub type AirGap = Nanoliters where it >= (4 + debounce_ticks) * puff_nanoliters_per_tick
@@ -49,8 +53,15 @@ pub fn Zero.has_back_pressure(self, reading: Reading) -> Bool {
 }
 
 // Lowers the tip from `start` until the probe is wet, and returns its height there. Returns none
-// if the tip gets as low as it may go.
-pub fn descend(tube: Tube, zero: Zero, start: Size) -> Size? fails Stall {
+// if the tip gets as low as it may go. It fails if the pressure shows that the tip has sunk into
+// something that the probe can't see, which takes in less than the least air gap.
+pub fn descend(tube: Tube, zero: Zero, start: Size) -> Size? fails Cause | Stall {
+  claim if fails Cause(cause) {
+    cause == :surface_unconfirmed
+      and last Head.sample returned reading
+      and reading.pressure >= zero.pressure + back_pressure_pascals
+  }
+
   claim if succeeds and result is not none {
     last Head.sample returned reading
       and reading.capacitance >= zero.capacitance + contact_femtofarads
@@ -62,16 +73,19 @@ pub fn descend(tube: Tube, zero: Zero, start: Size) -> Size? fails Stall {
     start <= end + 150 or was_dry_by(zero, end + 150)
   }
 
-  var height = start, wet_ticks = 0
+  var height = start, wet_ticks = 0, sunk_ticks = 0
   loop {
     invariant Head.move_height.calls.size == Head.sample.calls.size
-    invariant 0 <= wet_ticks < debounce_ticks
+    invariant 0 <= wet_ticks < debounce_ticks and 0 <= sunk_ticks < debounce_ticks
     invariant start <= height + 50 * wet_ticks or was_dry_by(zero, height + 50 * wet_ticks)
 
     height = max(height - descent_microns_per_tick, tube.lowest())
     Head.move_height(height)
-    wet_ticks = if zero.is_wet(Head.sample()) { wet_ticks + 1 } else { 0 }
+    reading = Head.sample()
+    wet_ticks = if zero.is_wet(reading) { wet_ticks + 1 } else { 0 }
+    sunk_ticks = if zero.has_back_pressure(reading) { sunk_ticks + 1 } else { 0 }
     if wet_ticks == debounce_ticks { return height }
+    if sunk_ticks == debounce_ticks { fail Cause.surface_unconfirmed }
     if height == tube.lowest() { return none }
   }
 }
@@ -114,7 +128,7 @@ pub fn find_surface(tube: Tube, plunger: Plunger, zero: Zero, above: Microns) ->
   // A blocked tip would confirm any surface at all.
   if puff_is_resisted(plunger, zero) { fail Cause.blocked_tip }
 
-  var start = tube.rim(), was_wet = false
+  var start = tube.rim(), first_contact: Size? = none
   loop {
     // Lost air is replaced above the tube, since down in foam the tip would fill with that.
     Head.move_height(above)
@@ -124,6 +138,7 @@ pub fn find_surface(tube: Tube, plunger: Plunger, zero: Zero, above: Microns) ->
     contact = descend(tube, zero, start)
     is_resisted = puff_is_resisted(plunger, zero)
     height = contact else {
+      was_wet = first_contact is not none
       fail if was_wet or is_resisted { Cause.surface_unconfirmed } else { Cause.no_liquid }
     }
 
@@ -132,7 +147,13 @@ pub fn find_surface(tube: Tube, plunger: Plunger, zero: Zero, above: Microns) ->
       return height
     }
 
+    // To a dead pressure sensor, liquid is just like foam. So the next try mustn't go so deep that
+    // liquid would overfill the tip.
+    top = first_contact else height
+    next_depth = top - height + 2 * overshoot
+    if next_depth > plunger.capacity * microns_per_nanoliter { fail Cause.surface_unconfirmed }
+
     start = height
-    was_wet = true
+    first_contact = top
   }
 }

@@ -23,7 +23,7 @@ fn lab_of(
 
 test "a full tip isn't overfilled by a destination of oil, and takes next to none of it" {
   var lab = lab_of(water(300), oil, 101_000, 1_000)
-  expect lab.transfer(100_000) fails Fault(_)
+  expect lab.transfer(100_000) fails Fault { cause: :surface_unconfirmed, dispensed: 0, .. }
   expect lab.bench.wasted <= 101_000.0
   expect oil.nanoliters - lab.volume_in(1) < 175.0
 }
@@ -61,4 +61,14 @@ test "while either sensor can find the liquid, a tip that's just large enough is
     expect fault.dispensed == 0
     expect blindness != :nothing or in_source < 30 or fault.cause == :destination_full
   }
+}
+
+test "a few millimeters of oil in a destination don't stop a transfer" {
+  var lab = lab_of(water(300), Contents { ..oil, nanoliters: 10_000.0 }, 101_000, 1_000)
+  expect lab.transfer(each(1_000, 100_000)) succeeds
+}
+
+test "even a tip of 2 microliters finds the liquid under 70 mm of foam" {
+  var lab = lab_of(Contents { ..water(300), foam: 70_000.0 }, Contents {}, 2_000, 1_000)
+  expect lab.transfer(1_000) succeeds
 }
