@@ -263,6 +263,26 @@ test "a liquid that would come to rest within a tick or two has to be drawn slow
   expect Method { ..method, liquid: Liquid { flow: 400 } }.learn() succeeds
 }
 
+// The fastest of these take more suction than a vacuum has.
+test "a very thick liquid is refused, or else it passes and a clot stops it in mid-stroke" {
+  (flow, tolerance) = each((200, 15), (280, 15), (600, 15), (280, 60))
+  liquid = Liquid { flow, settle_ticks: 5_000, tolerance }
+  method = Method { liquid, viscosity: 40.0, smallest: 800_000, largest: 800_000 }
+  envelope = method.learn() catch EnvelopeError(_) {
+    expect flow > 200
+    return
+  }
+
+  expect method.deliver(envelope, 800_000, method.filling(2_000)) is not none
+  var lab = method.lab(method.spoiled(:clot, 200_000))
+  _ = lab.transfer(800_000, envelope: envelope) catch fault {
+    expect fault.cause == :clot and fault.drawn < 500_000
+    return
+  }
+
+  panic("the transfer passed")
+}
+
 test "kept curves are held to the limit too" {
   expect Method {}.learn_from_kept_curves() fails EnvelopeError.volumes_too_far_apart(10_000)
   expect Method { smallest: 80_000 }.learn_from_kept_curves() succeeds
