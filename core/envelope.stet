@@ -92,6 +92,12 @@ pub type Envelope { pub readonly liquid: Liquid, rungs: List<Rung> }
     rung.sensitivity.describes(rung.volume, rung.settling, rung.signs)
   }
 
+  // A clot can get above every band, without more suction than the atmosphere has to give.
+  claim every rung in @rungs {
+    (every band in rung.stroke { band.high < 101_300 })
+      and every band in rung.settling { band.high < 101_300 }
+  }
+
 // Learns an envelope for every volume from the curves' smallest to their largest. It's tighter
 // where their volumes are close together. It fails if a draw could lose too much unnoticed.
 pub fn Envelope.new(liquid: Liquid, curves: [Curve]) -> Envelope fails EnvelopeError {
