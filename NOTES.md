@@ -4,8 +4,6 @@
 - May learning trust its liquid? We assume so. It refuses most trouble in its draws, but the same
   late clot in all three draws of a volume can be learned as normal, and so can foam that falls the
   same way in draws of a microliter or less. The limit on the loss is then not assured.
-- Should learning refuse a very thick liquid at over about 1.3 mL/s? We assume nobody draws so. The
-  suction nears a vacuum, and a healthy draw passes, but its dispense is reported as a blocked tip.
 - May a draw be refused near the point of a long, slender cone? We assume so, since that keeps a
   sample which might be thrown away as air. Most of the draws that this refuses would have passed.
 

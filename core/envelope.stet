@@ -35,6 +35,7 @@ pub type EnvelopeError =
   | never_settles
   | flow_too_slow
   | flow_too_fast(Nanoliters)
+  | too_near_vacuum(Nanoliters)
   | tolerance_too_wide(Nanoliters)
   | volumes_too_far_apart(Nanoliters)
 
@@ -51,6 +52,8 @@ pub EnvelopeError is Shown {
       :flow_too_slow => "the liquid resists too little for air or foam to show: raise the flow"
       :flow_too_fast(volume) =>
         "late trouble could hide in {volume} nL: lower the flow, or else the tolerance"
+      :too_near_vacuum(volume) =>
+        "{volume} nL takes too much suction for a clot to show: lower the flow or the tolerance"
       :tolerance_too_wide(volume) =>
         "a late clot could hide in {volume} nL: lower the tolerance, or learn only larger volumes"
       :volumes_too_far_apart(volume) =>
@@ -64,6 +67,9 @@ pub const curves_per_volume = 3
 
 // It takes three samples to see the suction fall and then level off.
 const least_settle_ticks = 3
+
+// The suction of a vacuum, less a little for noise. A clot can't raise it any further.
+const most_suction = 101_300
 
 // The bands that were learned at one volume, while the plunger moved and after it had stopped.
 type Rung {
@@ -127,6 +133,8 @@ pub fn Envelope.new(liquid: Liquid, curves: [Curve]) -> Envelope fails EnvelopeE
     signs = Signs.new(typical[..stop], typical[stop..], bands, liquid.tolerance)
     watch = Watch.new(signs, stop, bands[bands.size - 1].low)
     if repeats.any(curve => watch.finds_any(curve.suction)) { fail :curves_disagree(volume) }
+
+    if bands.any(band => band.high >= most_suction) { fail :too_near_vacuum(volume) }
 
     sensitivity =
       Sensitivity.new(liquid, volume, typical[..stop], typical[stop..], bands[stop..], signs)

@@ -268,8 +268,8 @@ test "a very thick liquid is refused, or else it passes and a clot stops it in m
   (flow, tolerance) = each((200, 15), (280, 15), (600, 15), (280, 60))
   liquid = Liquid { flow, settle_ticks: 5_000, tolerance }
   method = Method { liquid, viscosity: 40.0, smallest: 800_000, largest: 800_000 }
-  envelope = method.learn() catch EnvelopeError(_) {
-    expect flow > 200
+  envelope = method.learn() catch EnvelopeError(error) {
+    expect error == :too_near_vacuum(800_000) and (flow == 600 or tolerance == 60)
     return
   }
 
@@ -281,6 +281,12 @@ test "a very thick liquid is refused, or else it passes and a clot stops it in m
   }
 
   panic("the transfer passed")
+}
+
+test "the thickest and fastest of the settings that are always learned stays under a vacuum" {
+  liquid = Liquid { flow: 1_000, settle_ticks: 1_500, tolerance: 25 }
+  method = Method { liquid, viscosity: 10.0, smallest: 1_000_000, largest: 1_000_000 }
+  expect method.learn() succeeds
 }
 
 test "kept curves are held to the limit too" {
