@@ -78,6 +78,16 @@ test "an empty cone of 98.2 microliters isn't filled to its brim" {
   expect lab_into(shape, 0.0).transfer(95_000) succeeds
 }
 
+test "a bottle isn't overfilled, though its shoulder falls between two steps of the level" {
+  shape = Shape.new([
+    Section { height: 3_326, bottom_diameter: 30_000, top_diameter: 30_000 },
+    Section { height: 4_523, bottom_diameter: 3_000, top_diameter: 3_000 },
+  ])
+  volume = each(0..10) * 4_000 + 60_000
+  var lab = lab_into(shape, nanoliters_to(shape, -300) - F64(volume))
+  expect lab.transfer(volume) fails Fault { cause: :destination_full, .. }
+}
+
 test "a well that's topped up again and again is refused before it spills" {
   var lab = lab_into(Shape.flat(3_500, 11_500), 90_000.0)
   for _ in 0..30 {
