@@ -1,4 +1,6 @@
 import math { pi }
+import ../physics/well { Contents, Well }
+import ./deck { Tube }
 
 type Span = Int where 2_000 <= it <= 30_000
 
@@ -25,6 +27,26 @@ test "stacked sections hold the sum of their volumes" (a: Span, b: Span, c: Span
     Section { height: 40_000 - height, bottom_diameter: b, top_diameter: c },
   ]
   expect is_near(Shape.new(sections).capacity(), frustum(sections[0]) + frustum(sections[1]), 0.002)
+}
+
+type Rise = Int where 1 <= it <= 5_000
+type Width = Int where 1_000 <= it <= 60_000
+
+// The simulator's geometry is the judge. The table may be low by two nanoliters and a millionth.
+test "in any stack of sections, the volume at each step fills the tube to that step" (
+  stack: [(Rise, Width, Width); 4],
+) {
+  sections = stack.map(((height, bottom_diameter, top_diameter)) => {
+    Section { height, bottom_diameter, top_diameter }
+  })
+
+  tube = Tube { shape: Shape.new(sections + [cylinder(9_000, 100)]), floor: 0 }
+  for level in 0..tube.shape.depth by level_step {
+    low = F64(tube.shape.volume_at(level))
+    high = low * 1.000_001 + 2.0
+    expect Well { tube, contents: Contents { nanoliters: low } }.surface() <= F64(level)
+    expect Well { tube, contents: Contents { nanoliters: high } }.surface() >= F64(level)
+  }
 }
 
 test "a volume's level is the highest step that it fills" (diameter: Span, percent: u8) {
