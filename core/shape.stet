@@ -1,6 +1,6 @@
 // The inside of a tube, and how its level and its volume relate.
 
-import ./units { Microns, max_microns }
+import ./units { Microns }
 
 // A stretch of a tube with straight walls: a cylinder, or a cone with or without its point.
 pub data Section { height: Microns, bottom_diameter: Microns, top_diameter: Microns }
@@ -11,12 +11,14 @@ pub type ShapeError = holds_nothing | closed_section(Int) | too_tall
 pub const level_step = 50
 
 // A cylinder holds a nanoliter when its height times its diameter squared is this: 10^6 * 4 / pi.
-const cylinder_per_nanoliter = 1_273_240
+const cylinder_per_nanoliter = 1_273_240.0
 
 const sections_in_a_bowl = 16
 
 // No tube is larger than a cubic meter.
-type Volume = Int where 0 <= it <= 1_000_000_000_000
+const max_volume = 1_000_000_000_000
+
+type Volume = Int where 0 <= it <= max_volume
 
 pub type Shape {
   pub readonly sections: List<Section>,
@@ -30,7 +32,7 @@ pub type Shape {
 
 // Makes a shape from its sections, listed from the floor up.
 pub fn Shape.new(sections: [Section]) -> Shape fails ShapeError {
-  var volumes = List<Volume>(), bottom: Microns = 0, total = 0
+  var volumes = List<Volume>(), bottom: Microns = 0, below = 0.0
   for index, section in sections {
     if section.top_diameter == 0 or (index > 0 and section.bottom_diameter == 0) {
       fail :closed_section(index)
@@ -38,29 +40,27 @@ pub fn Shape.new(sections: [Section]) -> Shape fails ShapeError {
 
     top = Microns.of(bottom + section.height) else fail :too_tall
 
-    // Each step counts as a cylinder that's as wide as the tube is halfway up it.
-    for step in steps_centered_below(bottom)..steps_centered_below(top) {
-      invariant 0 <= total <= step * level_step * max_microns * max_microns
-
-      diameter = section.diameter_at(step * level_step + level_step / 2 - bottom)
-      total += diameter * diameter * level_step
-      volumes.push(total / cylinder_per_nanoliter)
+    for step in bottom / level_step..top / level_step {
+      total = below + section.volume_to((step + 1) * level_step - bottom)
+      volumes.push(total.to_int(0, max_volume) else panic("no tube is larger than a cubic meter"))
     }
 
+    below += section.volume_to(section.height)
     bottom = top
   }
 
-  volumes.truncate(bottom / level_step)
   if volumes.all(volume => volume == 0) { fail :holds_nothing }
   Shape { sections, depth: bottom, volumes: Frozen.of(volumes) }
 }
 
-fn steps_centered_below(level: Microns) -> Int { (level + level_step / 2 - 1) / level_step }
+// The nanoliters that fill a section to this far above its bottom. Nothing is rounded, since a few
+// microns of a wide body would be millimeters of a narrow neck.
+fn Section.volume_to(self, rise: Int) -> F64 {
+  if rise == 0 { return 0.0 }
 
-fn Section.diameter_at(self, rise: Microns) -> Microns {
-  require rise < @height
-
-  @bottom_diameter + (@top_diameter - @bottom_diameter) * rise / @height
+  low = F64(@bottom_diameter)
+  high = low + F64(@top_diameter - @bottom_diameter) * F64(rise) / F64(@height)
+  F64(rise) * (low * low + low * high + high * high) / 3.0 / cylinder_per_nanoliter
 }
 
 fn cylinder(diameter: Microns, height: Microns) -> Section {
