@@ -2,7 +2,7 @@
 
 import pipette {
   AirGap, Cause, Curve, Deck, Driver, Envelope, EnvelopeError, Fault, Liquid, Microns, Nanoliters,
-  Shape, Tube,
+  Section, Shape, Tube,
 }
 import random { Rng }
 import pipette/hardware { Head }
@@ -19,14 +19,23 @@ data Method {
   vessel: Vessel = :conical(14_000, 20_000, 60_000),
 }
 
-// The arguments of a `Shape`, which a failing test can print.
-type Vessel = flat(Microns, Microns) | conical(Microns, Microns, Microns) | round(Microns, Microns)
+// The arguments of a `Shape`, which a failing test can print. A stemmed vial is a narrow cylinder
+// under a wide one, and has the diameter and height of each.
+type Vessel =
+  | flat(Microns, Microns)
+  | conical(Microns, Microns, Microns)
+  | round(Microns, Microns)
+  | stemmed(Microns, Microns, Microns, Microns)
 
 fn Vessel.shape(self) -> Shape {
   match self {
     :flat(diameter, depth) => Shape.flat(diameter, depth)
     :conical(diameter, cone, wall) => Shape.conical(diameter, cone, wall)
     :round(diameter, wall) => Shape.round(diameter, wall)
+    :stemmed(bore, stem, diameter, wall) => Shape.new([
+      Section { height: stem, bottom_diameter: bore, top_diameter: bore },
+      Section { height: wall, bottom_diameter: diameter, top_diameter: diameter },
+    ])
   }
 }
 
@@ -200,6 +209,30 @@ test "near the point of a long cone, a healthy draw is refused before it starts 
       continue
     }
   }
+}
+
+// Returns none if the stock is refused as too little.
+fn Method.learn_from(self, nanoliters: Int, seed: Int = 0) -> Envelope? {
+  var lab = @lab(Contents { ..@filling(0), nanoliters: F64(nanoliters) }, seed)
+  lab.learn(@liquid, @smallest, @largest) catch Fault { cause: :not_enough_liquid, .. } {
+    return none
+  }
+}
+
+test "what's learned as the level nears a vial's stem doesn't fail healthy draws" {
+  // The stem holds 141 microliters, and the next tenth of a millimeter holds 126.
+  method = Method { smallest: 40_000, largest: 40_000 }
+  vial = Method { ..method, vessel: :stemmed(3_000, 20_000, 40_000, 5_000) }
+  envelope = vial.learn_from(each(270_000, 280_000, 300_000)) else return
+  expect method.deliver(envelope, 40_000, water(2_000)) is not none
+}
+
+test "nor does it hide late air" {
+  liquid = Liquid { flow: 125, settle_ticks: 12, tolerance: 73 }
+  method = Method { liquid, viscosity: 0.1, smallest: 85_000, largest: 85_000 }
+  vial = Method { ..method, vessel: :stemmed(4_000, 13_000, 34_000, 4_000) }
+  envelope = vial.learn_from(266_000) else return
+  expect method.deliver(envelope, 85_000, method.spoiled(:air, 82_200)) is none
 }
 
 test "a fast draw passes with no tolerance, though its tube is far narrower than was learned in" {
