@@ -531,3 +531,47 @@ test "however tight the tolerance, a healthy draw passes with little to spare" (
     }
   }
 }
+
+test "however low its stock runs, learning refuses it as too little or else suits any draw" (
+  seed: Int,
+) {
+  set_time_limit(120s)
+  var rng = random.new(seed)
+  largest = scatter(edit rng, 1_000, 100_000)
+  method = Method {
+    liquid: Liquid { flow: scatter(edit rng, 50, 500), tolerance: rng.between(0, 25) },
+    smallest: if rng.chance(0.5) { largest } else { largest / 2 + 500 },
+    largest,
+  }
+
+  bore = scatter(edit rng, 1_500, 5_000)
+  vessel = if rng.chance(0.3) {
+    any_vessel(edit rng, 9 * largest + 100_000)
+  } else {
+    :stemmed(bore, scatter(edit rng, 2_000, 15_000), scatter(edit rng, 12_000, 60_000), 9_000)
+  }
+
+  // The stock starts with little more than will be used, and is raised until it's accepted.
+  shape = vessel.shape()
+  used = 3 * (if method.smallest == largest { largest } else { largest + method.smallest })
+  var spare = scatter(edit rng, 1_000, 100_000)
+  loop {
+    stock = used + shape.volume_at(400) + spare
+    if Method { ..method, vessel }.learn_from(stock, rng.below(1_000)) is some(envelope) {
+      for volume in [method.smallest, largest] {
+        expect method.deliver(envelope, volume, water(2_000), rng.below(1_000)) is not none
+      }
+
+      return
+    }
+
+    // A cone needs some of the largest volume to spare, and a stem has to stay covered.
+    ample = match vessel {
+      :stemmed(_, stem, _, _) => shape.volume_at(stem + 750)
+      else => shape.volume_at(1_000) + shape.capacity() - shape.volume_at(shape.depth - 250)
+    }
+
+    expect spare < ample + largest + 20_000
+    spare += spare / 2
+  }
+}
