@@ -43,6 +43,10 @@
 - The tip stays 1.5 mm under the surface, and at least 0.2 mm above the floor. A draw that would
   leave less than 0.7 mm of liquid is refused before it starts. So is one that would end so near
   the point of a long, slender cone that the tip could get deeper than its envelope allows for.
+  The same goes for any tube that narrows, such as a vial with a stem.
+- A recorded draw is refused if the tip could end over 0.5 mm from its usual depth. So learning has
+  to leave 1.2 mm of liquid, and in a cone about a third of its last volume. A vial's stem has to
+  stay covered.
 - Too much suction is a clot. Too little is foam if it swings both ways, and otherwise air. So a
   liquid that's thicker than its envelope's reads as a clot, and a thinner one as air. A probe that
   goes dry during a draw is also air.

@@ -15,6 +15,10 @@ import ./units { Microns, Nanoliters, Suction }
 const immersion = 1_500
 const least_immersion = 500
 
+// How many microns from the usual depth a curve may be recorded at. Their pressure is learned as
+// normal, so it has to be a small part of the margin that every band has.
+const recording_leeway = 500
+
 // The fewest microns that a dispense leaves under the rim. Doubt about the level adds up to 100.
 const headroom = 150
 
@@ -26,10 +30,12 @@ type Intake { source: Source, flow: Flow, volume: Nanoliters, available: Size, d
 
 type Dry = Int where 0 <= it < debounce_ticks
 
-fn Intake.begin(source: Source, flow: Flow, volume: Nanoliters) -> Intake fails Cause {
+// Fails unless the tip can stay `least_depth` microns under the surface to the end.
+fn Intake.begin(source: Source, flow: Flow, volume: Nanoliters, least_depth: Microns) -> Intake
+    fails Cause {
   shape = source.tube.shape
   available = shape.volume_at(source.surface - source.tube.floor)
-  if available - volume < shape.volume_at(floor_clearance + least_immersion) {
+  if available - volume < shape.volume_at(floor_clearance + least_depth) {
     fail Cause.not_enough_liquid
   }
 
@@ -71,7 +77,10 @@ pub fn record(
     position == old plunger.air_gap + next_held(liquid, volume)
   }
 
-  var intake = Intake.begin(source, liquid.flow, volume), curve = List<Suction>()
+  if source.extra_depth(volume, 0) > recording_leeway { fail Cause.not_enough_liquid }
+
+  var intake = Intake.begin(source, liquid.flow, volume, immersion - recording_leeway)
+  var curve = List<Suction>()
   for tick in 0..liquid.ticks_to_move(volume) {
     invariant plunger.ledger.held == min(tick * liquid.flow, volume)
 
@@ -144,9 +153,11 @@ pub fn draw(edit plunger: Plunger, source: Source, profile: Profile) fails Cause
       or (last Head.sample returned reading and not source.zero.is_wet(reading))
   }
 
-  if could_get_too_deep(source, profile) { fail Cause.not_enough_liquid }
+  if profile.leeways.any(each => source.extra_depth(profile.volume, each.shortfall) > each.depth) {
+    fail Cause.not_enough_liquid
+  }
 
-  var intake = Intake.begin(source, profile.liquid.flow, profile.volume)
+  var intake = Intake.begin(source, profile.liquid.flow, profile.volume, least_immersion)
   var monitor = Monitor.new(), bubbles = profile.watch()
   for tick in 0..profile.liquid.ticks_to_move(profile.volume) {
     invariant plunger.ledger.held == min(tick * profile.liquid.flow, profile.volume)
@@ -174,15 +185,16 @@ pub fn draw(edit plunger: Plunger, source: Source, profile: Profile) fails Cause
   if monitor.finish() is some(found) { fail cause_of(found) }
 }
 
-// The tip follows the least that the source could hold. Near the point of a long cone, a few more
+// The tip follows the least that the source could hold. Where a tube narrows, a few more
 // microliters stand so much higher that their pressure would make a healthy draw look like air.
-fn could_get_too_deep(source: Source, profile: Profile) -> Bool {
-  shape = source.tube.shape
-  level = source.surface - source.tube.floor
-  least_left = shape.volume_at(level) - profile.volume
-  most_left = shape.volume_at(level + overshoot + level_step - 1) - profile.volume
+// This is the most microns deeper than usual that the tip can be, once a volume has been taken.
+fn Source.extra_depth(self, volume: Nanoliters, shortfall: Nanoliters) -> Int {
+  shape = @tube.shape
+  level = @surface - @tube.floor
+  least_left = shape.volume_at(level) - volume
+  most_left = shape.volume_at(level + overshoot + level_step - 1) - volume
   followed = max(shape.level_of(least_left), floor_clearance + immersion)
-  profile.leeways.any(each => shape.level_of(most_left + each.shortfall) - followed > each.depth)
+  shape.level_of(most_left + shortfall) - followed
 }
 
 // The plunger takes one step for each reading, which is what keeps it in time with the bands.

@@ -219,20 +219,34 @@ fn Method.learn_from(self, nanoliters: Int, seed: Int = 0) -> Envelope? {
   }
 }
 
-test "what's learned as the level nears a vial's stem doesn't fail healthy draws" {
+test "nothing is learned as the level nears a vial's stem, since healthy draws would then fail" {
   // The stem holds 141 microliters, and the next tenth of a millimeter holds 126.
   method = Method { smallest: 40_000, largest: 40_000 }
   vial = Method { ..method, vessel: :stemmed(3_000, 20_000, 40_000, 5_000) }
-  envelope = vial.learn_from(each(270_000, 280_000, 300_000)) else return
-  expect method.deliver(envelope, 40_000, water(2_000)) is not none
+  expect vial.learn_from(each(270_000, 280_000, 300_000)) is none
+  expect vial.learn_from(600_000) is some(envelope)
+    and method.deliver(envelope, 40_000, water(2_000)) is not none
 }
 
-test "nor does it hide late air" {
+test "nor where it would hide late air" {
   liquid = Liquid { flow: 125, settle_ticks: 12, tolerance: 73 }
   method = Method { liquid, viscosity: 0.1, smallest: 85_000, largest: 85_000 }
   vial = Method { ..method, vessel: :stemmed(4_000, 13_000, 34_000, 4_000) }
-  envelope = vial.learn_from(266_000) else return
-  expect method.deliver(envelope, 85_000, method.spoiled(:air, 82_200)) is none
+  expect vial.learn_from(266_000) is none
+  expect vial.learn_from(700_000) is some(envelope)
+    and method.deliver(envelope, 85_000, method.spoiled(:air, 82_200)) is none
+}
+
+test "nor so near the floor that a draw down a stem would then look like air" {
+  liquid = Liquid { flow: 132, settle_ticks: 1_190, tolerance: 7 }
+  vessel = Vessel.round(16_896, 4_862)
+  method = Method { liquid, viscosity: 4.6, smallest: 1_418, largest: 1_418, vessel }
+  expect method.learn_from(19_461) is none
+
+  envelope = method.learn_from(50_000) else panic("that's 1.4 mm deep")
+  vial = Method { ..method, vessel: :stemmed(1_637, 6_367, 21_516, 3_950) }
+  var lab = vial.lab(Contents { ..method.filling(0), nanoliters: 47_222.0 }, each(0..10))
+  expect lab.transfer(1_418, envelope: envelope) == 1_418
 }
 
 test "a fast draw passes with no tolerance, though its tube is far narrower than was learned in" {
@@ -568,7 +582,7 @@ test "however low its stock runs, learning refuses it as too little or else suit
     // A cone needs some of the largest volume to spare, and a stem has to stay covered.
     ample = match vessel {
       :stemmed(_, stem, _, _) => shape.volume_at(stem + 750)
-      else => shape.volume_at(1_000) + shape.capacity() - shape.volume_at(shape.depth - 250)
+      else => shape.volume_at(1_500) + shape.capacity() - shape.volume_at(shape.depth - 250)
     }
 
     expect spare < ample + largest + 20_000
