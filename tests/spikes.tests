@@ -1,17 +1,23 @@
 // A sensor that's wrong for a reading or two.
 
 import pipette { Deck, Driver, Fault, Request, Shape, Tube }
-import pipette/hardware { Head, Reading }
+import pipette/hardware { Head, Reading, Stall }
 import pipette/simulator { Bench }
 import ./lab { Lab, water, water_envelope }
 
 // It adds to `ticks` readings in a row, of which the first is number `start`.
 data Spike { start: Int, ticks: Int = 1, pascals: i16 = 0, femtofarads: i16 = 0 }
 
-type Spiky { spike: Spike, samples: Int = 0 }
+// `position` is where the plunger was when the spike began.
+type Spiky { spike: Spike, samples: Int = 0, position: Int = 0 }
 
 Spiky is Head {
-  forward go_to, move_height, move_plunger, drop_tip, fit_tip
+  forward go_to, move_height, drop_tip, fit_tip
+
+  fn move_plunger(edit self, nanoliters: Int) fails Stall {
+    Head.move_plunger(nanoliters)
+    if @samples <= @spike.start { @position = nanoliters }
+  }
 
   fn sample(edit self) -> Reading {
     reading = Head.sample()
@@ -60,4 +66,31 @@ test "a spike as the probe is zeroed doesn't hide a full destination" {
   var lab = lab_into(160)
   var head = Spiky { spike: Spike { start: quiet.samples - each(1..=14), femtofarads: 4_000 } }
   expect transfer(edit lab, edit head)?.cause == :destination_full
+}
+
+type Ticks = Int where 1 <= it <= 2
+
+test "a spike at any tick changes nothing, unless it looks like a bubble at either end of a draw" (
+  when: u16,
+  ticks: Ticks,
+  pascals: i16,
+  femtofarads: i16,
+  is_full: Bool,
+) {
+  microliters = if is_full { 160 } else { 50 }
+  var rehearsal = lab_into(microliters), quiet = Spiky { spike: Spike { start: 0 } }
+  expected = transfer(edit rehearsal, edit quiet)
+
+  // Most ticks are in a stroke, so the first and the last few get more than their share.
+  start = each(when % quiet.samples, when % 32, quiet.samples - 1 - when % 16)
+  var lab = lab_into(microliters)
+  var head = Spiky { spike: Spike { start, ticks, pascals, femtofarads } }
+  outcome = transfer(edit lab, edit head)
+  if outcome is some(Fault { cause: :air | :foam, .. }) {
+    // The plunger was in its first two steps past the air gap, or had stopped.
+    expect [50, 100, volume].has(head.position - 1_000)
+    expect lab.volume_in(1) == water(microliters).nanoliters
+  } else {
+    expect outcome == expected
+  }
 }
