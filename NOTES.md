@@ -52,8 +52,8 @@
   goes dry during a draw is also air.
 - A sudden loss of the liquid's drag is air or foam, even inside the tolerance. So a sample that's
   thin enough to look like air fails, however wide the tolerance is.
-- A spike of one or two readings in mid-stroke is ignored. At the very first tick, or just after the
-  plunger stops, its end can look like a bubble, and then the draw fails.
+- A spike of one or two readings is ignored. At a draw's very first tick, or just after the plunger
+  stops, its end can look like a bubble, and then the draw fails.
 - A tolerance of 0 is taken as 1%, since the tube's width alone can change the suction so much.
 - However tight the tolerance, the suction may be 5% low, up to 40 Pa, since the tip
   gets deeper as it empties a cone.

@@ -32,14 +32,21 @@ pub const overshoot = debounce_ticks * descent_microns_per_tick
 pub data Zero { pressure: i32, capacitance: i32 }
 
 pub fn Zero.measure() -> Zero {
-  var pressure = 0, capacitance = 0
-  for _ in 0..zeroing_ticks {
+  var pressures: [i32; zeroing_ticks] = [0; zeroing_ticks], capacitances = pressures
+  for tick in 0..zeroing_ticks {
     reading = Head.sample()
-    pressure += reading.pressure
-    capacitance += reading.capacitance
+    pressures[tick] = reading.pressure
+    capacitances[tick] = reading.capacitance
   }
 
-  Zero { pressure: i32(pressure / zeroing_ticks), capacitance: i32(capacitance / zeroing_ticks) }
+  Zero { pressure: steady_mean(pressures), capacitance: steady_mean(capacitances) }
+}
+
+// It leaves out the two highest and the two lowest, since a spike would shift every later reading.
+fn steady_mean(take samples: [i32; zeroing_ticks]) -> i32 {
+  samples.sort()
+  [_, _, a, b, c, d, _, _] = samples
+  i32((Int(a) + b + c + d) / 4)
 }
 
 pub fn Zero.suction(self, reading: Reading) -> Suction { Int(@pressure) - reading.pressure }

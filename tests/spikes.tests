@@ -81,8 +81,8 @@ test "a spike at any tick changes nothing, unless it looks like a bubble at eith
   var rehearsal = lab_into(microliters), quiet = Spiky { spike: Spike { start: 0 } }
   expected = transfer(edit rehearsal, edit quiet)
 
-  // Most ticks are in a stroke, so the first and the last few get more than their share.
-  start = each(when % quiet.samples, when % 32, quiet.samples - 1 - when % 16)
+  // The first and the last few ticks get more than their share, as does the draw's stop at 270.
+  start = each(when % quiet.samples, when % 32, 264 + when % 12, quiet.samples - 1 - when % 16)
   var lab = lab_into(microliters)
   var head = Spiky { spike: Spike { start, ticks, pascals, femtofarads } }
   outcome = transfer(edit lab, edit head)
