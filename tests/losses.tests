@@ -211,6 +211,60 @@ test "near the point of a long cone, a healthy draw is refused before it starts 
   }
 }
 
+// This leaves the least room under the limit. The method's own tolerance has to be accepted.
+fn Method.learn_with_widest_tolerance(self, seed: Int) -> Envelope {
+  var envelope = @learn(seed), accepted: Int = @liquid.tolerance, refused = 101
+  while refused - accepted > 1 {
+    tolerance = (accepted + refused) / 2
+    wider = Method { ..self, liquid: Liquid { ..@liquid, tolerance } }
+    envelope = wider.learn(seed) catch EnvelopeError(_) {
+      refused = tolerance
+      continue
+    }
+
+    accepted = tolerance
+  }
+
+  envelope
+}
+
+// Late trouble costs no more than the limit, in the first sample that isn't refused as too little.
+fn Method.expect_limit_when_low(self, envelope: Envelope, volume: Nanoliters, seed: Int = 0) {
+  limit = 250.0 + F64(volume) / 100.0
+  var spare = 300
+  while spare < 20_000 {
+    sample = Contents { ..@filling(0), nanoliters: F64(volume + spare) }
+    spare += spare / 2
+    var lab = @lab(sample, seed)
+    _ = lab.transfer(volume, envelope: envelope) catch fault {
+      expect fault.cause == :not_enough_liquid and fault.drawn == 0
+      continue
+    }
+
+    healthy = lab.volume_in(1)
+    for medium in [Medium.clot, :foam, :air] {
+      for after in [healthy - limit - 5.0, healthy - limit - 30.0] {
+        spoiled = Contents { ..sample, hazard: Hazard { medium, after } }
+        if @deliver(envelope, volume, spoiled, seed) is some(arrived) {
+          expect healthy - arrived <= limit
+        }
+      }
+    }
+
+    return
+  }
+
+  panic("it was refused with 20 microliters to spare")
+}
+
+test "a wide tolerance doesn't let late trouble hide near the point of a long cone" {
+  liquid = Liquid { flow: 828, settle_ticks: 29 }
+  method = Method { liquid, viscosity: 0.24, smallest: 25_253, largest: 25_253 }
+  slender = Method { ..method, vessel: :conical(3_985, 38_059, 8_607) }
+  seed = each(0..10)
+  slender.expect_limit_when_low(method.learn_with_widest_tolerance(seed), 25_253, seed)
+}
+
 // Returns none if the stock is refused as too little.
 fn Method.learn_from(self, nanoliters: Int, seed: Int = 0) -> Envelope? {
   var lab = @lab(Contents { ..@filling(0), nanoliters: F64(nanoliters) }, seed)
