@@ -643,3 +643,25 @@ test "however low its stock runs, learning refuses it as too little or else suit
     spare += spare / 2
   }
 }
+
+test "with the widest tolerance, the limit holds however near a cone's point a draw may go" (
+  seed: Int,
+) {
+  set_time_limit(120s)
+  var rng = random.new(seed)
+  viscosity = scatter(edit rng, 40, 200)
+  volume = scatter(edit rng, 8_000, 50_000)
+  method = Method {
+    liquid: Liquid { flow: scatter(edit rng, 40, 1_000), settle_ticks: 2 * viscosity },
+    viscosity: F64(viscosity) / 100.0,
+    smallest: volume,
+    largest: volume,
+    vessel: :flat(9_000, 6_000),
+  }
+
+  envelope = method.learn_with_widest_tolerance(rng.below(1_000))
+  for _ in 0..3 {
+    vessel = Vessel.conical(rng.between(3_000, 6_000), rng.between(20_000, 40_000), 6_000)
+    Method { ..method, vessel }.expect_limit_when_low(envelope, volume, rng.below(1_000))
+  }
+}
