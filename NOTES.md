@@ -42,8 +42,9 @@
   each microliter of the tip's capacity, since it could be liquid that a dead sensor has missed.
 - The tip stays 1.5 mm under the surface, and at least 0.2 mm above the floor. A draw that would
   leave less than 0.7 mm of liquid is refused before it starts. So is one that would end so near
-  the point of a long, slender cone that the tip could get deeper than its envelope allows for.
-  The same goes for any tube that narrows, such as a vial with a stem.
+  the point of a long, slender cone that the tip could get deeper than its envelope allows for,
+  which is least when the tolerance is near the widest that's accepted. The same goes for any tube
+  that narrows, such as a vial with a stem.
 - A recorded draw is refused if the tip could end over 0.5 mm from its usual depth. So learning has
   to leave 1.2 mm of liquid, and in a cone about a third of its last volume. A vial's stem has to
   stay covered.

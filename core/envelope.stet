@@ -1,7 +1,7 @@
 // What a good draw of one liquid looks like, learned from recordings at several volumes.
 
 import ./bubble { Signs, Watch, air_over_rest, depth_allowance, noise }
-import ./loss { Sensitivity, check_limit, keeps_limit }
+import ./loss { Sensitivity, check_limit, depth_to_spare, keeps_limit }
 import ./monitor { Band, is_rejected, margin }
 import ./units { Microns, Nanoliters, Percent, Suction, max_microns }
 
@@ -238,29 +238,33 @@ pub fn profile_of(envelope: Envelope, volume: Nanoliters) -> Profile? {
     signs: above.signs,
     slip: if below.volume % flow == volume % flow == above.volume % flow { 0 } else { 1 },
     leeways: [1.0, 0.25, 0.0625, 0.0].map(share => {
-      leeway(envelope.liquid, volume, below.sensitivity.rest, above.sensitivity, share)
+      leeway(envelope.liquid, volume, below.sensitivity, above.sensitivity, share)
     }),
   }
 }
 
 // At one moment near a draw's end: the most liquid that the stretched air has left in the source,
-// and how much deeper than usual the tip can be before the draw looks like air.
+// and how much deeper than usual the tip can be before the draw looks like air, or could hide some.
 pub data Leeway { shortfall: Nanoliters, depth: Microns }
 
 // Works it out for when a share of the drag is left.
 fn leeway(
   liquid: Liquid,
   volume: Nanoliters,
-  rest: Suction,
+  smaller: Sensitivity,
   larger: Sensitivity,
   share: F64,
 ) -> Leeway {
+  rest = smaller.rest
   suction = (F64(rest) + share * larger.drag).to_int_clamped(0, 1 << 32)
   in_band = F64(suction - band_around(suction, liquid.tolerance).low)
   in_watch = max(larger.drag - F64(air_over_rest), F64(depth_allowance))
 
   // The zero has noise too, and each pascal is a hundred microns of water.
-  pascals = min(in_band, in_watch) - 1.5 * F64(noise)
+  var pascals = min(in_band, in_watch) - 1.5 * F64(noise)
+  if share == 0.0 {
+    pascals = min(pascals, depth_to_spare(liquid, volume, smaller, larger))
+  }
 
   // The suction takes a while to answer to the depth, so it's an earlier shortfall that counts.
   stretch = F64(rest) + share.sqrt() * larger.drag

@@ -9,6 +9,9 @@ import ./units { Nanoliters, Percent, Suction }
 // The most nanoliters that a transfer may lose unnoticed.
 fn limit(volume: Nanoliters) -> F64 { 250.0 + F64(volume) / 100.0 }
 
+// The pascals of depth that even a straight tube needs, for the doubt about its level.
+const usual_doubt = 5.0
+
 // How well the pressure shows a loss, at one learned volume.
 pub type Sensitivity {
   volume: Nanoliters,
@@ -134,6 +137,24 @@ fn late_bubble(liquid: Liquid, smaller: Sensitivity, larger: Sensitivity) -> F64
   // If it's hidden from the very stop, the stroke's last, partial step can be lost too.
   is_all_hidden = hidden >= larger.drag * (1.0 - share(liquid.tolerance))
   if is_all_hidden { loss + F64(liquid.flow) } else { loss }
+}
+
+// The pascals by which the tip may be deeper than usual, before late trouble could hide more than a
+// volume's limit. Depth lowers a healthy draw's suction, but not what a clot or air can leave.
+pub fn depth_to_spare(
+  liquid: Liquid,
+  volume: Nanoliters,
+  smaller: Sensitivity,
+  larger: Sensitivity,
+) -> F64 {
+  allowed = limit(volume)
+  if F64(volume) <= allowed { return F64.infinity() }
+
+  // Both estimates already have the margin, of which the noise takes a part.
+  unused = F64(margin - noise)
+  for_clot = (allowed - late_clot(smaller, larger)) / larger.compliance + unused
+  for_bubble = (allowed - late_bubble(liquid, smaller, larger)) / larger.compliance + unused
+  min(for_clot, max(for_bubble * (1.0 - share(larger.decay)), usual_doubt))
 }
 
 fn share(percent: Percent) -> F64 { F64(percent) / 100.0 }

@@ -51,6 +51,18 @@ test "a late bubble can hide in what the liquid might lose in a tick" {
   expect (late_bubble(liquid, sudden, sudden) - 930.0).abs() < 0.001
 }
 
+test "the tip may be as much deeper as the estimates leave room for under the limit" {
+  // A bubble has (350 - 105) / 2 pascals and 11 of the margin, less the fifth that decays.
+  expect (depth_to_spare(liquid, 10_000, plain, plain) - 106.8).abs() < 0.001
+  sudden = Sensitivity { ..plain, decay: 69 }
+  expect depth_to_spare(liquid, 10_000, sudden, sudden) == usual_doubt
+
+  // With a higher band, a clot has less, which is (350 - 240) / 2 and the same 11.
+  loose = Sensitivity { ..plain, most_rest: 200 }
+  expect depth_to_spare(liquid, 10_000, loose, loose) == 66.0
+  expect depth_to_spare(liquid, 252, plain, plain) == F64.infinity()
+}
+
 test "each estimate may reach the limit, and the refusal says which went over" {
   expect check_limit(liquid, [Sensitivity { ..plain, blind_start: 350.0 }]) succeeds
   expect check_limit(liquid, [Sensitivity { ..plain, blind_start: 351.0 }]) fails :flow_too_slow
