@@ -129,14 +129,21 @@ fn late_clot(smaller: Sensitivity, larger: Sensitivity) -> F64 {
 }
 
 // As the drag dies away, air takes less of it, until that's no more than liquid loses in a tick.
-fn late_bubble(liquid: Liquid, smaller: Sensitivity, larger: Sensitivity) -> F64 {
+fn hidden_drag(smaller: Sensitivity, larger: Sensitivity) -> F64 {
   spread = F64(max(smaller.rest, larger.rest) - min(smaller.least_rest, larger.least_rest))
-  hidden = (spread + F64(air_over_rest + margin)) / (1.0 - share(larger.decay)) - spread
+  (spread + F64(air_over_rest + margin)) / (1.0 - share(larger.decay)) - spread
+}
+
+fn thinnest_drag(liquid: Liquid, larger: Sensitivity) -> F64 {
+  larger.drag * (1.0 - share(liquid.tolerance))
+}
+
+fn late_bubble(liquid: Liquid, smaller: Sensitivity, larger: Sensitivity) -> F64 {
+  hidden = hidden_drag(smaller, larger)
   loss = larger.compliance * min(hidden, larger.drag * (1.0 + share(liquid.tolerance)))
 
   // If it's hidden from the very stop, the stroke's last, partial step can be lost too.
-  is_all_hidden = hidden >= larger.drag * (1.0 - share(liquid.tolerance))
-  if is_all_hidden { loss + F64(liquid.flow) } else { loss }
+  if hidden >= thinnest_drag(liquid, larger) { loss + F64(liquid.flow) } else { loss }
 }
 
 // The pascals by which the tip may be deeper than usual, before late trouble could hide more than a
@@ -150,10 +157,14 @@ pub fn depth_to_spare(
   allowed = limit(volume)
   if F64(volume) <= allowed { return F64.infinity() }
 
-  // Both estimates already have the margin, of which the noise takes a part.
-  unused = F64(margin - noise)
-  for_clot = (allowed - late_clot(smaller, larger)) / larger.compliance + unused
-  for_bubble = (allowed - late_bubble(liquid, smaller, larger)) / larger.compliance + unused
+  // A clot's estimate already has the margin, of which the noise takes a part.
+  for_clot = (allowed - late_clot(smaller, larger)) / larger.compliance + F64(margin - noise)
+
+  // If the depth would let a bubble hide from the very stop, the partial step has to fit too.
+  room = (allowed - late_bubble(liquid, smaller, larger)) / larger.compliance
+  showing = thinnest_drag(liquid, larger) - hidden_drag(smaller, larger)
+  with_partial = room - F64(liquid.flow) / larger.compliance
+  for_bubble = if showing > 0.0 { min(room, max(showing, with_partial)) } else { room }
   min(for_clot, max(for_bubble * (1.0 - share(larger.decay)), usual_doubt))
 }
 

@@ -52,12 +52,17 @@ test "a late bubble can hide in what the liquid might lose in a tick" {
 }
 
 test "the tip may be as much deeper as the estimates leave room for under the limit" {
-  // A bubble has (350 - 105) / 2 pascals and 11 of the margin, less the fifth that decays.
-  expect (depth_to_spare(liquid, 10_000, plain, plain) - 106.8).abs() < 0.001
+  // A bubble has (350 - 105) / 2 pascals, less the fifth that decays.
+  expect depth_to_spare(liquid, 10_000, plain, plain) == 98.0
+
+  // With little drag it could hide from the stop, and a partial step takes 25 of those pascals.
+  faint = Sensitivity { ..plain, drag: 100.0 }
+  expect depth_to_spare(liquid, 10_000, faint, faint) == 78.0
+
   sudden = Sensitivity { ..plain, decay: 69 }
   expect depth_to_spare(liquid, 10_000, sudden, sudden) == usual_doubt
 
-  // With a higher band, a clot has less, which is (350 - 240) / 2 and the same 11.
+  // With a higher band, a clot has less, which is (350 - 240) / 2 and 11 of the margin.
   loose = Sensitivity { ..plain, most_rest: 200 }
   expect depth_to_spare(liquid, 10_000, loose, loose) == 66.0
   expect depth_to_spare(liquid, 252, plain, plain) == F64.infinity()

@@ -232,7 +232,7 @@ fn Method.learn_with_widest_tolerance(self, seed: Int) -> Envelope {
 fn Method.expect_limit_when_low(self, envelope: Envelope, volume: Nanoliters, seed: Int = 0) {
   limit = 250.0 + F64(volume) / 100.0
   var spare = 300
-  while spare < 20_000 {
+  while spare < volume + 20_000 {
     sample = Contents { ..@filling(0), nanoliters: F64(volume + spare) }
     spare += spare / 2
     var lab = @lab(sample, seed)
@@ -254,7 +254,7 @@ fn Method.expect_limit_when_low(self, envelope: Envelope, volume: Nanoliters, se
     return
   }
 
-  panic("it was refused with 20 microliters to spare")
+  panic("it was refused with more than its own volume to spare")
 }
 
 test "a wide tolerance doesn't let late trouble hide near the point of a long cone" {
