@@ -159,6 +159,19 @@ test "a draw that's over before air could show is refused, counting its partial 
   expect method.learn(each(0..50)) fails EnvelopeError(_)
 }
 
+test "foam isn't missed when one bubble comes before air could show, and the next after the stop" {
+  liquid = Liquid { flow: 21, settle_ticks: 542, tolerance: 84 }
+  method = Method { liquid, viscosity: 4.14, smallest: 274, largest: 274 }
+  envelope = method.learn(each(0..20)) catch EnvelopeError(_) { return }
+  healthy = method.deliver(envelope, 274, method.filling(2_000)) else panic("a healthy draw failed")
+
+  // The level sets where the bubbles fall, and the noise can tip a faint one either way.
+  for step in 0..45 {
+    sample = Contents { ..method.spoiled(:foam, 1), nanoliters: F64(2_000_000 + 7_700 * step) }
+    expect healthy - (method.deliver(envelope, 274, sample, step) else healthy) <= 252.74
+  }
+}
+
 test "trouble in a slow draw is named, and stops the plunger within half a microliter" {
   method = Method { liquid: Liquid { flow: 10 }, smallest: 100_000, largest: 100_000 }
   (medium, cause) = each((Medium.foam, Cause.foam), (:air, :air))
