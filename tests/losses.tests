@@ -678,3 +678,34 @@ test "with the widest tolerance, the limit holds however near a cone's point a d
     Method { ..method, vessel }.expect_limit_when_low(envelope, volume, rng.below(1_000))
   }
 }
+
+test "a draw that's just over the limit doesn't lose more to foam, wherever the bubbles fall" (
+  seed: Int,
+) {
+  set_time_limit(120s)
+  var rng = random.new(seed)
+  volume = rng.between(255, 330)
+  viscosity = rng.between(200, 600)
+  tolerance = rng.between(70, 90)
+
+  // The blind start is a whole number of steps, so each flow brings it to a different volume.
+  for flow in 12..30 {
+    method = Method {
+      liquid: Liquid { flow, settle_ticks: viscosity * 3 / 2, tolerance },
+      viscosity: F64(viscosity) / 100.0,
+      smallest: volume,
+      largest: volume,
+      vessel: :flat(5_000, 4_000),
+    }
+
+    envelope = method.learn(rng.below(1_000)) catch EnvelopeError(_) { continue }
+    healthy = method.deliver(envelope, volume, method.filling(50)) else panic("it's healthy")
+
+    // Each microliter moves the bubbles by about a tick.
+    for microliters in 50..59 {
+      frothy = Contents { ..method.spoiled(:foam, 1), nanoliters: F64(microliters * 1_000) }
+      arrived = method.deliver(envelope, volume, frothy, rng.below(1_000)) else healthy
+      expect healthy - arrived <= 250.0 + F64(volume) / 100.0
+    }
+  }
+}
