@@ -28,8 +28,8 @@
   liquid moves, and nothing corrects for that.
 - Only a simulated head is needed. `Head`'s operations have no timeouts, and the sensors'
   thresholds are constants that suit the simulator.
-- These are always learned: water at 10 µL/s up to 199 µL, water at the defaults up to 1 mL, and
-  serum of viscosity 1.6 at 50 µL/s, with 300 ms of settling and a tolerance of 15% or 30%.
+- From 1 µL up, these are always learned: water at 10 µL/s to 199 µL, water at the defaults to 1 mL,
+  and serum of viscosity 1.6 at 50 µL/s, with 300 ms of settling and a tolerance of 15% or 30%.
 - So is any range within 1 µL to 1 mL, with strokes of up to 10 s, if the viscosity is 0.4 to 10,
   the flow times the viscosity is at least 15 µL/s, the flow is at most 1 mL/s, settling takes 150 to
   300 ms times the viscosity, and the tolerance is at most 25%.

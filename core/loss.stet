@@ -146,6 +146,15 @@ fn late_bubble(liquid: Liquid, smaller: Sensitivity, larger: Sensitivity) -> F64
   if hidden >= thinnest_drag(liquid, larger) { loss + F64(liquid.flow) } else { loss }
 }
 
+// If so little is drawn after an early bubble that a late one could hide it, the whole draw can go.
+// That takes bands so wide that they'd pass a draw with no more drag than can be hidden.
+fn two_bubbles(liquid: Liquid, smaller: Sensitivity, larger: Sensitivity) -> F64 {
+  if hidden_drag(smaller, larger) < thinnest_drag(liquid, larger) { return 0.0 }
+
+  both = larger.blind_start + late_bubble(liquid, smaller, larger)
+  if F64(smaller.volume) >= both { 0.0 } else { min(both, F64(larger.volume)) }
+}
+
 // The pascals by which the tip may be deeper than usual, before late trouble could hide more than a
 // volume's limit. Depth lowers a healthy draw's suction, but not what a clot or air can leave.
 pub fn depth_to_spare(
@@ -177,7 +186,8 @@ pub spec fn keeps_limit(liquid: Liquid, smaller: Sensitivity, larger: Sensitivit
   F64(larger.volume) <= allowed
     or (early_bubble(liquid, smaller, larger) <= allowed
       and late_clot(smaller, larger) <= allowed
-      and late_bubble(liquid, smaller, larger) <= allowed)
+      and late_bubble(liquid, smaller, larger) <= allowed
+      and two_bubbles(liquid, smaller, larger) <= allowed)
 }
 
 // Fails unless every volume from the first to the last is within its limit. It names the largest
@@ -196,7 +206,10 @@ pub fn check_limit(liquid: Liquid, ascending: [Sensitivity]) fails EnvelopeError
     if not (early_bubble(liquid, smaller, larger) <= allowed) { fail :flow_too_slow }
 
     clot = late_clot(smaller, larger)
-    if clot <= allowed and late_bubble(liquid, smaller, larger) <= allowed { continue }
+    if clot <= allowed and late_bubble(liquid, smaller, larger) <= allowed {
+      if two_bubbles(liquid, smaller, larger) <= allowed { continue }
+      fail :too_faint(smaller.volume)
+    }
 
     // `learn` never leaves a gap wider than this, so it only comes from kept curves.
     if larger.volume / 2 > smaller.volume { fail :volumes_too_far_apart(smaller.volume) }

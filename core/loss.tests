@@ -51,6 +51,17 @@ test "a late bubble can hide in what the liquid might lose in a tick" {
   expect (late_bubble(liquid, sudden, sudden) - 930.0).abs() < 0.001
 }
 
+test "two bubbles can take all of a draw that's too small to show either" {
+  // An early one can take 200 nanoliters, and a late one 105 and a partial step.
+  of = [354, 355].map(volume => Sensitivity { ..plain, volume, blind_start: 200.0, drag: 50.0 })
+  expect two_bubbles(liquid, of[0], of[0]) == 354.0 and two_bubbles(liquid, of[1], of[1]) == 0.0
+  expect check_limit(liquid, [of[0]]) fails :too_faint(354)
+  expect check_limit(liquid, [of[1]]) succeeds
+
+  // With more drag, the bands would notice that it had gone.
+  expect check_limit(liquid, [Sensitivity { ..of[0], volume: 300, drag: 60.0 }]) succeeds
+}
+
 test "the tip may be as much deeper as the estimates leave room for under the limit" {
   // A bubble has (350 - 105) / 2 pascals, less the fifth that decays.
   expect depth_to_spare(liquid, 10_000, plain, plain) == 98.0

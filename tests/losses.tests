@@ -159,17 +159,11 @@ test "a draw that's over before air could show is refused, counting its partial 
   expect method.learn(each(0..50)) fails EnvelopeError(_)
 }
 
-test "foam isn't missed when one bubble comes before air could show, and the next after the stop" {
+test "a draw is refused if one bubble could come before air would show, and one after the stop" {
   liquid = Liquid { flow: 21, settle_ticks: 542, tolerance: 84 }
   method = Method { liquid, viscosity: 4.14, smallest: 274, largest: 274 }
-  envelope = method.learn(each(0..20)) catch EnvelopeError(_) { return }
-  healthy = method.deliver(envelope, 274, method.filling(2_000)) else panic("a healthy draw failed")
-
-  // The level sets where the bubbles fall, and the noise can tip a faint one either way.
-  for step in 0..45 {
-    sample = Contents { ..method.spoiled(:foam, 1), nanoliters: F64(2_000_000 + 7_700 * step) }
-    expect healthy - (method.deliver(envelope, 274, sample, step) else healthy) <= 252.74
-  }
+  expect method.learn(each(0..20)) fails EnvelopeError.too_faint(274)
+  expect Method { ..method, smallest: 400, largest: 400 }.learn() succeeds
 }
 
 test "trouble in a slow draw is named, and stops the plunger within half a microliter" {
@@ -686,7 +680,7 @@ test "a draw that's just over the limit doesn't lose more to foam, wherever the 
   var rng = random.new(seed)
   volume = rng.between(255, 330)
   viscosity = rng.between(200, 600)
-  tolerance = rng.between(70, 90)
+  tolerance = rng.between(15, 90)
 
   // The blind start is a whole number of steps, so each flow brings it to a different volume.
   for flow in 12..30 {
