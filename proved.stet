@@ -1,7 +1,10 @@
 // Claims about several calls in a row.
 
 import ./core/monitor { Band, Monitor }
+import ./core/plunger { Plunger }
 import ./core/units { Suction }
+import ./hardware { Head }
+import ./pipette { Driver, Liquid, Request }
 
 // Whatever came before, three samples in a row outside their bands fail the draw, and the
 // diagnosis comes within 15 ticks of the first of them. A healthy curve gets none.
@@ -22,4 +25,15 @@ pub fn is_diagnosed(edit monitor: Monitor, curve: [Suction; 15], bands: [Band; 1
   }
 
   false
+}
+
+// No job moves the plunger except by the three methods that keep the ledger in step with it. This
+// isn't claimed of `Driver` itself, since that would rule out a `Head` that wraps another.
+pub fn run_each_job(edit driver: Driver, request: Request, liquid: Liquid) {
+  claim never uses Head.move_plunger except [Plunger.draw_to, Plunger.dispense_to, Plunger.set_air]
+
+  envelope = driver.learn(request.source, liquid, request.volume, request.volume)
+  _ = driver.record(request.source, liquid, request.volume)
+  _ = driver.transfer(request, envelope)
+  driver.discard_tip()
 }
