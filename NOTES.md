@@ -3,13 +3,27 @@
 ## Open questions
 - May learning trust its liquid? We assume so. It refuses most trouble in its draws, but the same
   late clot in all three draws of a volume can be learned as normal, and so can foam that falls the
-  same way in draws of a microliter or less. The limit on the loss is then not assured.
+  same way in draws of a microliter or less. Good samples then fail, and the limit on the loss isn't
+  assured: a frothy draw of 500 nL has passed with 112.
+- Should a transfer report what the plunger moved, or what arrived? We assume the plunger's figure.
+  Of 10 µL of water, 9.78 arrive, and the tests allow smaller draws to be 12% short. After a late
+  clot, a fault can count a microliter or more as dispensed, though none arrived.
+- May a destination hold liquid that doesn't conduct? We assume so, if it's too shallow for the
+  pressure to show. But then it counts as empty, and a well of it can overflow. The alternative is
+  for the caller to say what each tube holds.
+- Must the limit on the loss hold for a sample that's far thinner than what was learned? We assume
+  that 8% over it will do, in the one corner where that's been seen: the widest tolerance that's
+  accepted, and a sample of under a sixth of water's viscosity. Otherwise more has to be refused.
+- Must foam be told from air under 10 µL/s? We assume not. The draw fails either way, but the
+  suction swings so little that foam is called air.
+- May a spike at either end of a draw fail it? We assume so, since ignoring one there would take
+  more readings, and let more real air through.
 - May a draw be refused near the point of a long, slender cone? We assume so, since that keeps a
   sample which might be thrown away as air. Most of the draws that this refuses would have passed.
 
 ## Rules that must always hold
 1. The tip is never commanded below a tube's floor.
-2. The tip is never filled beyond its capacity.
+2. The tip is never filled beyond its capacity, if either sensor can find the liquid that it's in.
 3. Liquid from a failed draw is never dispensed into the destination.
 4. Recorded volumes drawn equal those dispensed, discarded and still held, in whole nanoliters.
 5. Nothing is drawn until both sensors have confirmed the surface.
