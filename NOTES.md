@@ -1,45 +1,38 @@
 # Notes
 
 ## Open questions
-- May learning trust its liquid? We assume so. It refuses most trouble in its draws, but the same
-  late clot in all three draws of a volume can be learned as normal, and so can foam that falls the
-  same way in draws of a microliter or less. Good samples then fail, and the limit on the loss isn't
-  assured: a frothy draw of 500 nL has passed with 112.
-- Should a transfer report what the plunger moved, or what arrived? We assume the plunger's figure.
-  Of 10 µL of water, 9.78 arrive, and the tests allow smaller draws to be 12% short. After a late
-  clot, a fault can count a microliter or more as dispensed, though none arrived.
-- May a destination hold liquid that doesn't conduct? We assume so, if it's too shallow for the
-  pressure to show. But then it counts as empty, and a well of it can overflow. The alternative is
-  for the caller to say what each tube holds.
-- Must the limit on the loss hold for a sample that's far thinner than what was learned? We assume
-  that 8% over it will do, in the one corner where that's been seen: the widest tolerance that's
-  accepted, and a sample of under a sixth of water's viscosity. Otherwise more has to be refused.
-- Must foam be told from air under 10 µL/s? We assume not. The draw fails either way, but the
-  suction swings so little that foam is called air.
-- May a spike at either end of a draw fail it? We assume so, since ignoring one there would take
-  more readings, and let more real air through.
-- May a draw be refused near the point of a long, slender cone? We assume so, since that keeps a
-  sample which might be thrown away as air. Most of the draws that this refuses would have passed.
+- Does a distribution's report count liquid that a stall left in an earlier job's tip? We assume
+  not, so that its four volumes always balance. The ledger shows that liquid as discarded or held.
+- Does a blockage spoil a portion if it comes so late that the portion is still within 100 nL plus
+  4%? We assume not, since the pressure can't always show it. The tip's next portion then fails.
 
 ## Rules that must always hold
+Rules 1 to 9 hold for transfers and distributions alike.
 1. The tip is never commanded below a tube's floor.
 2. The tip is never filled beyond its capacity, if either sensor can find the liquid that it's in.
 3. Liquid from a failed draw is never dispensed into the destination.
 4. Recorded volumes drawn equal those dispensed, discarded and still held, in whole nanoliters.
 5. Nothing is drawn until both sensors have confirmed the surface.
-6. A clot, foam or sucked air stops the plunger mid-stroke. A transfer that reports its volume has
-   lost at most 250 nL plus 1% of it to them, whatever settings it was learned with. For water at
-   the defaults, it's 250 nL plus 0.25%.
+6. A clot, foam or sucked air stops the plunger mid-stroke. A draw that passes has lost at most
+   250 nL plus 1% of its volume to them, whatever settings it was learned with, if the sample is at
+   least a sixth as viscous as water. For water at the defaults, it's 250 nL plus 0.25%.
 7. The tip never moves sideways while it's inside a tube.
 8. A healthy draw of the learned liquid passes.
 9. A destination isn't filled over its rim, if the probe can see what it holds.
+10. A tip that has been in a marked destination, or one where the probe found anything, never enters
+    another tube.
+11. No portion is dispensed twice, or beyond its volume. The portions' dispensed volumes add up to
+    the job's, and the job's agree with the ledger, to the nanoliter.
+12. In the simulator, a portion of water or serum that's reported as delivered has really arrived,
+    to within 100 nL plus 4% of its volume. A blocked tip fails the portion that it spoils.
 
 ## Other rules
 - A tip's capacity includes the air gap, so the largest transfer is the capacity less that gap.
   An `AirGap` is at least 175 nL, since less can't be relied on to confirm a surface.
 - Liquid from a failed draw goes to the waste, and never back to its source.
 - A recorded volume is what the plunger displaced. The air in the tip stretches, so a little less
-  liquid moves, and nothing corrects for that.
+  liquid moves, and nothing corrects for that. Of a transfer of 10 µL of water, 9.78 arrive, and
+  smaller ones can be 12% short.
 - Only a simulated head is needed. `Head`'s operations have no timeouts, and the sensors'
   thresholds are constants that suit the simulator.
 - From 1 µL up, these are always learned: water at 10 µL/s to 199 µL, water at the defaults to 1 mL,
@@ -47,8 +40,8 @@
 - So is any range within 1 µL to 1 mL, with strokes of up to 10 s, if the viscosity is 0.4 to 10,
   the flow times the viscosity is at least 15 µL/s, the flow is at most 1 mL/s, settling takes 150 to
   300 ms times the viscosity, and the tolerance is at most 25%.
-- Every transfer and every recorded draw takes a new tip.
-- A request for an unknown site, or for a volume that's over capacity or outside the envelope's
+- Every draw takes a new tip.
+- A transfer for an unknown site, or for a volume that's over capacity or outside the envelope's
   range, is refused before anything moves. It's never split, and a fault is never retried.
 - A tube may be its own destination, which mixes it.
 - Foam on top of a liquid isn't a fault, since the search goes on to the liquid under it. A liquid
@@ -58,13 +51,15 @@
   leave less than 0.7 mm of liquid is refused before it starts. So is one that would end so near
   the point of a long, slender cone that the tip could get deeper than its envelope allows for,
   which is least when the tolerance is near the widest that's accepted. The same goes for any tube
-  that narrows, such as a vial with a stem.
+  that narrows, such as a vial with a stem. Most of those draws would have passed.
 - A recorded draw is refused if the tip could end over 0.5 mm from its usual depth. So learning has
   to leave 1.2 mm of liquid, and in a cone about a third of its last volume. A vial's stem has to
   stay covered.
+- Learning trusts its liquid. The same late clot in all three draws of a volume can be learned as
+  normal, and so can foam in draws of a microliter or less. Rules 6, 8 and 12 then aren't assured.
 - Too much suction is a clot. Too little is foam if it swings both ways, and otherwise air. So a
   liquid that's thicker than its envelope's reads as a clot, and a thinner one as air. A probe that
-  goes dry during a draw is also air.
+  goes dry during a draw is also air, and so is foam at under 10 µL/s.
 - A sudden loss of the liquid's drag is air or foam, even inside the tolerance. So a sample that's
   thin enough to look like air fails, however wide the tolerance is.
 - A spike of one or two readings is ignored. At a draw's very first tick, or just after the plunger
@@ -75,8 +70,9 @@
 - Liquid is dispensed at the destination's surface, which the probe alone finds. If it would come
   within about 0.2 mm of the rim, it's discarded, though a few nanoliters may have seeped out as the
   tip touched the surface.
-- A destination's contents that don't conduct count as none, if they're under about 7 mm deep. Any
-  deeper, the pressure shows them, and the transfer fails as `surface_unconfirmed`.
+- A destination's contents that don't conduct count as none, if they're under about 7 mm deep, so
+  a well of them can overflow. Any deeper, the pressure shows them, and the transfer or the portion
+  fails as `surface_unconfirmed`.
 - A fault while dispensing reports the plunger's travel as dispensed, and less may have arrived. A
   clot that comes too late to fail the draw shows up this way, as a blocked tip.
 - A move that stalls isn't recorded. If a stall keeps a tip from the waste, its liquid stays held
@@ -84,3 +80,21 @@
 - Learning needs three draws of each volume, and discards them all. It fails if they disagree or
   show a bubble, as well as for the settings that README.md lists. An envelope only suits the kind
   of tip that it was learned with.
+
+### Distributions
+- Portions are served in order, and never split. A draw takes as many of the next ones as fit the tip
+  and the envelope's range with their reserve, but none past a marked one.
+- The reserve is 1 µL plus 2% of the draw's portions, rounded up to a nanoliter. It's discarded.
+- A portion counts as marked if its tube is the source or came earlier in the list, even if that
+  earlier portion failed.
+- The probe has found something even if it's only wet at the very end of its search, 0.2 mm above
+  the floor. A spike of one or two readings isn't a find.
+- The source is checked first, even if the list is empty, and then each portion in turn. For one
+  portion, the causes rank as `no_such_site`, `portion_too_small` (under 1 µL), `over_capacity` and
+  `volume_not_learned`. A refused job has no report.
+- Only a destination's `destination_full` or `surface_unconfirmed` lets the job go on. If it's the
+  source's surface that's unconfirmed, the job ends.
+- A portion is being tried from when the tip sets out for its tube, until the pressure has shown
+  that it left the tip. A stall in that time fails the portion, and any other fails only the job.
+- A job that has moved ends by taking its tip to the waste. If that stalls, the stall is the job's
+  fault, unless it already has one.
