@@ -210,6 +210,12 @@ pub type Profile {
   claim @stroke.size == @volume / @liquid.flow and @stroke.size <= @signs.air_levels.size
   claim @smaller.size == @liquid.settle_ticks and @larger.size == @liquid.settle_ticks
 
+// Whether a volume is inside the range that was learned.
+pub fn covers(envelope: Envelope, volume: Int) -> Bool {
+  envelope.rungs.any(rung => rung.volume <= volume)
+    and envelope.rungs.any(rung => rung.volume >= volume)
+}
+
 // Returns none for a volume outside the range that was learned.
 pub fn profile_of(envelope: Envelope, volume: Nanoliters) -> Profile? {
   claim if result is some(found) { found.volume == volume and found.liquid == envelope.liquid }

@@ -1,4 +1,4 @@
-// Why a transfer can fail.
+// Why a job can fail.
 
 import ../hardware { Motor }
 
@@ -6,6 +6,7 @@ pub type Cause =
   | no_such_site(Int)
   | over_capacity
   | volume_not_learned
+  | portion_too_small
   | blocked_tip
   | no_liquid
   | surface_unconfirmed
@@ -22,6 +23,7 @@ pub Cause is Shown {
       :no_such_site(site) => "there's no tube at site {site}"
       :over_capacity => "the tip can't hold that much"
       :volume_not_learned => "the envelope doesn't cover that volume"
+      :portion_too_small => "a portion has to be at least 1 µL"
       :blocked_tip => "the tip is blocked"
       :no_liquid => "neither sensor found any liquid"
       :surface_unconfirmed => "only one of the two sensors found a surface"
