@@ -265,21 +265,38 @@ pub fn dispense(edit plunger: Plunger, tube: Tube, profile: Profile, room_pressu
   // The descent watches for a change from the pressure that the full tip has in the open.
   in_open = Zero.measure()
   zero = Zero { ..in_open, pressure: room_pressure }
-  level = (descend(tube, in_open, tube.rim()) else tube.lowest()) - tube.floor
+  contact = find_room(tube, in_open, profile.volume)
+  push_out(edit plunger, tube, contact else tube.lowest(), profile, zero)
+  blow_out(plunger, tube, zero, profile.liquid)
+}
+
+// Searches a destination from its rim down, and returns the height at which the probe got wet.
+fn find_room(tube: Tube, in_open: Zero, volume: Nanoliters) -> Size? fails Cause | Stall {
+  contact = descend(tube, in_open, tube.rim())
+  level = (contact else tube.lowest()) - tube.floor
   most = tube.shape.volume_at(level + overshoot + level_step)
-  if most + profile.volume > tube.shape.volume_at(tube.shape.depth - headroom) {
+  if most + volume > tube.shape.volume_at(tube.shape.depth - headroom) {
     fail Cause.destination_full
   }
 
-  full = tube.shape.volume_at(level) + profile.volume
+  contact
+}
+
+// Dispenses the profile's volume, rising with the surface, and waits for it to settle.
+fn push_out(edit plunger: Plunger, tube: Tube, surface: Size, profile: Profile, zero: Zero)
+    fails Cause | Stall {
+  require profile.volume <= plunger.ledger.held
+
+  kept = plunger.ledger.held - profile.volume
+  full = tube.shape.volume_at(surface - tube.floor) + profile.volume
   var high_ticks = 0
   for tick in 0..profile.liquid.ticks_to_move(profile.volume) {
-    invariant plunger.ledger.held == max(profile.volume - tick * profile.liquid.flow, 0)
+    invariant plunger.ledger.held == kept + max(profile.volume - tick * profile.liquid.flow, 0)
 
-    if plunger.ledger.held > 0 {
-      held = max(plunger.ledger.held - profile.liquid.flow, 0)
-      follow_level(tube, full - held, 0)
-      plunger.dispense_to(held)
+    if plunger.ledger.held > kept {
+      to_go = max(plunger.ledger.held - kept - profile.liquid.flow, 0)
+      follow_level(tube, full - to_go, 0)
+      plunger.dispense_to(kept + to_go)
     }
 
     // Its weight now helps, so liquid needs no more pressure to leave than it needed to come in.
@@ -288,8 +305,6 @@ pub fn dispense(edit plunger: Plunger, tube: Tube, profile: Profile, room_pressu
     high_ticks = if is_high { high_ticks + 1 } else { 0 }
     if high_ticks == debounce_ticks { fail Cause.blocked_tip }
   }
-
-  blow_out(plunger, tube, zero, profile.liquid)
 }
 
 // If the surface is up to 0.2 mm above this height, the volume leaves it 0.15 mm under the rim.
