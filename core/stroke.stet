@@ -1,7 +1,7 @@
 // Strokes of the plunger, with the tip following the level and the sensors read at every tick.
 
 import ../hardware { Head, Stall }
-import ./bubble { Watch }
+import ./bubble { Watch, noise }
 import ./deck { Tube, floor_clearance }
 import ./envelope { Flow, Liquid, Profile }
 import ./fault { Cause }
@@ -21,6 +21,9 @@ const recording_leeway = 500
 
 // The fewest microns that a dispense leaves under the rim. Doubt about the level adds up to 100.
 const headroom = 150
+
+// Liquid that doesn't leave when the plunger pushes it raises the tip's pressure by this much.
+const pascals_per_microliter = 400
 
 // The tube that the tip is in, the height of its surface, and the sensors' zero above it.
 pub data Source { tube: read Tube, surface: Size, zero: Zero }
@@ -268,6 +271,40 @@ pub fn dispense(edit plunger: Plunger, tube: Tube, profile: Profile, room_pressu
   contact = find_room(tube, in_open, profile.volume)
   push_out(edit plunger, tube, contact else tube.lowest(), profile, zero)
   blow_out(plunger, tube, zero, profile.liquid)
+}
+
+// Dispenses the profile's volume into the tube below, and keeps the rest of what's in the tip.
+// Returns whether the probe found anything there.
+pub fn dispense_portion(edit plunger: Plunger, tube: Tube, profile: Profile) -> Bool
+    fails Cause | Stall {
+  require profile.volume <= plunger.ledger.held
+
+  // What's kept hangs in the tip, and its suction could hide a small portion's blockage. So each
+  // pressure is judged against the tip's own, and not the room's.
+  in_open = Zero.measure()
+  contact = find_room(tube, in_open, profile.volume)
+  at_surface = Zero.measure()
+  push_out(edit plunger, tube, contact else tube.lowest(), profile, at_surface)
+
+  // There's no blow-out to show that the tip is clear, but what didn't leave still presses on it.
+  drain(tube, profile.liquid)
+  rise = Int(Zero.measure().pressure) - in_open.pressure
+  if rise >= spoiling_rise(profile.volume) { fail Cause.blocked_tip }
+
+  // In shallow liquid, the search gets as low as it may go before it has believed the probe.
+  contact is not none or in_open.is_wet(at_surface.as_reading())
+}
+
+// The pascals at which a portion could be short by 100 nL plus 4%. A healthy one gains some too, as
+// the tip's column gets lighter, but at most 37 of the 52 that the smallest is allowed.
+fn spoiling_rise(volume: Nanoliters) -> Int {
+  (100 + volume / 25) * pascals_per_microliter / 1_000 - noise
+}
+
+// Lifts the tip to the rim, and lets any drop that it can't hold in the open fall into this tube.
+fn drain(tube: Tube, liquid: Liquid) fails Stall {
+  Head.move_height(max(tube.rim(), tube.lowest()))
+  for _ in 0..liquid.settle_ticks { _ = Head.sample() }
 }
 
 // Searches a destination from its rim down, and returns the height at which the probe got wet.

@@ -241,3 +241,68 @@ test "a stall in a dispense or a blow-out leaves the ledger at the last step tha
   expect rig.dispense() fails Stall { motor: :plunger }
   expect rig.plunger.ledger.held == held and rig.plunger.ledger.dispensed == volume - held
 }
+
+// A tip that holds 9,000 nanoliters under 300 pascals of suction. `search` is the readings of its
+// descent and 8 more, and the stroke's `rises` in pressure follow those.
+fn Rig.serving(search: [Reading], rises: [Int]) -> Rig {
+  var rig = Rig.new(List.filled(8, dry(300)) + search + rises.map(rise => wet(300 - rise)))
+  with Head = edit rig.head { rig.plunger.draw_to(9_000) }
+  rig.head.positions.clear()
+  rig
+}
+
+// The search takes 196 steps to get as low as it may.
+const empty_tube = List.filled(196 + 8, dry(300))
+
+fn Rig.dispense_portion(edit self) -> Bool {
+  profile = profile_of(learned, volume) else panic("it was learned")
+  with Head = edit @head { dispense_portion(edit @plunger, narrow_tube(), profile) }
+}
+
+test "a portion leaves the rest in the tip, which drains at the rim and isn't blown out" {
+  var rig = Rig.serving(empty_tube, [0])
+  expect not rig.dispense_portion()
+  steps = List.filled_by(40, tick => (212 + tick, 9_900 - 100 * tick))
+  expect rig.head.positions == steps + [(252, 5_950)]
+  expect rig.head.heights.last() == (282, 11_000) and rig.head.samples == 282 + 30 + 8
+  expect rig.plunger.ledger.dispensed == volume and rig.plunger.ledger.held == 9_000 - volume
+}
+
+test "a portion's tube needs room for that portion alone" {
+  expect Rig.serving(List.filled(21, dry(300)) + List.filled(11, wet(300)), [0]).dispense_portion()
+
+  var rig = Rig.serving(List.filled(20, dry(300)) + List.filled(11, wet(300)), [0])
+  expect rig.dispense_portion() fails Cause.destination_full
+  expect rig.head.positions.is_empty()
+}
+
+test "the probe has found liquid even if it only gets wet at the search's last step" {
+  wet_steps = each(1, 2, 3, 100)
+  search = List.filled(196 - wet_steps, dry(300)) + List.filled(min(wet_steps, 3) + 8, wet(300))
+  expect Rig.serving(search, [0]).dispense_portion()
+}
+
+test "a spike in the probe neither makes a find nor hides one" {
+  start = each(190..203)
+  var empty = copy empty_tube, shallow = empty_tube[..195] + List.filled(9, wet(300))
+  for tick in start..start + 2 {
+    empty[tick] = wet(300)
+    shallow[tick] = dry(300)
+  }
+
+  expect not Rig.serving(empty, [0]).dispense_portion()
+  expect Rig.serving(shallow, [0]).dispense_portion()
+}
+
+test "a blocked portion stops the plunger, though the pressure is still under the room's" {
+  var rig = Rig.serving(empty_tube, List.filled(3, 290) + [0])
+  expect rig.dispense_portion() fails Cause.blocked_tip
+  expect rig.plunger.ledger.dispensed == 300
+}
+
+test "a portion is blocked if the pressure that's left could hold back 100 nL plus 4%" {
+  // That's 262 nanoliters, or 104 pascals, of which noise could hide 4.
+  quiet = List.filled(70 + 30, 0)
+  expect Rig.serving(empty_tube, quiet + [99]).dispense_portion() succeeds
+  expect Rig.serving(empty_tube, quiet + [100]).dispense_portion() fails Cause.blocked_tip
+}

@@ -28,7 +28,7 @@ pub type AirGap = Nanoliters where it >= (4 + debounce_ticks) * puff_nanoliters_
 // How far under the surface the tip may be by the time that a contact is believed.
 pub const overshoot = debounce_ticks * descent_microns_per_tick
 
-// What the sensors read with the tip in the open air.
+// What the sensors read with the tip at rest, which is usually in the open air.
 pub data Zero { pressure: i32, capacitance: i32 }
 
 pub fn Zero.measure() -> Zero {
@@ -47,6 +47,10 @@ fn steady_mean(take samples: [i32; zeroing_ticks]) -> i32 {
   samples.sort()
   [_, _, a, b, c, d, _, _] = samples
   i32((Int(a) + b + c + d) / 4)
+}
+
+pub fn Zero.as_reading(self) -> Reading {
+  Reading { pressure: @pressure, capacitance: @capacitance }
 }
 
 pub fn Zero.suction(self, reading: Reading) -> Suction { Int(@pressure) - reading.pressure }
