@@ -10,6 +10,8 @@ import ./core/deck
 import ./core/envelope { Profile, curves_per_volume, profile_of }
 import ./core/fault
 import ./core/plunger { Plunger }
+import ./core/portions { Limits, with_implied_marks }
+import ./core/report { report_of }
 import ./core/shape
 import ./core/stroke { Source }
 import ./core/surface { Zero, find_surface }
@@ -40,6 +42,11 @@ pub type SettleTicks = envelope.SettleTicks
 pub type Cause = fault.Cause
 pub type Fault = fault.Fault
 pub type Ledger = plunger.Ledger
+
+pub type Outcome = report.Outcome
+pub type Portion = portions.Portion
+pub type Refusal = portions.Refusal
+pub type Report = report.Report
 
 // The source and the destination are sites on the deck.
 pub data Request { source: Int, destination: Int, volume: Nanoliters }
@@ -145,6 +152,33 @@ pub fn Driver.transfer(edit self, request: Request, learned: Envelope) -> Int fa
   }
 
   @ledger().dispensed - start.dispensed
+}
+
+// Serves the portions in order, drawing for as many at once as it can, and reports what each got.
+// It fails only to refuse the whole job, before anything moves. So check the report for faults.
+pub fn Driver.distribute(edit self, source: Int, portions: [Portion], learned: Envelope) -> Report
+    fails Refusal uses Head {
+  limits = Limits { sites: @deck.tubes.size, room: @plunger.room(), learned }
+  limits.check(source, portions)
+
+  start = @ledger()
+  marked = with_implied_marks(source, portions)
+  var outcomes = List<Outcome>(), fault: Cause? = none
+  while outcomes.size < marked.size and fault is none {
+    serve_next_draw(@deck, edit @plunger, source, marked, limits, edit outcomes) catch trouble {
+      fault = match trouble {
+        Cause(cause) => cause
+        Stall(stall) => :stalled(stall.motor)
+      }
+    }
+  }
+
+  if not portions.is_empty() {
+    @discard_tip() catch Stall(stall) { fault = fault else Cause.stalled(stall.motor) }
+  }
+
+  outcomes.grow_to(portions.size, :not_tried)
+  report_of(outcomes, fault, start, @ledger())
 }
 
 // Learns an envelope for every volume in a range, from a tube of good liquid. It records three
@@ -261,6 +295,51 @@ fn carry(deck: Deck, edit plunger: Plunger, request: Request, profile: Profile)
   travel(deck, :tube(request.destination))
   stroke.dispense(edit plunger, deck.tubes[request.destination], profile, source.zero.pressure)
   Head.move_height(deck.travel_height)
+}
+
+// Fills a clean tip for the first portions that have no outcome yet, and adds one for each that it
+// tries. That tip may go nowhere but the waste afterward. A failure is one that ends the job.
+fn serve_next_draw(
+  deck: Deck,
+  edit plunger: Plunger,
+  source: Int,
+  portions: [Portion],
+  limits: Limits,
+  edit outcomes: List<Outcome>,
+) fails Cause | Stall {
+  first = outcomes.size
+  draw = limits.next_draw(portions[first..])
+  found = enter_source(deck, edit plunger, source)
+  stroke.draw(edit plunger, found, checked_profile(limits.learned, draw.volume))
+
+  for portion in portions[first..first + draw.count] {
+    had = plunger.ledger.held
+    was_wet = serve(deck, edit plunger, portion, limits.learned) catch trouble {
+      cause = match trouble {
+        Cause(cause) => cause
+        Stall(stall) => :stalled(stall.motor)
+      }
+
+      outcomes.push(:failed(cause, had - plunger.ledger.held))
+      if cause is :destination_full | :surface_unconfirmed { return }
+      fail cause
+    }
+
+    outcomes.push(:delivered(portion.volume))
+    if was_wet { return }
+  }
+}
+
+// Takes a portion to its tube, and returns whether the probe found anything there.
+fn serve(deck: Deck, edit plunger: Plunger, portion: Portion, learned: Envelope) -> Bool
+    fails Cause | Stall {
+  travel(deck, :tube(portion.destination))
+  profile = checked_profile(learned, portion.volume)
+  stroke.dispense_portion(edit plunger, deck.tubes[portion.destination], profile)
+}
+
+fn checked_profile(learned: Envelope, volume: Nanoliters) -> Profile {
+  profile_of(learned, volume) else panic("the job would have been refused")
 }
 
 // Takes a clean tip to just under the surface at a site.

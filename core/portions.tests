@@ -1,5 +1,4 @@
 import pipette { Liquid }
-import pipette/simulator { Contents }
 import ../tests/lab { Lab, water }
 
 fn learn(smallest: Nanoliters, largest: Nanoliters) -> Envelope {

@@ -1,0 +1,41 @@
+// What a distribution did.
+
+import ./fault { Cause }
+import ./plunger { Ledger }
+import ./units { Nanoliters }
+
+// What one portion got. The volumes are the nanoliters that the plunger dispensed.
+pub type Outcome = delivered(Nanoliters) | failed(Cause, Nanoliters) | not_tried
+
+pub fn Outcome.dispensed(self) -> Nanoliters {
+  match self {
+    :delivered(volume) | :failed(_, volume) => volume
+    :not_tried => 0
+  }
+}
+
+// There's an outcome for each portion, in order. `fault` is what ended the job, and a portion can
+// fail without one. The volumes are the job's own, in nanoliters.
+pub data Report {
+  outcomes: List<Outcome>,
+  fault: Cause?,
+  drawn: Int,
+  dispensed: Int,
+  discarded: Int,
+  held: Int,
+}
+
+// Takes its volumes from the ledger, as it was at the job's start and as it is now.
+pub fn report_of(
+  take outcomes: List<Outcome>,
+  fault: Cause?,
+  start: Ledger,
+  now: Ledger,
+) -> Report {
+  drawn = now.drawn - start.drawn
+  dispensed = now.dispensed - start.dispensed
+
+  // A stall can leave an earlier job's liquid in the tip, but only until this one's first draw.
+  held = if drawn == 0 { 0 } else { now.held }
+  Report { outcomes, fault, drawn, dispensed, discarded: drawn - dispensed - held, held }
+}
