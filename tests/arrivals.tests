@@ -1,0 +1,147 @@
+// What really arrives of a portion that's reported as delivered.
+
+import pipette { Envelope, Liquid, Nanoliters, Outcome, Portion, Report, Section, Shape }
+import pipette/simulator { Contents, Fluid, Hazard, Medium }
+import ./lab { Lab, water }
+import ./plate { distribute, learn, plate, portions_of }
+
+table Recipe   | viscosity: F64 | flow: Int | settle_ticks: Int | tolerance: Int {
+  usual_water  | 1.0            | 50        | 200               | 15
+  slow_water   | 1.0            | 10        | 200               | 15
+  fast_water   | 1.0            | 1_000     | 150               | 25
+  serum        | 1.6            | 50        | 300               | 15
+  varied_serum | 1.6            | 50        | 300               | 30
+}
+
+const envelopes = Recipe.all.map(recipe => {
+  liquid = Liquid {
+    flow: recipe.flow,
+    settle_ticks: recipe.settle_ticks,
+    tolerance: recipe.tolerance,
+  }
+
+  learn(liquid, Fluid { viscosity: recipe.viscosity })
+})
+
+fn Recipe.stock(self, microliters: Int = 1_500, hazard: Hazard? = none) -> Contents {
+  Contents { ..water(microliters), fluid: Fluid { viscosity: @viscosity }, hazard }
+}
+
+// Each portion has a well of its own.
+fn distribute_and_weigh(edit lab: Lab, volumes: [Nanoliters], recipe: Recipe) -> Report {
+  before = lab.bench.wells.map(well => well.contents.nanoliters)
+  report = distribute(edit lab, portions_of(volumes), envelopes[Int(recipe)])
+  for index, outcome in report.outcomes {
+    arrived = lab.volume_in(index + 1) - before[index + 1]
+    if outcome is :delivered(volume) {
+      expect (arrived - F64(volume)).abs() <= 100.0 + 0.04 * F64(volume)
+    }
+
+    if outcome is :not_tried { expect arrived == 0.0 }
+  }
+
+  report
+}
+
+fn is_all_delivered(report: Report) -> Bool {
+  report.fault is none and report.outcomes.all(outcome => outcome is :delivered(_))
+}
+
+type Small = Int where 1_000 <= it <= 5_000
+type Middle = Int where 1_000 <= it <= 180_000
+
+// Each takes 200 microliters on top of 7 mm of anything.
+type Vessel = flat | wide | conical | round | necked
+
+fn Vessel.shape(self) -> Shape {
+  match self {
+    :flat => Shape.flat(6_500, 14_000)
+    :wide => Shape.flat(16_000, 9_000)
+    :conical => Shape.conical(6_000, 12_000, 6_000)
+    :round => Shape.round(7_000, 10_000)
+    :necked => Shape.new([
+      Section { height: 7_000, bottom_diameter: 12_000, top_diameter: 12_000 },
+      Section { height: 30_000, bottom_diameter: 3_000, top_diameter: 3_000 },
+    ])
+  }
+}
+
+type Filling = nothing | liquid | foam | oil
+type Depth = Int where 0 <= it <= 5_000
+
+fn Filling.contents(self, shape: Shape, depth: Depth) -> Contents {
+  nanoliters = F64(shape.volume_at(depth))
+  match self {
+    :nothing => Contents {}
+    :liquid => Contents { nanoliters }
+    :foam => Contents { foam: F64(depth) }
+    :oil => Contents { nanoliters, fluid: Fluid { conducts: false } }
+  }
+}
+
+test "the first, the last and any other portion arrive, in any well and on top of anything" (
+  recipe: Recipe,
+  vessel: Vessel,
+  volumes: (Small, Middle, Small),
+  fillings: [(Filling, Depth); 3],
+  seed: Int,
+) {
+  var lab = plate(3, recipe.stock(), seed, vessel.shape())
+  for index, (filling, depth) in fillings {
+    lab.bench.wells[index + 1].contents = filling.contents(vessel.shape(), depth)
+  }
+
+  expect is_all_delivered(distribute_and_weigh(edit lab, [volumes.0, volumes.1, volumes.2], recipe))
+}
+
+type Trouble = Medium where it != :liquid
+type Shortfall = Int where 0 <= it <= 2_000
+
+test "so do they after trouble that's too late to fail the draw" (
+  recipe: Recipe,
+  medium: Trouble,
+  volumes: (Small, Middle, Small),
+  shortfall: Shortfall,
+  seed: Int,
+) {
+  all: List<Nanoliters> = [volumes.0, volumes.2, volumes.1]
+  portions = all[..each(1, 2, 3)]
+  drawn = 1_000 + portions.sum() * 102 / 100
+
+  // A healthy draw stops this far short too, so only a hazard before that is ever met.
+  after = F64(max(drawn - drawn / 250 - 100 - shortfall / each(1, 8), 0))
+  var lab = plate(3, recipe.stock(hazard: Hazard { medium, after }), seed)
+  report = distribute_and_weigh(edit lab, portions, recipe)
+
+  // Air that's there from the very start keeps the surface from being confirmed.
+  expect is_all_delivered(report)
+    or (after == 0.0 and report.fault == :surface_unconfirmed and report.drawn == 0)
+    or (report.fault is :clot | :foam | :air and report.dispensed == 0)
+    or (medium == :clot and report.outcomes[0] is :failed(:blocked_tip, _))
+}
+
+test "a tip that blocks in a well fails its portion, unless that had all but arrived" (
+  recipe: Recipe,
+  volume: Small,
+  others: Middle,
+  shortfall: Shortfall,
+  seed: Int,
+) {
+  held_back = min(shortfall / each(1, 8), volume)
+  hazard = Hazard { medium: :clot, after: F64(volume - held_back) }
+  var lab = plate(2, recipe.stock(), seed)
+  lab.bench.wells[1].contents = Contents { ..water(100), hazard }
+  report = distribute_and_weigh(edit lab, [volume, others], recipe)
+  if not is_all_delivered(report) {
+    expect report.fault == :blocked_tip
+      and report.outcomes is [:failed(:blocked_tip, _), :not_tried]
+  }
+}
+
+test "the smallest portion fails if a clot holds back just over its 140 nanoliters" {
+  hazard = Hazard { medium: :clot, after: each(0.0, 500.0, 800.0, 845.0) }
+  var lab = plate(2, seed: each(0..4))
+  lab.bench.wells[1].contents = Contents { ..water(100), hazard }
+  report = distribute_and_weigh(edit lab, [1_000, each(1_000, 190_000)], :usual_water)
+  expect report.outcomes[0] is :failed(:blocked_tip, _)
+}
