@@ -85,6 +85,8 @@ Rules 1 to 9 hold for transfers and distributions alike.
 - Portions are served in order, and never split. A draw takes as many of the next ones as fit the tip
   and the envelope's range with their reserve, but none past a marked one.
 - The reserve is 1 µL plus 2% of the draw's portions, rounded up to a nanoliter. It's discarded.
+- After a draw and after each portion, the tip waits at the rim for `settle_ticks`, so that a drop
+  which it can't hold falls back into that tube and not into the next.
 - A portion counts as marked if its tube is the source or came earlier in the list, even if that
   earlier portion failed.
 - The probe has found something even if it's only wet at the very end of its search, 0.2 mm above

@@ -312,6 +312,10 @@ fn serve_next_draw(
   found = enter_source(deck, edit plunger, source)
   stroke.draw(edit plunger, found, checked_profile(limits.learned, draw.volume))
 
+  // A tip that ends deep in a cone has taken more than it can hold in the open. That would be added
+  // to the first portion.
+  stroke.drain(found.tube, limits.learned.liquid)
+
   for portion in portions[first..first + draw.count] {
     had = plunger.ledger.held
     was_wet = serve(deck, edit plunger, portion, limits.learned) catch trouble {

@@ -302,7 +302,7 @@ fn spoiling_rise(volume: Nanoliters) -> Int {
 }
 
 // Lifts the tip to the rim, and lets any drop that it can't hold in the open fall into this tube.
-fn drain(tube: Tube, liquid: Liquid) fails Stall {
+pub fn drain(tube: Tube, liquid: Liquid) fails Stall {
   Head.move_height(max(tube.rim(), tube.lowest()))
   for _ in 0..liquid.settle_ticks { _ = Head.sample() }
 }

@@ -145,3 +145,24 @@ test "the smallest portion fails if a clot holds back just over its 140 nanolite
   report = distribute_and_weigh(edit lab, [1_000, each(1_000, 190_000)], :usual_water)
   expect report.outcomes[0] is :failed(:blocked_tip, _)
 }
+
+type Slender = Int where 3_000 <= it <= 9_000
+type Spare = Int where 1 <= it <= 40
+
+test "the first portion isn't too large after a draw that ends deep in the point of a cone" (
+  recipe: Recipe,
+  diameter: Slender,
+  spare: Spare,
+  seed: Int,
+) {
+  cone = Shape.conical(diameter, 90_000, 10_000)
+  var lab = plate(2, recipe.stock(195 + spare), seed, source_shape: cone)
+  report = distribute_and_weigh(edit lab, [1_000, 189_000], recipe)
+  expect is_all_delivered(report) or (report.fault == :not_enough_liquid and report.drawn == 0)
+}
+
+test "a microliter of serum isn't 170 nanoliters over, after a draw that nearly empties a cone" {
+  var lab =
+    plate(2, Recipe.varied_serum.stock(196), source_shape: Shape.conical(3_000, 90_000, 10_000))
+  expect is_all_delivered(distribute_and_weigh(edit lab, [1_000, 189_000], :varied_serum))
+}
