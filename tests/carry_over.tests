@@ -1,0 +1,119 @@
+// Where each tip of a distribution goes, and what the report says, whatever is on the plate.
+
+import pipette { Outcome, Portion, Shape }
+import pipette/simulator { Contents, Defects, Fluid }
+import ./lab { Lab, water }
+import ./plate { Trip, distribute, plate, portions_of, totals_of, track }
+
+test "a tip that touches a sample goes to the waste, however shallow that is" {
+  // The probe stops 0.2 mm above the floor, which is 6,637 nanoliters.
+  var lab = plate(2)
+  lab.bench.wells[1].contents.nanoliters = each(6_700.0, 8_000.0, 9_000.0, 10_500.0, 12_000.0)
+  (report, trips) = track(edit lab, portions_of([5_000, 5_000]))
+  expect trips.map(trip => trip.sites) == [[0, 1], [0, 2]] and report.dispensed == 10_000
+}
+
+test "so does one that only touches foam" {
+  var lab = plate(2)
+  lab.bench.wells[1].contents.foam = each(250.0, 3_000.0)
+  (_, trips) = track(edit lab, portions_of([5_000, 5_000]))
+  expect trips.map(trip => trip.sites) == [[0, 1], [0, 2]]
+}
+
+test "what the probe can't see has to be marked" {
+  var lab = plate(2), portions = portions_of([5_000, 5_000])
+  lab.bench.wells[1].contents =
+    each(water(6), Contents { ..water(100), fluid: Fluid { conducts: false } })
+  portions[0].holds_liquid = each(false, true)
+  (_, trips) = track(edit lab, portions)
+  expect trips.size == if portions[0].holds_liquid { 2 } else { 1 }
+}
+
+test "a surface that's unconfirmed ends the job only if it's the source's" {
+  oil = Contents { ..water(1_500), fluid: Fluid { conducts: false } }
+  var lab = plate(2)
+  lab.bench.wells[1].contents = Contents { ..oil, nanoliters: 340_000.0 }
+  report = distribute(edit lab, portions_of([5_000, 5_000]))
+  expect report.outcomes == [:failed(:surface_unconfirmed, 0), :delivered(5_000)]
+  expect report.fault is none
+
+  lab.bench.wells[0].contents = oil
+  again = distribute(edit lab, portions_of([5_000, 5_000]))
+  expect again.outcomes == [:not_tried, :not_tried] and again.fault == :surface_unconfirmed
+}
+
+// What a well holds before the job. Only the full one has no room for its portions.
+type Filling = nothing | sample | full | deep_oil
+
+table Filling.contents(self) -> Contents {
+  :nothing  => Contents {}
+  :sample   => Contents { nanoliters: 8_000.0 }
+  :full     => Contents { nanoliters: 1_320_000.0 }
+  :deep_oil => Contents { nanoliters: 400_000.0, fluid: Fluid { conducts: false } }
+}
+
+// The ticket's rules, for wells that are 40 mm deep. Site 0 is the source.
+fn model(portions: [Portion], fillings: [Filling]) -> (List<Outcome>, List<Trip>) {
+  var outcomes = List<Outcome>(), trips = List<Trip>()
+  while outcomes.size < portions.size {
+    var end = outcomes.size + 1
+    while end < portions.size
+        and not is_marked(portions, end - 1)
+        and drawn_for(portions[outcomes.size..end + 1]) <= 199_000 {
+      end += 1
+    }
+
+    var trip = Trip { drawn: drawn_for(portions[outcomes.size..end]), sites: [0] }
+    for portion in portions[outcomes.size..end] {
+      filling = if portion.destination == 0 { :sample } else { fillings[portion.destination - 1] }
+      trip.sites.push(portion.destination)
+      outcomes.push(match filling {
+        :nothing | :sample => :delivered(portion.volume)
+        :full => :failed(:destination_full, 0)
+        :deep_oil => :failed(:surface_unconfirmed, 0)
+      })
+
+      if filling != :nothing { break }
+    }
+
+    trips.push(trip)
+  }
+
+  (outcomes, trips)
+}
+
+fn is_marked(portions: [Portion], index: Size) -> Bool {
+  site = portions[index].destination
+  portions[index].holds_liquid
+    or site == 0
+    or portions[..index].any(each => each.destination == site)
+}
+
+fn drawn_for(portions: [Portion]) -> Int {
+  1_000 + (102 * portions.sum(portion => portion.volume) + 99) / 100
+}
+
+type Site = Int where 0 <= it <= 6
+type Volume = Int where 1_000 <= it <= 120_000
+type Orders = List<(Site, Volume, u8)> where it.size <= 8
+
+test "the tips' trips and the outcomes are those of a plain model" (
+  orders: Orders,
+  kinds: [u8; 6],
+) {
+  // Most wells are empty and unmarked, so that a draw often serves several.
+  fillings = kinds.map(kind => Filling.all[max(Int(kind) % 8 - 4, 0)])
+  portions = orders.map(((destination, volume, mark)) => {
+    Portion { destination, volume, holds_liquid: mark % 5 == 4 }
+  })
+
+  var lab = plate(6, well_shape: Shape.flat(6_500, 40_000))
+  for index, filling in fillings { lab.bench.wells[index + 1].contents = filling.contents() }
+
+  (report, trips) = track(edit lab, portions)
+  expect (report.outcomes, trips) == model(portions, fillings)
+  drawn = trips.sum(trip => trip.drawn)
+  dispensed = report.outcomes.sum(outcome => outcome.dispensed())
+  expect totals_of(report) == (drawn, dispensed, drawn - dispensed, 0)
+  expect lab.totals() == totals_of(report) and report.fault is none
+}
