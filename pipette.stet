@@ -10,8 +10,8 @@ import ./core/deck
 import ./core/envelope { Profile, curves_per_volume, profile_of }
 import ./core/fault
 import ./core/plunger { Plunger }
-import ./core/portions { Limits, with_implied_marks }
-import ./core/report { report_of }
+import ./core/portions { Limits, counts_as_marked, total_of, with_implied_marks }
+import ./core/report { dispensed_by, report_of }
 import ./core/shape
 import ./core/stroke { Source }
 import ./core/surface { Zero, find_surface }
@@ -158,6 +158,57 @@ pub fn Driver.transfer(edit self, request: Request, learned: Envelope) -> Int fa
 // It fails only to refuse the whole job, before anything moves. So check the report for faults.
 pub fn Driver.distribute(edit self, source: Int, portions: [Portion], learned: Envelope) -> Report
     fails Refusal uses Head {
+  // Only `serve_next_draw` takes a tip to a tube, so its claims cover every tip. It's given the
+  // portions as they were asked for, and with every mark that counts.
+  claim never uses Head except [serve_next_draw, Driver.discard_tip]
+  claim before serve_next_draw(_, _, from, given, _, _) {
+    from == source and given.size == portions.size and every index, portion in portions {
+      given[index] == Portion { ..portion, holds_liquid: counts_as_marked(source, portions, index) }
+    }
+  }
+
+  // The portions are tried in order, and each at most once.
+  claim never uses Plunger.dispense_to except [serve]
+  claim before serve(_, _, portion, _) {
+    index = serve.calls.size
+    index < portions.size
+      and portion.destination == portions[index].destination
+      and portion.volume == portions[index].volume
+  }
+
+  // Nothing moves for a job that's refused or empty, and nothing is drawn once a draw has failed.
+  spec allowed = Limits { sites: old @deck.tubes.size, room: (old @plunger).room(), learned }
+  claim succeeds
+    == (0 <= source < allowed.sites and every portion in portions { allowed.allows(portion) })
+  claim if fails or portions.is_empty() {
+    serve_next_draw never called and Driver.discard_tip never called
+  }
+
+  claim before serve_next_draw(_, _, _, _, _, _) { serve_next_draw never failed }
+
+  // The report has each portion's outcome, and only a fault leaves one untried or liquid held.
+  claim if succeeds {
+    result.outcomes.size == portions.size
+      and every index, outcome in result.outcomes { outcome.is_within(portions[index].volume) }
+  }
+
+  claim if succeeds and result.fault is none {
+    result.held == 0 and every outcome in result.outcomes { outcome.lets_job_go_on() }
+  }
+
+  // Its volumes balance, and agree with the outcomes and the ledger.
+  spec was = (old self).ledger()
+  claim if succeeds {
+    result.dispensed == dispensed_by(result.outcomes)
+      and result.drawn == result.dispensed + result.discarded + result.held
+      and @ledger().drawn == was.drawn + result.drawn
+      and @ledger().dispensed == was.dispensed + result.dispensed
+  }
+
+  claim if succeeds and was.held == 0 {
+    @ledger().discarded == was.discarded + result.discarded and @ledger().held == result.held
+  }
+
   limits = Limits { sites: @deck.tubes.size, room: @plunger.room(), learned }
   limits.check(source, portions)
 
@@ -165,6 +216,11 @@ pub fn Driver.distribute(edit self, source: Int, portions: [Portion], learned: E
   marked = with_implied_marks(source, portions)
   var outcomes = List<Outcome>(), fault: Cause? = none
   while outcomes.size < marked.size and fault is none {
+    invariant outcomes.size == serve.calls.size and outcomes.size <= marked.size
+    invariant dispensed_by(outcomes) == @ledger().dispensed - start.dispensed
+    invariant @ledger().drawn >= start.drawn
+    invariant if @ledger().drawn == start.drawn { @ledger().held <= start.held }
+
     serve_next_draw(@deck, edit @plunger, source, marked, limits, edit outcomes) catch trouble {
       fault = match trouble {
         Cause(cause) => cause
@@ -307,6 +363,55 @@ fn serve_next_draw(
   limits: Limits,
   edit outcomes: List<Outcome>,
 ) fails Cause | Stall {
+  require 0 <= source < deck.tubes.size, outcomes.size < portions.size
+  require limits.sites == deck.tubes.size, limits.room == plunger.room()
+  proved require every portion in portions { limits.allows(portion) }
+
+  // A new tip goes to the source. It goes on to a portion's tube only if its draw has passed, and
+  // each tube before that one was unmarked, and served with nothing found in it.
+  spec start = old outcomes.size
+  claim before Head.go_to(place) {
+    next = start + stroke.dispense_portion.calls.size
+    place == :waste
+      or (place == :tube(source)
+        and has_new_tip()
+        and stroke.draw never called
+        and stroke.dispense_portion never called)
+      or (stroke.draw returned _
+        and stroke.dispense_portion never failed
+        and stroke.dispense_portion never returned true
+        and next < portions.size
+        and place == :tube(portions[next].destination)
+        and every index in start..next { not portions[index].holds_liquid })
+  }
+
+  claim before Head.move_plunger(_) { stroke.draw never failed }
+  claim before Plunger.draw_to(_, _) { find_surface returned _ and is_over(:tube(source)) }
+  claim before Zero.measure() { find_surface called or is_clear_of_rims(deck) }
+  claim before stroke.draw(_, found, profile) {
+    identical(profile_of(limits.learned, limits.next_draw(portions[start..]).volume), some(profile))
+      and last Zero.measure returned found.zero
+  }
+
+  // Each portion that it tries is the next one, and gets an outcome that agrees with the ledger.
+  claim before serve(_, _, portion, _) {
+    start + serve.calls.size < portions.size and portion == portions[start + serve.calls.size]
+  }
+
+  claim outcomes.size == start + serve.calls.size and outcomes.size <= portions.size
+  claim outcomes[..start] == old outcomes
+  claim every index in start..outcomes.size { outcomes[index].is_within(portions[index].volume) }
+  claim if succeeds {
+    outcomes.size > start
+      and every index in start..outcomes.size { outcomes[index].lets_job_go_on() }
+  }
+
+  spec was = old plunger.ledger
+  claim dispensed_by(outcomes) - dispensed_by(old outcomes)
+    == plunger.ledger.dispensed - was.dispensed
+  claim plunger.ledger.drawn >= was.drawn
+  claim if plunger.ledger.drawn == was.drawn { plunger.ledger.held <= was.held }
+
   first = outcomes.size
   draw = limits.next_draw(portions[first..])
   found = enter_source(deck, edit plunger, source)
@@ -316,7 +421,14 @@ fn serve_next_draw(
   // to the first portion.
   stroke.drain(found.tube, limits.learned.liquid)
 
-  for portion in portions[first..first + draw.count] {
+  for index in first..first + draw.count {
+    invariant outcomes.size == index and serve.calls.size == index - first
+    invariant stroke.dispense_portion.calls.size == index - first
+    invariant dispensed_by(outcomes) - dispensed_by(old outcomes)
+      == plunger.ledger.dispensed - was.dispensed
+    invariant plunger.ledger.held >= total_of(portions[index..first + draw.count])
+
+    portion = portions[index]
     had = plunger.ledger.held
     was_wet = serve(deck, edit plunger, portion, limits.learned) catch trouble {
       cause = match trouble {
@@ -337,18 +449,44 @@ fn serve_next_draw(
 // Takes a portion to its tube, and returns whether the probe found anything there.
 fn serve(deck: Deck, edit plunger: Plunger, portion: Portion, learned: Envelope) -> Bool
     fails Cause | Stall {
+  require 0 <= portion.destination < deck.tubes.size, portion.volume <= plunger.ledger.held
+
+  spec was = old plunger.ledger
+  claim plunger.ledger.drawn == was.drawn and plunger.ledger.discarded == was.discarded
+  claim was.held - portion.volume <= plunger.ledger.held <= was.held
+  claim if succeeds { plunger.ledger.held == was.held - portion.volume }
+  claim if fails Cause(cause) and cause != :blocked_tip { plunger.ledger == was }
+
+  // Only `dispense_portion` puts liquid in a tube, and it's given that tube's own shape.
+  claim never uses Plunger.dispense_to except [stroke.dispense_portion]
+  claim before stroke.dispense_portion(_, tube, profile) {
+    is_over(:tube(portion.destination))
+      and identical(tube, deck.tubes[portion.destination])
+      and profile.volume == portion.volume
+  }
+
   travel(deck, :tube(portion.destination))
   profile = checked_profile(learned, portion.volume)
   stroke.dispense_portion(edit plunger, deck.tubes[portion.destination], profile)
 }
 
 fn checked_profile(learned: Envelope, volume: Nanoliters) -> Profile {
+  claim result.volume == volume
+
   profile_of(learned, volume) else panic("the job would have been refused")
 }
 
 // Takes a clean tip to just under the surface at a site.
 fn enter_source(deck: Deck, edit plunger: Plunger, site: Int) -> Source fails Cause | Stall {
   require 0 <= site < deck.tubes.size
+  claim if succeeds {
+    plunger.ledger.held == 0
+  } else {
+    plunger.ledger.held <= old plunger.ledger.held
+  }
+
+  claim plunger.ledger.drawn == old plunger.ledger.drawn
+  claim plunger.ledger.dispensed == old plunger.ledger.dispensed
 
   discard(deck, edit plunger)
   plunger.fit_tip()

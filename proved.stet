@@ -4,7 +4,7 @@ import ./core/monitor { Band, Monitor }
 import ./core/plunger { Plunger }
 import ./core/units { Suction }
 import ./hardware { Head }
-import ./pipette { Driver, Liquid, Request }
+import ./pipette { Driver, Liquid, Portion, Request }
 
 // Whatever came before, three samples in a row outside their bands fail the draw, and the
 // diagnosis comes within 15 ticks of the first of them. A healthy curve gets none.
@@ -29,11 +29,12 @@ pub fn is_diagnosed(edit monitor: Monitor, curve: [Suction; 15], bands: [Band; 1
 
 // No job moves the plunger except by the three methods that keep the ledger in step with it. This
 // isn't claimed of `Driver` itself, since that would rule out a `Head` that wraps another.
-pub fn run_each_job(edit driver: Driver, request: Request, liquid: Liquid) {
+pub fn run_each_job(edit driver: Driver, request: Request, portions: [Portion], liquid: Liquid) {
   claim never uses Head.move_plunger except [Plunger.draw_to, Plunger.dispense_to, Plunger.set_air]
 
   envelope = driver.learn(request.source, liquid, request.volume, request.volume)
   _ = driver.record(request.source, liquid, request.volume)
   _ = driver.transfer(request, envelope)
+  _ = driver.distribute(request.source, portions, envelope)
   driver.discard_tip()
 }

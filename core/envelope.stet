@@ -223,6 +223,8 @@ pub fn profile_of(envelope: Envelope, volume: Nanoliters) -> Profile? {
     == (envelope.rungs.all(rung => rung.volume > volume)
       or envelope.rungs.all(rung => rung.volume < volume))
 
+  claim (result is not none) == covers(envelope, volume)
+
   // Each tick of the stroke gets the band that was learned for that same tick.
   claim if result is some(found) {
     any rung in envelope.rungs {

@@ -14,6 +14,19 @@ pub fn Outcome.dispensed(self) -> Nanoliters {
   }
 }
 
+pub spec fn dispensed_by(outcomes: [Outcome]) -> Int {
+  outcomes.sum(outcome => outcome.dispensed())
+}
+
+// No more than a portion's volume was dispensed, and all of it if that was delivered.
+pub spec fn Outcome.is_within(self, volume: Int) -> Bool {
+  if self is :delivered(moved) { moved == volume } else { @dispensed() <= volume }
+}
+
+pub spec fn Outcome.lets_job_go_on(self) -> Bool {
+  self is :delivered(_) | :failed(:destination_full | :surface_unconfirmed, 0)
+}
+
 // There's an outcome for each portion, in order. `fault` is what ended the job, and a portion can
 // fail without one. The volumes are the job's own, in nanoliters.
 pub data Report {

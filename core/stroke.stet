@@ -278,6 +278,35 @@ pub fn dispense(edit plunger: Plunger, tube: Tube, profile: Profile, room_pressu
 pub fn dispense_portion(edit plunger: Plunger, tube: Tube, profile: Profile) -> Bool
     fails Cause | Stall {
   require profile.volume <= plunger.ledger.held
+  claim plunger.ledger.drawn == old plunger.ledger.drawn
+  claim plunger.ledger.discarded == old plunger.ledger.discarded
+
+  spec kept = old plunger.ledger.held - profile.volume
+  claim kept <= plunger.ledger.held <= old plunger.ledger.held
+  claim if succeeds { plunger.ledger.held == kept }
+  claim if fails Cause(cause) {
+    cause == :blocked_tip
+      or (cause is :destination_full | :surface_unconfirmed
+        and plunger.ledger == old plunger.ledger)
+  }
+
+  // The tube is searched and checked as in `dispense`, for this portion alone.
+  claim before descend(searched, _, start) {
+    identical(searched, tube) and start == tube.floor + tube.shape.depth
+  }
+
+  claim before Head.move_plunger(_) {
+    last descend returned contact and has_room(tube, contact else tube.lowest(), profile.volume)
+  }
+
+  claim if fails Cause.destination_full {
+    last descend returned contact and not has_room(tube, contact else tube.lowest(), profile.volume)
+  }
+
+  // If the probe got wet, in the search or at its end, the caller is told.
+  claim if succeeds and not result {
+    descend never returned some(_) and last Zero.is_wet returned false
+  }
 
   // What's kept hangs in the tip, and its suction could hide a small portion's blockage. So each
   // pressure is judged against the tip's own, and not the room's.
