@@ -269,7 +269,8 @@ pub fn dispense(edit plunger: Plunger, tube: Tube, profile: Profile, room_pressu
   in_open = Zero.measure()
   zero = Zero { ..in_open, pressure: room_pressure }
   contact = find_room(tube, in_open, profile.volume)
-  push_out(edit plunger, tube, contact else tube.lowest(), profile, zero)
+  ticks = profile.liquid.ticks_to_move(profile.volume)
+  push_out(edit plunger, tube, contact else tube.lowest(), profile, zero, ticks)
   blow_out(plunger, tube, zero, profile.liquid)
 }
 
@@ -313,21 +314,28 @@ pub fn dispense_portion(edit plunger: Plunger, tube: Tube, profile: Profile) -> 
   in_open = Zero.measure()
   contact = find_room(tube, in_open, profile.volume)
   at_surface = Zero.measure()
-  push_out(edit plunger, tube, contact else tube.lowest(), profile, at_surface)
+
+  // Only the steps are watched. They repeat the start of the draw, but a thick sample can have
+  // passed that and still settle too late for this volume's bands.
+  steps = profile.volume / profile.liquid.flow
+  push_out(edit plunger, tube, contact else tube.lowest(), profile, at_surface, steps)
 
   // There's no blow-out to show that the tip is clear, but what didn't leave still presses on it.
   drain(tube, profile.liquid)
   rise = Int(Zero.measure().pressure) - in_open.pressure
-  if rise >= spoiling_rise(profile.volume) { fail Cause.blocked_tip }
+  if rise >= blocked_rise(profile) { fail Cause.blocked_tip }
 
   // In shallow liquid, the search gets as low as it may go before it has believed the probe.
   contact is not none or in_open.is_wet(at_surface.as_reading())
 }
 
-// The pascals at which a portion could be short by 100 nL plus 4%. A healthy one gains some too, as
-// the tip's column gets lighter, but at most 37 of the 52 that the smallest is allowed.
-fn spoiling_rise(volume: Nanoliters) -> Int {
-  (100 + volume / 25) * pascals_per_microliter / 1_000 - noise
+// The rise in pascals that fails a portion: what could leave it short by 100 nL plus 4%, or else
+// what would fail a transfer. A healthy portion gains some too, as the tip's column gets lighter,
+// but at most 37 of the 52 that the smallest is allowed.
+fn blocked_rise(profile: Profile) -> Int {
+  spoiled = (100 + profile.volume / 25) * pascals_per_microliter / 1_000 - noise
+  at_rest = profile.band_at(profile.liquid.ticks_to_move(profile.volume) - 1)
+  min(spoiled, at_rest.high + back_pressure_pascals)
 }
 
 // Lifts the tip to the rim, and lets any drop that it can't hold in the open fall into this tube.
@@ -348,9 +356,16 @@ fn find_room(tube: Tube, in_open: Zero, volume: Nanoliters) -> Size? fails Cause
   contact
 }
 
-// Dispenses the profile's volume, rising with the surface, and waits for it to settle.
-fn push_out(edit plunger: Plunger, tube: Tube, surface: Size, profile: Profile, zero: Zero)
-    fails Cause | Stall {
+// Dispenses the profile's volume, rising with the surface, and waits for it to settle. For the
+// first `watched_ticks`, too much pressure stops it.
+fn push_out(
+  edit plunger: Plunger,
+  tube: Tube,
+  surface: Size,
+  profile: Profile,
+  zero: Zero,
+  watched_ticks: Size,
+) fails Cause | Stall {
   require profile.volume <= plunger.ledger.held
 
   kept = plunger.ledger.held - profile.volume
@@ -367,7 +382,7 @@ fn push_out(edit plunger: Plunger, tube: Tube, surface: Size, profile: Profile, 
 
     // Its weight now helps, so liquid needs no more pressure to leave than it needed to come in.
     pressure = -zero.suction(Head.sample())
-    is_high = pressure - back_pressure_pascals > profile.band_at(tick).high
+    is_high = tick < watched_ticks and pressure - back_pressure_pascals > profile.band_at(tick).high
     high_ticks = if is_high { high_ticks + 1 } else { 0 }
     if high_ticks == debounce_ticks { fail Cause.blocked_tip }
   }

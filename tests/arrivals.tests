@@ -166,3 +166,21 @@ test "a microliter of serum isn't 170 nanoliters over, after a draw that nearly 
     plate(2, Recipe.varied_serum.stock(196), source_shape: Shape.conical(3_000, 90_000, 10_000))
   expect is_all_delivered(distribute_and_weigh(edit lab, [1_000, 189_000], :varied_serum))
 }
+
+// A thick sample settles late. The draw's bands can forgive that, where the portion's wouldn't.
+test "a thick sample that passes its draw isn't then called a blocked tip" {
+  (volume, viscosity) = each((11_998, 1.24), (23_986, 1.2), (48_961, 1.16))
+  var lab = plate(2, Contents { ..water(1_500), fluid: Fluid { viscosity } })
+  expect is_all_delivered(distribute_and_weigh(edit lab, [volume, 2_000], :fast_water))
+}
+
+test "a large portion fails at a late clot too, though 4% of it would be more" {
+  var lab = plate(2)
+  lab.bench.wells[1].contents = Contents {
+    ..water(100),
+    hazard: Hazard { medium: :clot, after: 49_000.0 },
+  }
+
+  report = distribute_and_weigh(edit lab, [50_000, 100_000], :usual_water)
+  expect report.outcomes == [:failed(:blocked_tip, 50_000), :not_tried]
+}
