@@ -233,7 +233,14 @@ pub fn Driver.distribute(edit self, source: Int, portions: [Portion], learned: E
     @discard_tip() catch Stall(stall) { fault = fault else Cause.stalled(stall.motor) }
   }
 
-  outcomes.grow_to(portions.size, :not_tried)
+  // This step and the invariant below spare the proofs about the report a long search.
+  prove if fault is none { @ledger().held == 0 or @ledger() == start }
+  while outcomes.size < portions.size {
+    invariant dispensed_by(outcomes) == @ledger().dispensed - start.dispensed
+
+    outcomes.push(:not_tried)
+  }
+
   report_of(outcomes, fault, start, @ledger())
 }
 
