@@ -82,8 +82,8 @@ Rules 1 to 9 hold for transfers and distributions alike.
   of tip that it was learned with.
 
 ### Distributions
-- Portions are served in order, and never split. A draw takes as many of the next ones as fit the tip
-  and the envelope's range with their reserve, but none past a marked one.
+- Portions are served in order, and never split. A draw takes as many of the next ones as fit the
+  tip and the envelope's range with their reserve, but none past a marked one.
 - The reserve is 1 µL plus 2% of the draw's portions, rounded up to a nanoliter. It's discarded.
 - After a draw and after each portion, the tip waits at the rim for `settle_ticks`, so that a drop
   which it can't hold falls back into that tube and not into the next.
@@ -96,6 +96,7 @@ Rules 1 to 9 hold for transfers and distributions alike.
   `volume_not_learned`. A refused job has no report.
 - Only a destination's `destination_full` or `surface_unconfirmed` lets the job go on. If it's the
   source's surface that's unconfirmed, the job ends.
+- A portion can also fail as a blocked tip if it pushes oil far up a narrow neck, above the tip.
 - A portion is being tried from when the tip sets out for its tube, until the pressure has shown
   that it left the tip. A stall in that time fails the portion, and any other fails only the job.
 - A job that has moved ends by taking its tip to the waste. If that stalls, the stall is the job's
