@@ -1,10 +1,11 @@
 # Notes
 
 ## Open questions
-- Does a distribution's report count liquid that a stall left in an earlier job's tip? We assume
-  not, so that its four volumes always balance. The ledger shows that liquid as discarded or held.
-- Does a blockage spoil a portion if it comes so late that the portion is still within 100 nL plus
-  4%? We assume not, since the pressure can't always show it. The tip's next portion then fails.
+- Should a leftover be saved from a tip that has been in a marked well, or one where the probe found
+  anything? We assume not, since rule 10 outranks it. So a plate of samples saves nothing. If that
+  tube was the source itself, the leftover is saved, since the tip enters no other.
+- Should it be saved after a portion that's too large for its empty, unmarked well? We assume so,
+  since that tip is as clean as one that delivered, and can hold most of a draw.
 
 ## Rules that must always hold
 Rules 1 to 9 hold for transfers and distributions alike.
@@ -22,9 +23,12 @@ Rules 1 to 9 hold for transfers and distributions alike.
 10. A tip that has been in a marked destination, or one where the probe found anything, never enters
     another tube.
 11. No portion is dispensed twice, or beyond its volume. The portions' dispensed volumes add up to
-    the job's, and the job's agree with the ledger, to the nanoliter.
+    the job's, and the job's volumes balance and agree with the ledger, to the nanoliter.
 12. In the simulator, a portion of water or serum that's reported as delivered has really arrived,
     to within 100 nL plus 4% of its volume. A blocked tip fails the portion that it spoils.
+13. Liquid that's reported as returned was dispensed into the job's source, and nowhere else. It's
+    taken off the volume drawn, and isn't counted as dispensed.
+14. Unless a job is asked to save its leftover, it makes no move to return any, and returns 0.
 
 ## Other rules
 - A tip's capacity includes the air gap, so the largest transfer is the capacity less that gap.
@@ -84,7 +88,12 @@ Rules 1 to 9 hold for transfers and distributions alike.
 ### Distributions
 - Portions are served in order, and never split. A draw takes as many of the next ones as fit the
   tip and the envelope's range with their reserve, but none past a marked one.
-- The reserve is 1 µL plus 2% of the draw's portions, rounded up to a nanoliter. It's discarded.
+- The reserve is 1 µL plus 2% of the draw's portions, rounded up to a nanoliter. It's discarded,
+  unless it's saved.
+- A report leaves out liquid that a stall left in an earlier job's tip, so that its volumes always
+  balance. The ledger shows that liquid as discarded or held.
+- A blockage that comes so late that its portion is still within 100 nL plus 4% needn't fail that
+  portion. The tip's next portion then fails, or else its return does.
 - After a draw and after each portion, the tip waits at the rim for `settle_ticks`, so that a drop
   which it can't hold falls back into that tube and not into the next.
 - A portion counts as marked if its tube is the source or came earlier in the list, even if that
@@ -101,3 +110,11 @@ Rules 1 to 9 hold for transfers and distributions alike.
   that it left the tip. A stall in that time fails the portion, and any other fails only the job.
 - A job that has moved ends by taking its tip to the waste. If that stalls, the stall is the job's
   fault, unless it already has one.
+
+### Saving the leftover
+- A leftover goes back whole or not at all, unless a fault interrupts it. It's pushed out at the
+  source's surface, and the tip is then blown out at the rim, as in a transfer.
+- Nothing is returned after a fault that ends the job, or from a well whose surface is unconfirmed.
+- A stall or a blocked tip in a return fails no portion. It's the job's fault even after the last.
+- A return that a fault interrupts reports the plunger's travel as returned, and less may have
+  arrived. The rest is discarded.
