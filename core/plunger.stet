@@ -4,15 +4,17 @@
 import ../hardware { Head, Stall }
 import ./units { Nanoliters }
 
-// Totals since the driver was made, in nanoliters.
+// Totals since the driver was made, in nanoliters. What's returned to its source no longer counts
+// as drawn.
 pub type Ledger {
   pub readonly drawn: Int,
   pub readonly dispensed: Int,
   pub readonly discarded: Int,
   pub readonly held: Nanoliters,
+  pub readonly returned: Int,
 }
   claim @drawn == @dispensed + @discarded + @held
-  claim @dispensed >= 0 and @discarded >= 0
+  claim @dispensed >= 0 and @discarded >= 0 and @returned >= 0
 
 // `air_gap` is drawn into each new tip ahead of any liquid. It's the air that tests for the
 // surface, and that blows out the last drop.
@@ -26,7 +28,8 @@ pub type Plunger {
 pub fn Plunger.new(capacity: Nanoliters, air_gap: Nanoliters) -> Plunger {
   require air_gap <= capacity
 
-  Plunger { capacity, air_gap, ledger: Ledger { drawn: 0, dispensed: 0, discarded: 0, held: 0 } }
+  ledger = Ledger { drawn: 0, dispensed: 0, discarded: 0, held: 0, returned: 0 }
+  Plunger { capacity, air_gap, ledger }
 }
 
 // The most liquid that a tip takes.
@@ -64,6 +67,25 @@ pub fn Plunger.dispense_to(edit self, held: Nanoliters) fails Stall {
 
   Head.move_plunger(@air_gap + held)
   @ledger = Ledger { ..@ledger, dispensed: @ledger.dispensed + (@ledger.held - held), held }
+}
+
+// Gives liquid back to its source, until the tip holds `held` nanoliters.
+pub fn Plunger.return_to(edit self, held: Nanoliters) fails Stall {
+  require held <= @ledger.held
+  claim before Head.move_plunger(position) { position == old @air_gap + held }
+  claim if succeeds {
+    Head.move_plunger returned _ and @ledger.held == held
+  } else {
+    @ledger == old @ledger
+  }
+
+  claim @ledger.dispensed == old @ledger.dispensed and @ledger.discarded == old @ledger.discarded
+  claim @ledger.returned - old @ledger.returned == old @ledger.held - @ledger.held
+
+  step = @ledger.held - held
+  returned = @ledger.returned.checked_add(step) else panic("nine billion liters were returned")
+  Head.move_plunger(@air_gap + held)
+  @ledger = Ledger { ..@ledger, drawn: @ledger.drawn - step, held, returned }
 }
 
 // Pushes out or draws back air, until `air` nanoliters of the gap are left.
