@@ -5,6 +5,7 @@ import ./bubble { Watch, noise }
 import ./deck { Tube, floor_clearance }
 import ./envelope { Flow, Liquid, Profile }
 import ./fault { Cause }
+import ./loss
 import ./monitor { Diagnosis, Monitor }
 import ./plunger { Plunger }
 import ./shape { level_step }
@@ -270,7 +271,7 @@ pub fn dispense(edit plunger: Plunger, tube: Tube, profile: Profile, room_pressu
   zero = Zero { ..in_open, pressure: room_pressure }
   contact = find_room(tube, in_open, profile.volume)
   ticks = profile.liquid.ticks_to_move(profile.volume)
-  push_out(edit plunger, tube, contact else tube.lowest(), profile, zero, ticks)
+  push_out(edit plunger, tube, contact, profile.volume, profile, zero, ticks, Plunger.dispense_to)
   blow_out(plunger, tube, zero, profile.liquid)
 }
 
@@ -318,7 +319,16 @@ pub fn dispense_portion(edit plunger: Plunger, tube: Tube, profile: Profile) -> 
   // Only the steps are watched. They repeat the start of the draw, but a thick sample can have
   // passed that and still settle too late for this volume's bands.
   steps = profile.volume / profile.liquid.flow
-  push_out(edit plunger, tube, contact else tube.lowest(), profile, at_surface, steps)
+  push_out(
+    edit plunger,
+    tube,
+    contact,
+    profile.volume,
+    profile,
+    at_surface,
+    steps,
+    Plunger.dispense_to,
+  )
 
   // There's no blow-out to show that the tip is clear, but what didn't leave still presses on it.
   drain(tube, profile.liquid)
@@ -336,6 +346,23 @@ fn blocked_rise(profile: Profile) -> Int {
   spoiled = (100 + profile.volume / 25) * pascals_per_microliter / 1_000 - noise
   at_rest = profile.band_at(profile.liquid.ticks_to_move(profile.volume) - 1)
   min(spoiled, at_rest.high + back_pressure_pascals)
+}
+
+// Empties the tip into its source, which it's over again. `drawn` is the profile that filled it.
+// A leftover of any size is judged by that, since a short stroke is the start of a longer one.
+pub fn give_back(edit plunger: Plunger, source: Source, drawn: Profile) fails Cause | Stall {
+  require plunger.ledger.held <= drawn.volume
+
+  leftover = plunger.ledger.held
+  in_open = Zero.measure()
+  contact = find_room(source.tube, in_open, leftover)
+
+  // If the draw came up short, the last steps push air, which can take more pressure than liquid.
+  // So those aren't watched, and it's the blow-out that shows a blockage in them.
+  surely_liquid = (F64(leftover) - loss.limit(drawn.volume)).to_int_clamped(0, leftover)
+  steps = surely_liquid / drawn.liquid.flow
+  push_out(edit plunger, source.tube, contact, leftover, drawn, in_open, steps, Plunger.return_to)
+  blow_out(plunger, source.tube, source.zero, drawn.liquid)
 }
 
 // Lifts the tip to the rim, and lets any drop that it can't hold in the open fall into this tube.
@@ -356,28 +383,30 @@ fn find_room(tube: Tube, in_open: Zero, volume: Nanoliters) -> Size? fails Cause
   contact
 }
 
-// Dispenses the profile's volume, rising with the surface, and waits for it to settle. For the
-// first `watched_ticks`, too much pressure stops it.
+// Pushes out a volume, rising with the surface, and waits for it to settle. For the first
+// `watched_ticks`, too much pressure stops it. `step_to` makes and records each of the moves.
 fn push_out(
   edit plunger: Plunger,
   tube: Tube,
-  surface: Size,
+  contact: Size?,
+  volume: Nanoliters,
   profile: Profile,
   zero: Zero,
   watched_ticks: Size,
+  step_to: fn(edit Plunger, Nanoliters) fails Stall,
 ) fails Cause | Stall {
-  require profile.volume <= plunger.ledger.held
+  require volume <= plunger.ledger.held, volume <= profile.volume
 
-  kept = plunger.ledger.held - profile.volume
-  full = tube.shape.volume_at(surface - tube.floor) + profile.volume
+  kept = plunger.ledger.held - volume
+  full = tube.shape.volume_at((contact else tube.lowest()) - tube.floor) + volume
   var high_ticks = 0
-  for tick in 0..profile.liquid.ticks_to_move(profile.volume) {
-    invariant plunger.ledger.held == kept + max(profile.volume - tick * profile.liquid.flow, 0)
+  for tick in 0..profile.liquid.ticks_to_move(volume) {
+    invariant plunger.ledger.held == kept + max(volume - tick * profile.liquid.flow, 0)
 
     if plunger.ledger.held > kept {
       to_go = max(plunger.ledger.held - kept - profile.liquid.flow, 0)
       follow_level(tube, full - to_go, 0)
-      plunger.dispense_to(kept + to_go)
+      step_to(edit plunger, kept + to_go)
     }
 
     // Its weight now helps, so liquid needs no more pressure to leave than it needed to come in.

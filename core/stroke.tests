@@ -306,3 +306,60 @@ test "a portion is blocked if the pressure that's left could hold back 100 nL pl
   expect Rig.serving(empty_tube, quiet + [99]).dispense_portion() succeeds
   expect Rig.serving(empty_tube, quiet + [100]).dispense_portion() fails Cause.blocked_tip
 }
+
+// A tip with a leftover in it under 30 pascals of suction, whose probe first reads wet `dry_steps`
+// steps under the source's rim. The stroke's `rises` in pressure follow the search.
+fn Rig.returning(leftover: Nanoliters, dry_steps: Size, rises: [Int]) -> Rig {
+  search = List.filled(8 + dry_steps, dry(30)) + List.filled(3, wet(30))
+  var rig = Rig.new(search + rises.map(rise => wet(30 - rise)))
+  with Head = edit rig.head { rig.plunger.draw_to(leftover) }
+  rig.head.positions.clear()
+  rig
+}
+
+// The envelope has no profile for any volume but the draw's.
+fn Rig.give_back(edit self) {
+  drawn = profile_of(learned, volume) else panic("it was learned")
+  with Head = edit @head {
+    give_back(edit @plunger, Source { tube: narrow_tube(), surface: 9_000, zero }, drawn)
+  }
+}
+
+// Drawn, dispensed, returned and held.
+fn Rig.totals(self) -> (Int, Int, Int, Int) {
+  ledger = @plunger.ledger
+  (ledger.drawn, ledger.dispensed, ledger.returned, ledger.held)
+}
+
+test "a leftover goes back at the surface that's found now, settles, and is blown out" {
+  var rig = Rig.returning(1_050, 97, [0])
+  rig.give_back()
+  steps = List.filled_by(10, tick => (108 + tick, 1_950 - 100 * tick))
+  expect rig.head.positions == steps + [(118, 1_000), (148, 0)]
+  expect rig.head.heights.last_items(2) == [(118, 6_200), (148, 11_000)]
+  expect rig.totals() == (0, 0, 1_050, 0)
+}
+
+test "a source needs room for the leftover alone, or it gets nothing" {
+  expect Rig.returning(1_050, 9, [0]).give_back() succeeds
+
+  var rig = Rig.returning(1_050, 8, [0])
+  expect rig.give_back() fails Cause.destination_full
+  expect rig.head.positions.is_empty() and rig.totals() == (1_050, 0, 0, 1_050)
+}
+
+test "a blocked return stops the plunger, and only its travel counts as returned" {
+  var rig = Rig.returning(1_050, 97, List.filled(3, 900) + [0])
+  expect rig.give_back() fails Cause.blocked_tip
+  expect rig.totals() == (750, 0, 300, 750)
+}
+
+test "pressure in the steps that could be air is a blockage only if it outlasts the blow-out" {
+  // The draw could have lost 290 nanoliters, so seven steps are surely liquid.
+  expect Rig.returning(1_050, 97, [0, 0, 0, 0, 900, 900, 900, 0])
+    .give_back() fails Cause.blocked_tip
+
+  late = List.filled(5, 0) + List.filled(35, 900)
+  expect Rig.returning(1_050, 97, late + [30 + 39]).give_back() succeeds
+  expect Rig.returning(1_050, 97, late + [30 + 40]).give_back() fails Cause.blocked_tip
+}
