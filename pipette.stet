@@ -156,12 +156,18 @@ pub fn Driver.transfer(edit self, request: Request, learned: Envelope) -> Int fa
 
 // Serves the portions in order, drawing for as many at once as it can, and reports what each got.
 // It fails only to refuse the whole job, before anything moves. So check the report for faults.
-pub fn Driver.distribute(edit self, source: Int, portions: [Portion], learned: Envelope) -> Report
-    fails Refusal uses Head {
+// With `save_leftover`, what's left of each draw goes back to the source, if its tip is clean.
+pub fn Driver.distribute(
+  edit self,
+  source: Int,
+  portions: [Portion],
+  learned: Envelope,
+  save_leftover: Bool = false,
+) -> Report fails Refusal uses Head {
   // Only `serve_next_draw` takes a tip to a tube, so its claims cover every tip. It's given the
   // portions as they were asked for, and with every mark that counts.
   claim never uses Head except [serve_next_draw, Driver.discard_tip]
-  claim before serve_next_draw(_, _, from, given, _, _) {
+  claim before serve_next_draw(_, _, from, given, _, _, _) {
     from == source and given.size == portions.size and every index, portion in portions {
       given[index] == Portion { ..portion, holds_liquid: counts_as_marked(source, portions, index) }
     }
@@ -184,7 +190,7 @@ pub fn Driver.distribute(edit self, source: Int, portions: [Portion], learned: E
     serve_next_draw never called and Driver.discard_tip never called
   }
 
-  claim before serve_next_draw(_, _, _, _, _, _) { serve_next_draw never failed }
+  claim before serve_next_draw(_, _, _, _, _, _, _) { serve_next_draw never failed }
 
   // The report has each portion's outcome, and only a fault leaves one untried or liquid held.
   claim if succeeds {
@@ -221,7 +227,15 @@ pub fn Driver.distribute(edit self, source: Int, portions: [Portion], learned: E
     invariant @ledger().drawn >= start.drawn
     invariant if @ledger().drawn == start.drawn { @ledger().held <= start.held }
 
-    serve_next_draw(@deck, edit @plunger, source, marked, limits, edit outcomes) catch trouble {
+    serve_next_draw(
+      @deck,
+      edit @plunger,
+      source,
+      marked,
+      limits,
+      save_leftover,
+      edit outcomes,
+    ) catch trouble {
       fault = match trouble {
         Cause(cause) => cause
         Stall(stall) => :stalled(stall.motor)
@@ -361,13 +375,15 @@ fn carry(deck: Deck, edit plunger: Plunger, request: Request, profile: Profile)
 }
 
 // Fills a clean tip for the first portions that have no outcome yet, and adds one for each that it
-// tries. That tip may go nowhere but the waste afterward. A failure is one that ends the job.
+// tries. Then it saves the leftover, if it's asked to and it can. That tip may go nowhere but the
+// waste afterward. A failure is one that ends the job.
 fn serve_next_draw(
   deck: Deck,
   edit plunger: Plunger,
   source: Int,
   portions: [Portion],
   limits: Limits,
+  save_leftover: Bool,
   edit outcomes: List<Outcome>,
 ) fails Cause | Stall {
   require 0 <= source < deck.tubes.size, outcomes.size < portions.size
@@ -421,8 +437,9 @@ fn serve_next_draw(
 
   first = outcomes.size
   draw = limits.next_draw(portions[first..])
+  profile = checked_profile(limits.learned, draw.volume)
   found = enter_source(deck, edit plunger, source)
-  stroke.draw(edit plunger, found, checked_profile(limits.learned, draw.volume))
+  stroke.draw(edit plunger, found, profile)
 
   // A tip that ends deep in a cone has taken more than it can hold in the open. That would be added
   // to the first portion.
@@ -449,7 +466,15 @@ fn serve_next_draw(
     }
 
     outcomes.push(:delivered(portion.volume))
-    if was_wet { return }
+
+    // A tip that has touched nothing but its own source has nothing to carry back there.
+    if (was_wet or portion.holds_liquid) and portion.destination != source { return }
+    if was_wet { break }
+  }
+
+  if save_leftover {
+    travel(deck, :tube(source))
+    stroke.give_back(edit plunger, found, profile) catch :destination_full | :surface_unconfirmed {}
   }
 }
 

@@ -27,14 +27,25 @@ pub fn is_diagnosed(edit monitor: Monitor, curve: [Suction; 15], bands: [Band; 1
   false
 }
 
-// No job moves the plunger except by the three methods that keep the ledger in step with it. This
+// No job moves the plunger except by the four methods that keep the ledger in step with it. This
 // isn't claimed of `Driver` itself, since that would rule out a `Head` that wraps another.
-pub fn run_each_job(edit driver: Driver, request: Request, portions: [Portion], liquid: Liquid) {
-  claim never uses Head.move_plunger except [Plunger.draw_to, Plunger.dispense_to, Plunger.set_air]
+pub fn run_each_job(
+  edit driver: Driver,
+  request: Request,
+  portions: [Portion],
+  liquid: Liquid,
+  save_leftover: Bool,
+) {
+  claim never uses Head.move_plunger except [
+    Plunger.draw_to,
+    Plunger.dispense_to,
+    Plunger.return_to,
+    Plunger.set_air,
+  ]
 
   envelope = driver.learn(request.source, liquid, request.volume, request.volume)
   _ = driver.record(request.source, liquid, request.volume)
   _ = driver.transfer(request, envelope)
-  _ = driver.distribute(request.source, portions, envelope)
+  _ = driver.distribute(request.source, portions, envelope, save_leftover)
   driver.discard_tip()
 }

@@ -28,7 +28,8 @@ pub spec fn Outcome.lets_job_go_on(self) -> Bool {
 }
 
 // There's an outcome for each portion, in order. `fault` is what ended the job, and a portion can
-// fail without one. The volumes are the job's own, in nanoliters.
+// fail without one. The volumes are the job's own, in nanoliters. `returned` went back to the
+// source, and has been taken off `drawn`.
 pub data Report {
   outcomes: List<Outcome>,
   fault: Cause?,
@@ -36,6 +37,7 @@ pub data Report {
   dispensed: Int,
   discarded: Int,
   held: Int,
+  returned: Int,
 }
 
 // Takes its volumes from the ledger, as it was at the job's start and as it is now.
@@ -47,8 +49,9 @@ pub fn report_of(
 ) -> Report {
   drawn = now.drawn - start.drawn
   dispensed = now.dispensed - start.dispensed
+  returned = now.returned - start.returned
 
   // A stall can leave an earlier job's liquid in the tip, but only until this one's first draw.
-  held = if drawn == 0 { 0 } else { now.held }
-  Report { outcomes, fault, drawn, dispensed, discarded: drawn - dispensed - held, held }
+  held = if drawn == 0 and returned == 0 { 0 } else { now.held }
+  Report { outcomes, fault, drawn, dispensed, discarded: drawn - dispensed - held, held, returned }
 }

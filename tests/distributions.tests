@@ -1,12 +1,7 @@
-import pipette { Outcome, Portion, Refusal, Report }
+import pipette { Outcome, Portion, Refusal }
 import pipette/simulator { Contents, Hazard, Medium }
 import ./lab { Lab, water }
-import ./plate { Trip, distribute, plate, portions_of, totals_of, track }
-
-fn is_all_delivered(report: Report, portions: [Portion]) -> Bool {
-  report.fault is none
-    and report.outcomes == portions.map(portion => Outcome.delivered(portion.volume))
-}
+import ./plate { Trip, distribute, is_all_delivered, plate, portions_of, totals_of, track }
 
 test "10 microliters to each of 96 wells take six draws" {
   var lab = plate(96)

@@ -1,6 +1,6 @@
 // A source and a plate of wells, for tests of distributions.
 
-import pipette { Deck, Driver, Envelope, Liquid, Nanoliters, Portion, Report, Shape, Tube }
+import pipette { Deck, Driver, Envelope, Liquid, Nanoliters, Outcome, Portion, Report, Shape, Tube }
 import pipette/hardware { Head, Place, Stall }
 import pipette/simulator { Bench, Contents, Fluid }
 import ./lab { Lab, water }
@@ -38,13 +38,19 @@ pub fn distribute(
   edit lab: Lab,
   portions: [Portion],
   envelope: Envelope = water_envelope,
+  save_leftover: Bool = false,
 ) -> Report {
-  with Head = edit lab.bench { lab.driver.distribute(0, portions, envelope) }
+  with Head = edit lab.bench { lab.driver.distribute(0, portions, envelope, save_leftover) }
 }
 
 // Drawn, dispensed, discarded and held.
 pub fn totals_of(report: Report) -> (Int, Int, Int, Int) {
   (report.drawn, report.dispensed, report.discarded, report.held)
+}
+
+pub fn is_all_delivered(report: Report, portions: [Portion]) -> Bool {
+  report.fault is none
+    and report.outcomes == portions.map(portion => Outcome.delivered(portion.volume))
 }
 
 // What one tip did: the nanoliters that it drew, and the sites that it went to.
@@ -74,10 +80,16 @@ Tracker is Head {
 }
 
 // Distributes water, and also returns the trips of the tips that reached the waste.
-pub fn track(edit lab: Lab, portions: [Portion]) -> (Report, List<Trip>) {
+pub fn track(
+  edit lab: Lab,
+  portions: [Portion],
+  save_leftover: Bool = false,
+) -> (Report, List<Trip>) {
   var tracker = Tracker {}
   report = with Head = edit lab.bench {
-    with Head = edit tracker { lab.driver.distribute(0, portions, water_envelope) }
+    with Head = edit tracker {
+      lab.driver.distribute(0, portions, water_envelope, save_leftover)
+    }
   }
 
   (report, tracker.trips)

@@ -1,0 +1,95 @@
+// A distribution that gives its leftover back to the source.
+
+import pipette { Liquid, Outcome, Portion }
+import pipette/hardware { Head, Place, Stall }
+import ./lab { water }
+import ./plate {
+  Trip, distribute, is_all_delivered, plate, portions_of, totals_of, track, water_envelope,
+}
+
+const whole_plate = portions_of(List.filled(96, 10_000))
+
+test "10 microliters to each of 96 wells use up just 960" {
+  var lab = plate(96)
+  (report, trips) = track(edit lab, whole_plate, save_leftover: true)
+  expect is_all_delivered(report, whole_plate)
+  expect trips.map(trip => trip.drawn) == List.filled(5, 194_800) + [11_200]
+  expect report.returned == 25_200 and totals_of(report) == (960_000, 960_000, 0, 0)
+  expect lab.totals() == totals_of(report) and lab.driver.ledger().returned == 25_200
+  expect lab.volume_in(0) >= 540_000.0 and lab.bench.wasted == 0.0
+}
+
+test "nothing is saved unless that's asked for" {
+  var lab = plate(96)
+  report = with Head = edit lab.bench { lab.driver.distribute(0, whole_plate, water_envelope) }
+  expect report.returned == 0 and totals_of(report) == (985_200, 960_000, 25_200, 0)
+  expect lab.volume_in(0) < 520_000.0
+}
+
+test "each tip goes back to the source before it's dropped" {
+  var lab = plate(4)
+  portions = portions_of([100_000, 90_000, 5_000, 50_000])
+  (report, trips) = track(edit lab, portions, save_leftover: true)
+  expect is_all_delivered(report, portions)
+  expect trips
+    == [Trip { drawn: 194_800, sites: [0, 1, 2, 0] }, Trip { drawn: 57_100, sites: [0, 3, 4, 0] }]
+  expect report.returned == 6_900 and totals_of(report) == (245_000, 245_000, 0, 0)
+}
+
+test "a leftover under the envelope's smallest volume is saved, and a report has only its own" {
+  var lab = plate(1)
+  envelope = plate(0).learn(Liquid {}, 10_000, 199_000)
+  portions = portions_of([10_000])
+  report = distribute(edit lab, portions, envelope, save_leftover: true)
+  expect is_all_delivered(report, portions)
+  expect report.returned == 1_200 and totals_of(report) == (10_000, 10_000, 0, 0)
+
+  // The well now holds liquid, so the next job saves nothing.
+  again = distribute(edit lab, portions, envelope, save_leftover: true)
+  expect again.returned == 0 and totals_of(again) == (11_200, 10_000, 1_200, 0)
+}
+
+test "what was saved stays saved when the source runs low" {
+  var lab = plate(30, water(250))
+  report = distribute(edit lab, whole_plate[..30], save_leftover: true)
+  expect report.outcomes
+    == List.filled(19, Outcome.delivered(10_000)) + List.filled(11, Outcome.not_tried)
+  expect report.fault == :not_enough_liquid
+  expect report.returned == 4_800 and totals_of(report) == (190_000, 190_000, 0, 0)
+}
+
+test "a source that has no room gets nothing back, and that's no fault" {
+  var lab = plate(1, water(1_650))
+  portions = portions_of([2_000])
+  report = distribute(edit lab, portions, save_leftover: true)
+  expect is_all_delivered(report, portions)
+  expect report.returned == 0 and totals_of(report) == (3_040, 2_000, 1_040, 0)
+}
+
+// A head that stalls the second time that it sets out for the source.
+type StallsGoingBack { visits: Int = 0 }
+
+StallsGoingBack is Head {
+  forward move_height, move_plunger, drop_tip, fit_tip, sample
+
+  fn go_to(edit self, place: Place) fails Stall {
+    if place == :tube(0) {
+      @visits += 1
+      if @visits == 2 { fail Stall { motor: :gantry } }
+    }
+
+    Head.go_to(place)
+  }
+}
+
+test "a stall on the way back ends the job, and the portion stays delivered" {
+  var lab = plate(1)
+  report = with Head = edit lab.bench {
+    with Head = StallsGoingBack {} {
+      lab.driver.distribute(0, portions_of([10_000]), water_envelope, save_leftover: true)
+    }
+  }
+
+  expect report.outcomes == [:delivered(10_000)] and report.fault == :stalled(:gantry)
+  expect report.returned == 0 and totals_of(report) == (11_200, 10_000, 1_200, 0)
+}
