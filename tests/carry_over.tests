@@ -29,6 +29,31 @@ test "what the probe can't see has to be marked" {
   expect trips.size == if portions[0].holds_liquid { 2 } else { 1 }
 }
 
+test "a tip that's been in a sample or a marked well takes nothing back, and the next one does" {
+  (contents, holds_liquid) = each(
+    (Contents {}, true),
+    (Contents { nanoliters: 6_700.0 }, false),
+    (Contents { foam: 250.0 }, false),
+    (water(360), false),
+    (Contents { ..water(340), fluid: Fluid { conducts: false } }, false),
+  )
+
+  var lab = plate(2), portions = portions_of([5_000, 5_000])
+  lab.bench.wells[1].contents = contents
+  portions[0].holds_liquid = holds_liquid
+  (report, trips) = track(edit lab, portions, save_leftover: true)
+  expect trips.map(trip => trip.sites) == [[0, 1], [0, 2, 0]]
+  expect report.returned == 1_100 and report.fault is none
+}
+
+test "a tip whose last portion went to the source leaves the rest there too" {
+  var lab = plate(2)
+  portions = [1, 0, 2].map(destination => Portion { destination, volume: 5_000 })
+  (report, trips) = track(edit lab, portions, save_leftover: true)
+  expect trips.map(trip => trip.sites) == [[0, 1, 0, 0], [0, 2, 0]]
+  expect report.returned == 2_300 and totals_of(report) == (15_000, 15_000, 0, 0)
+}
+
 test "a surface that's unconfirmed ends the job only if it's the source's" {
   oil = Contents { ..water(1_500), fluid: Fluid { conducts: false } }
   var lab = plate(2)
@@ -52,9 +77,14 @@ table Filling.contents(self) -> Contents {
   :deep_oil => Contents { nanoliters: 400_000.0, fluid: Fluid { conducts: false } }
 }
 
-// The ticket's rules, for wells that are 40 mm deep. Site 0 is the source.
-fn model(portions: [Portion], fillings: [Filling]) -> (List<Outcome>, List<Trip>) {
-  var outcomes = List<Outcome>(), trips = List<Trip>()
+// The tickets' rules, for wells that are 40 mm deep. Site 0 is the source. The last result is the
+// volume that's returned.
+fn model(
+  portions: [Portion],
+  fillings: [Filling],
+  save_leftover: Bool,
+) -> (List<Outcome>, List<Trip>, Int) {
+  var outcomes = List<Outcome>(), trips = List<Trip>(), returned = 0
   while outcomes.size < portions.size {
     var end = outcomes.size + 1
     while end < portions.size
@@ -64,8 +94,13 @@ fn model(portions: [Portion], fillings: [Filling]) -> (List<Outcome>, List<Trip>
     }
 
     var trip = Trip { drawn: drawn_for(portions[outcomes.size..end]), sites: [0] }
+    var left = trip.drawn, is_clean = true
     for portion in portions[outcomes.size..end] {
       filling = if portion.destination == 0 { :sample } else { fillings[portion.destination - 1] }
+      if portion.destination != 0 and (filling != :nothing or is_marked(portions, outcomes.size)) {
+        is_clean = false
+      }
+
       trip.sites.push(portion.destination)
       outcomes.push(match filling {
         :nothing | :sample => :delivered(portion.volume)
@@ -73,13 +108,19 @@ fn model(portions: [Portion], fillings: [Filling]) -> (List<Outcome>, List<Trip>
         :deep_oil => :failed(:surface_unconfirmed, 0)
       })
 
+      left -= outcomes[outcomes.size - 1].dispensed()
       if filling != :nothing { break }
+    }
+
+    if save_leftover and is_clean {
+      trip.sites.push(0)
+      returned += left
     }
 
     trips.push(trip)
   }
 
-  (outcomes, trips)
+  (outcomes, trips, returned)
 }
 
 fn is_marked(portions: [Portion], index: Size) -> Bool {
@@ -100,6 +141,7 @@ type Orders = List<(Site, Volume, u8)> where it.size <= 8
 test "the tips' trips and the outcomes are those of a plain model" (
   orders: Orders,
   kinds: [u8; 6],
+  save_leftover: Bool,
 ) {
   // Most wells are empty and unmarked, so that a draw often serves several.
   fillings = kinds.map(kind => Filling.all[max(Int(kind) % 8 - 4, 0)])
@@ -110,9 +152,9 @@ test "the tips' trips and the outcomes are those of a plain model" (
   var lab = plate(6, well_shape: Shape.flat(6_500, 40_000))
   for index, filling in fillings { lab.bench.wells[index + 1].contents = filling.contents() }
 
-  (report, trips) = track(edit lab, portions)
-  expect (report.outcomes, trips) == model(portions, fillings)
-  drawn = trips.sum(trip => trip.drawn)
+  (report, trips) = track(edit lab, portions, save_leftover)
+  expect (report.outcomes, trips, report.returned) == model(portions, fillings, save_leftover)
+  drawn = trips.sum(trip => trip.drawn) - report.returned
   dispensed = report.outcomes.sum(outcome => outcome.dispensed())
   expect totals_of(report) == (drawn, dispensed, drawn - dispensed, 0)
   expect lab.totals() == totals_of(report) and report.fault is none

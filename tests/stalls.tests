@@ -79,3 +79,45 @@ test "what a stall left in the tip goes to the waste, and isn't counted as the n
   expect trips.map(trip => trip.sites) == [[0, 1]] and totals_of(report) == (2_020, 1_000, 1_020, 0)
   expect lab.totals() == (first.drawn + 2_020, first.dispensed + 1_000, first.discarded + 2_040, 0)
 }
+
+// The first tip serves the source and leaves the rest there, the second finds a sample and saves
+// nothing, and the third goes back from an empty well.
+const saving = [0, 2, 1].map(destination => Portion { destination, volume: 1_000 })
+
+// The source's level is lower here, since the usual one is too near its rim to take anything back.
+fn saving_lab(first_stall: Size, stalls: Size) -> Lab {
+  var lab = lab_stalling(first_stall, stalls)
+  lab.bench.wells[0].contents = water(50)
+  lab
+}
+
+fn moves_to_save() -> Size {
+  var lab = saving_lab(0, 0)
+  _ = distribute(edit lab, saving, save_leftover: true)
+  lab.bench.moves
+}
+
+const saving_moves = moves_to_save()
+
+test "a stall at any move ends a job that saves its leftover, and its volumes still agree" {
+  var lab = saving_lab(each(0..saving_moves), each(1, 2))
+  report = distribute(edit lab, saving, save_leftover: true)
+  expect report.fault is :stalled(_)
+  expect report.dispensed == report.outcomes.sum(outcome => outcome.dispensed())
+  expect totals_of(report) == lab.totals() and report.returned == lab.driver.ledger().returned
+
+  // A leftover only goes back after its portion has been delivered, and is whole by the next one.
+  delivered = report.outcomes.count(outcome => outcome == :delivered(1_000))
+  (least, most) = [(0, 0), (0, 1_020), (1_020, 1_020), (1_020, 2_040)][delivered]
+  expect least <= report.returned <= most
+}
+
+test "a stall partway through a return discards the rest" {
+  // After the last step come a lift, a blow-out and three moves to drop the tip.
+  // That step is 20 nanoliters, and the tip that found the sample has discarded 2,040.
+  var lab = saving_lab(saving_moves - 6, 1)
+  report = distribute(edit lab, saving, save_leftover: true)
+  expect report.outcomes == List.filled(3, Outcome.delivered(1_000))
+  expect report.fault == :stalled(:plunger)
+  expect report.returned == 2_020 and totals_of(report) == (5_060, 3_000, 2_060, 0)
+}
