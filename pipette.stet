@@ -474,7 +474,8 @@ fn serve_next_draw(
 
   if save_leftover {
     travel(deck, :tube(source))
-    stroke.give_back(edit plunger, found, profile) catch :destination_full | :surface_unconfirmed {}
+    stroke.give_back(edit plunger, found, profile) catch Cause.destination_full
+      | Cause.surface_unconfirmed {}
   }
 }
 

@@ -7,7 +7,7 @@ import ./monitor { Band, Edge, margin }
 import ./units { Nanoliters, Percent, Suction }
 
 // The most nanoliters that a transfer may lose unnoticed.
-pub fn limit(volume: Nanoliters) -> F64 { 250.0 + F64(volume) / 100.0 }
+fn limit(volume: Nanoliters) -> F64 { 250.0 + F64(volume) / 100.0 }
 
 // The pascals of depth that even a straight tube needs, for the doubt about its level.
 const usual_doubt = 5.0

@@ -5,7 +5,6 @@ import ./bubble { Watch, noise }
 import ./deck { Tube, floor_clearance }
 import ./envelope { Flow, Liquid, Profile }
 import ./fault { Cause }
-import ./loss
 import ./monitor { Diagnosis, Monitor }
 import ./plunger { Plunger }
 import ./shape { level_step }
@@ -357,10 +356,9 @@ pub fn give_back(edit plunger: Plunger, source: Source, drawn: Profile) fails Ca
   in_open = Zero.measure()
   contact = find_room(source.tube, in_open, leftover)
 
-  // If the draw came up short, the last steps push air, which can take more pressure than liquid.
-  // So those aren't watched, and it's the blow-out that shows a blockage in them.
-  surely_liquid = (F64(leftover) - loss.limit(drawn.volume)).to_int_clamped(0, leftover)
-  steps = surely_liquid / drawn.liquid.flow
+  // Only the steps are watched. If the draw came up short, it's air that's left to leave after
+  // them, which can take more pressure than liquid. The blow-out shows a late blockage.
+  steps = leftover / drawn.liquid.flow
   push_out(edit plunger, source.tube, contact, leftover, drawn, in_open, steps, Plunger.return_to)
   blow_out(plunger, source.tube, source.zero, drawn.liquid)
 }

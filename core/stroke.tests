@@ -354,12 +354,11 @@ test "a blocked return stops the plunger, and only its travel counts as returned
   expect rig.totals() == (750, 0, 300, 750)
 }
 
-test "pressure in the steps that could be air is a blockage only if it outlasts the blow-out" {
-  // The draw could have lost 290 nanoliters, so seven steps are surely liquid.
-  expect Rig.returning(1_050, 97, [0, 0, 0, 0, 900, 900, 900, 0])
-    .give_back() fails Cause.blocked_tip
+test "pressure after a return's last step is a blockage only if it outlasts the blow-out" {
+  in_last_steps = List.filled(7, 0) + [900, 900, 900, 0]
+  expect Rig.returning(1_050, 97, in_last_steps).give_back() fails Cause.blocked_tip
 
-  late = List.filled(5, 0) + List.filled(35, 900)
+  late = List.filled(8, 0) + List.filled(32, 900)
   expect Rig.returning(1_050, 97, late + [30 + 39]).give_back() succeeds
   expect Rig.returning(1_050, 97, late + [30 + 40]).give_back() fails Cause.blocked_tip
 }

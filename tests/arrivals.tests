@@ -1,4 +1,4 @@
-// What really arrives of a portion that's reported as delivered.
+// What really arrives of a portion that's reported as delivered, and of a leftover that's returned.
 
 import pipette { Envelope, Liquid, Nanoliters, Outcome, Portion, Report, Section, Shape }
 import pipette/simulator { Contents, Fluid, Hazard, Medium }
@@ -28,9 +28,14 @@ fn Recipe.stock(self, microliters: Int = 1_500, hazard: Hazard? = none) -> Conte
 }
 
 // Each portion has a well of its own.
-fn distribute_and_weigh(edit lab: Lab, volumes: [Nanoliters], recipe: Recipe) -> Report {
+fn distribute_and_weigh(
+  edit lab: Lab,
+  volumes: [Nanoliters],
+  recipe: Recipe,
+  save_leftover: Bool = false,
+) -> Report {
   before = lab.bench.wells.map(well => well.contents.nanoliters)
-  report = distribute(edit lab, portions_of(volumes), envelopes[Int(recipe)])
+  report = distribute(edit lab, portions_of(volumes), envelopes[Int(recipe)], save_leftover)
   for index, outcome in report.outcomes {
     arrived = lab.volume_in(index + 1) - before[index + 1]
     if outcome is :delivered(volume) {
@@ -183,4 +188,28 @@ test "a large portion fails at a late clot too, though 4% of it would be more" {
 
   report = distribute_and_weigh(edit lab, [50_000, 100_000], :usual_water)
   expect report.outcomes == [:failed(:blocked_tip, 50_000), :not_tried]
+}
+
+test "a leftover really goes back, and a draw that came up short isn't then called a blocked tip" (
+  recipe: Recipe,
+  volumes: (Small, Middle),
+  is_foam: Bool,
+  shortfall: Shortfall,
+  seed: Int,
+) {
+  both: List<Nanoliters> = [volumes.0, volumes.1]
+  portions = both[..each(1, 2)]
+  reserve = 1_000 + portions.sum().ceil_div(50)
+  after = F64(max(portions.sum() + reserve - shortfall, 1))
+  hazard = each(none, some(Hazard { medium: if is_foam { :foam } else { :air }, after }))
+  var lab = plate(2, recipe.stock(hazard: hazard), seed)
+  report = distribute_and_weigh(edit lab, portions, recipe, save_leftover: true)
+  if hazard is not none and report.fault is :foam | :air {
+    expect report.returned == 0 and report.discarded == report.drawn
+  } else {
+    expect is_all_delivered(report) and report.returned == reserve
+
+    // The wells have their portions and the waste has nothing, so the rest is in the source.
+    expect lab.bench.wasted == 0.0 and lab.bench.in_tip() == 0.0
+  }
 }

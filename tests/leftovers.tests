@@ -1,7 +1,8 @@
 // A distribution that gives its leftover back to the source.
 
-import pipette { Liquid, Outcome, Portion }
-import pipette/hardware { Head, Place, Stall }
+import pipette { Liquid, Outcome, Portion, Report }
+import pipette/hardware { Head, Place, Reading, Stall }
+import pipette/simulator { Bench, Contents, Defects, Hazard }
 import ./lab { water }
 import ./plate {
   Trip, distribute, is_all_delivered, plate, portions_of, totals_of, track, water_envelope,
@@ -92,4 +93,86 @@ test "a stall on the way back ends the job, and the portion stays delivered" {
 
   expect report.outcomes == [:delivered(10_000)] and report.fault == :stalled(:gantry)
   expect report.returned == 0 and totals_of(report) == (11_200, 10_000, 1_200, 0)
+}
+
+test "a failed draw isn't returned" {
+  hazard = Hazard { medium: each(:clot, :foam, :air), after: 5_000.0 }
+  var lab = plate(1, Contents { ..water(1_500), hazard })
+  (report, trips) = track(edit lab, portions_of([10_000]), save_leftover: true)
+  expect trips.map(trip => trip.sites) == [[0]]
+  expect report.returned == 0 and report.discarded == report.drawn
+}
+
+// A bench that gets new defects when its head goes to the source for the second time. It loses them
+// with that tip.
+type Failing { bench: Bench, defects: Defects, visits: Int = 0 }
+
+Failing is Head {
+  fn move_height(edit self, microns: Int) fails Stall {
+    with Head = edit @bench { Head.move_height(microns) }
+  }
+
+  fn move_plunger(edit self, nanoliters: Int) fails Stall {
+    with Head = edit @bench { Head.move_plunger(nanoliters) }
+  }
+
+  fn fit_tip(edit self) fails Stall {
+    with Head = edit @bench { Head.fit_tip() }
+  }
+
+  fn sample(edit self) -> Reading {
+    with Head = edit @bench { Head.sample() }
+  }
+
+  fn drop_tip(edit self) fails Stall {
+    @bench.defects = Defects {}
+    with Head = edit @bench { Head.drop_tip() }
+  }
+
+  fn go_to(edit self, place: Place) fails Stall {
+    if place == :tube(0) {
+      @visits += 1
+      if @visits == 2 { @bench.defects = @defects }
+    }
+
+    with Head = edit @bench { Head.go_to(place) }
+  }
+}
+
+// The portions take two draws, whose leftovers are 4,800 and 1,200.
+fn first_return_with(defects: Defects) -> Report {
+  var lab = plate(2)
+  with Head = Failing { bench: lab.bench, defects } {
+    lab.driver.distribute(0, portions_of([190_000, 10_000]), water_envelope, save_leftover: true)
+  }
+}
+
+test "a tip that's blocked in a return stops mid-stroke, and ends the job" {
+  report = first_return_with(Defects { blocked_tips: true })
+  expect report.outcomes == [:delivered(190_000), :not_tried] and report.fault == :blocked_tip
+  expect 0 < report.returned < 1_500
+  expect totals_of(report) == (194_800 - report.returned, 190_000, 4_800 - report.returned, 0)
+}
+
+test "a source whose surface is unconfirmed gets nothing back, and the job goes on" {
+  report = first_return_with(Defects { dead_probe: true })
+  expect report.outcomes == [:delivered(190_000), :delivered(10_000)] and report.fault is none
+  expect report.returned == 1_200 and totals_of(report) == (204_800, 200_000, 4_800, 0)
+}
+
+test "a clot that's too late to fail the last portion ends the job in the return" {
+  // A tip only meets a clot under a surface, so the well has a little that the probe can't see.
+  var lab = plate(1)
+  hazard = Hazard { medium: :clot, after: 20_700.0 }
+  lab.bench.wells[1].contents = Contents { nanoliters: 6_500.0, hazard }
+  report = distribute(edit lab, portions_of([21_000]), save_leftover: true)
+  expect report.outcomes == [:delivered(21_000)] and report.fault == :blocked_tip
+}
+
+test "a return never fills its source to within 0.14 mm of the rim" {
+  microliters = each(1_636..1_654)
+  var lab = plate(1, water(microliters))
+  report = distribute(edit lab, portions_of([2_000]), save_leftover: true)
+  headroom = F64(lab.bench.wells[0].tube.rim()) - lab.bench.wells[0].surface()
+  expect if report.returned == 0 { headroom < 300.0 } else { headroom >= 140.0 }
 }
