@@ -13,7 +13,7 @@ import ./core/plunger { Plunger }
 import ./core/portions { Limits, counts_as_marked, total_of, with_implied_marks }
 import ./core/report { dispensed_by, report_of }
 import ./core/shape
-import ./core/stroke { Source }
+import ./core/stroke { Source, TooLarge }
 import ./core/surface { Zero, find_surface }
 import ./core/units
 import ./hardware { Head, Place, Stall }
@@ -458,9 +458,19 @@ fn serve_next_draw(
       cause = match trouble {
         Cause(cause) => cause
         Stall(stall) => :stalled(stall.motor)
+        TooLarge(_) => :destination_full
       }
 
       outcomes.push(:failed(cause, had - plunger.ledger.held))
+
+      // A well that's too small, but empty, has left the tip clean.
+      if save_leftover
+          and not portion.holds_liquid
+          and trouble is TooLarge(well)
+          and well.is_tip_dry() {
+        break
+      }
+
       if cause is :destination_full | :surface_unconfirmed { return }
       fail cause
     }
@@ -481,7 +491,7 @@ fn serve_next_draw(
 
 // Takes a portion to its tube, and returns whether the probe found anything there.
 fn serve(deck: Deck, edit plunger: Plunger, portion: Portion, learned: Envelope) -> Bool
-    fails Cause | Stall {
+    fails Cause | Stall | TooLarge {
   require 0 <= portion.destination < deck.tubes.size, portion.volume <= plunger.ledger.held
 
   spec was = old plunger.ledger

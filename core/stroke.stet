@@ -274,10 +274,16 @@ pub fn dispense(edit plunger: Plunger, tube: Tube, profile: Profile, room_pressu
   blow_out(plunger, tube, zero, profile.liquid)
 }
 
+// A portion is too large for a tube in which the search found nothing. The tip is where that ended.
+pub type TooLarge { in_open: Zero }
+
+// In shallow liquid, the search gets as low as it may go before it has believed the probe.
+pub fn TooLarge.is_tip_dry(self) -> Bool { not @in_open.is_wet(Zero.measure().as_reading()) }
+
 // Dispenses the profile's volume into the tube below, and keeps the rest of what's in the tip.
 // Returns whether the probe found anything there.
 pub fn dispense_portion(edit plunger: Plunger, tube: Tube, profile: Profile) -> Bool
-    fails Cause | Stall {
+    fails Cause | Stall | TooLarge {
   require profile.volume <= plunger.ledger.held
   claim plunger.ledger.drawn == old plunger.ledger.drawn
   claim plunger.ledger.discarded == old plunger.ledger.discarded
@@ -312,7 +318,12 @@ pub fn dispense_portion(edit plunger: Plunger, tube: Tube, profile: Profile) -> 
   // What's kept hangs in the tip, and its suction could hide a small portion's blockage. So each
   // pressure is judged against the tip's own, and not the room's.
   in_open = Zero.measure()
-  contact = find_room(tube, in_open, profile.volume)
+  contact = descend(tube, in_open, tube.rim())
+  if not fits(tube, contact, profile.volume) {
+    if contact is none { fail TooLarge { in_open } }
+    fail Cause.destination_full
+  }
+
   at_surface = Zero.measure()
 
   // Only the steps are watched. They repeat the start of the draw, but a thick sample can have
@@ -372,13 +383,14 @@ pub fn drain(tube: Tube, liquid: Liquid) fails Stall {
 // Searches a destination from its rim down, and returns the height at which the probe got wet.
 fn find_room(tube: Tube, in_open: Zero, volume: Nanoliters) -> Size? fails Cause | Stall {
   contact = descend(tube, in_open, tube.rim())
+  if not fits(tube, contact, volume) { fail Cause.destination_full }
+  contact
+}
+
+fn fits(tube: Tube, contact: Size?, volume: Nanoliters) -> Bool {
   level = (contact else tube.lowest()) - tube.floor
   most = tube.shape.volume_at(level + overshoot + level_step)
-  if most + volume > tube.shape.volume_at(tube.shape.depth - headroom) {
-    fail Cause.destination_full
-  }
-
-  contact
+  most + volume <= tube.shape.volume_at(tube.shape.depth - headroom)
 }
 
 // Pushes out a volume, rising with the surface, and waits for it to settle. For the first

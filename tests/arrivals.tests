@@ -213,3 +213,15 @@ test "a leftover really goes back, and a draw that came up short isn't then call
     expect lab.bench.wasted == 0.0 and lab.bench.in_tip() == 0.0
   }
 }
+
+test "a whole draw really goes back from a well that's too small for it" (
+  recipe: Recipe,
+  volume: Middle,
+  seed: Int,
+) {
+  var lab = plate(1, recipe.stock(), seed, Shape.flat(1_000, 1_000))
+  report = distribute_and_weigh(edit lab, [volume], recipe, save_leftover: true)
+  expect report.outcomes == [:failed(:destination_full, 0)] and report.fault is none
+  expect report.drawn == 0 and report.returned == volume + 1_000 + volume.ceil_div(50)
+  expect (lab.volume_in(0) - 1_500_000.0).abs() < 1.0
+}

@@ -46,6 +46,37 @@ test "a tip that's been in a sample or a marked well takes nothing back, and the
   expect report.returned == 1_100 and report.fault is none
 }
 
+test "a portion that's too large for its well is saved, but only if that was empty and unmarked" {
+  (nanoliters, holds_liquid, is_saved) = each(
+    (0.0, false, true),
+    (0.0, true, false),
+    (6_700.0, false, false),
+    (9_000.0, false, false),
+    (20_000.0, false, false),
+  )
+
+  var lab = plate(2, well_shape: Shape.flat(6_500, 3_000))
+  lab.bench.wells[1].contents.nanoliters = nanoliters
+  portions = [
+    Portion { destination: 1, volume: 150_000, holds_liquid },
+    Portion { destination: 2, volume: 5_000 },
+  ]
+  save_leftover = each(true, false)
+  (report, trips) = track(edit lab, portions, save_leftover)
+  expect report.outcomes == [:failed(:destination_full, 0), :delivered(5_000)]
+  expect report.fault is none and lab.totals() == totals_of(report)
+
+  (sites, returned): (List<List<Int>>, Int) = if not save_leftover {
+    ([[0, 1], [0, 2]], 0)
+  } else if is_saved {
+    ([[0, 1, 0], [0, 2, 0]], 159_100 + 1_100)
+  } else {
+    ([[0, 1], [0, 2, 0]], 1_100)
+  }
+
+  expect trips.map(trip => trip.sites) == sites and report.returned == returned
+}
+
 test "a tip whose last portion went to the source leaves the rest there too" {
   var lab = plate(2)
   portions = [1, 0, 2].map(destination => Portion { destination, volume: 5_000 })
