@@ -112,6 +112,7 @@ pub fn Driver.transfer(edit self, request: Request, learned: Envelope) -> Int fa
   }
 
   claim before Zero.measure() { is_clear_of_rims(old @deck) }
+  claim never uses Plunger.return_to
 
   // Only `dispense` puts liquid in a tube, and it judges the room by the destination's own shape.
   claim never uses Plunger.dispense_to except [stroke.dispense]
@@ -173,6 +174,10 @@ pub fn Driver.distribute(
     }
   }
 
+  // Nothing goes back to the source unless that's asked for.
+  claim before serve_next_draw(_, _, _, _, _, saves, _) { saves == save_leftover }
+  claim if succeeds and not save_leftover { result.returned == 0 }
+
   // The portions are tried in order, and each at most once.
   claim never uses Plunger.dispense_to except [serve]
   claim before serve(_, _, portion, _) {
@@ -209,6 +214,7 @@ pub fn Driver.distribute(
       and result.drawn == result.dispensed + result.discarded + result.held
       and @ledger().drawn == was.drawn + result.drawn
       and @ledger().dispensed == was.dispensed + result.dispensed
+      and @ledger().returned == was.returned + result.returned
   }
 
   claim if succeeds and was.held == 0 {
@@ -391,7 +397,8 @@ fn serve_next_draw(
   proved require every portion in portions { limits.allows(portion) }
 
   // A new tip goes to the source. It goes on to a portion's tube only if its draw has passed, and
-  // each tube before that one was unmarked, and served with nothing found in it.
+  // each tube before that one was unmarked, and served with nothing found in it. It may go back to
+  // the source once, if the same goes for its last tube, or if that was the source itself.
   spec start = old outcomes.size
   claim before Head.go_to(place) {
     next = start + stroke.dispense_portion.calls.size
@@ -401,11 +408,24 @@ fn serve_next_draw(
         and stroke.draw never called
         and stroke.dispense_portion never called)
       or (stroke.draw returned _
+        and stroke.give_back never called
         and stroke.dispense_portion never failed
         and stroke.dispense_portion never returned true
         and next < portions.size
         and place == :tube(portions[next].destination)
         and every index in start..next { not portions[index].holds_liquid })
+      or (place == :tube(source)
+        and save_leftover
+        and stroke.draw returned _
+        and stroke.give_back never called
+        and (is_over(:tube(source)) or is_tip_clean(portions, start, next)))
+  }
+
+  // Liquid is only returned from a draw that passed, and over the source, whose own shape is used.
+  claim never uses Plunger.return_to except [stroke.give_back]
+  claim before Plunger.return_to(_, _) { is_over(:tube(source)) }
+  claim before stroke.give_back(_, into, _) {
+    save_leftover and stroke.draw returned _ and identical(into.tube, deck.tubes[source])
   }
 
   claim before Head.move_plunger(_) { stroke.draw never failed }
@@ -433,6 +453,7 @@ fn serve_next_draw(
   claim dispensed_by(outcomes) - dispensed_by(old outcomes)
     == plunger.ledger.dispensed - was.dispensed
   claim plunger.ledger.drawn >= was.drawn
+  claim if not save_leftover { plunger.ledger.returned == was.returned }
   claim if plunger.ledger.drawn == was.drawn { plunger.ledger.held <= was.held }
 
   first = outcomes.size
@@ -476,10 +497,11 @@ fn serve_next_draw(
     }
 
     outcomes.push(:delivered(portion.volume))
-
-    // A tip that has touched nothing but its own source has nothing to carry back there.
-    if (was_wet or portion.holds_liquid) and portion.destination != source { return }
-    if was_wet { break }
+    if was_wet or portion.holds_liquid {
+      // What the tip has touched can only go to the source if it came from there.
+      if portion.destination == source { break }
+      return
+    }
   }
 
   if save_leftover {
@@ -487,6 +509,17 @@ fn serve_next_draw(
     stroke.give_back(edit plunger, found, profile) catch Cause.destination_full
       | Cause.surface_unconfirmed {}
   }
+}
+
+// None of these portions is marked, and nothing was found in any tube that the tip has been to. If
+// a portion failed, it was too large for its tube, and the tip was still dry at the search's end.
+spec fn is_tip_clean(portions: [Portion], start: Int, end: Int) -> Bool {
+  0 <= start <= end <= portions.size
+    and (every index in start..end { not portions[index].holds_liquid })
+    and stroke.dispense_portion never returned true
+    and stroke.dispense_portion never failed Cause(_)
+    and stroke.dispense_portion never failed Stall(_)
+    and (stroke.dispense_portion never failed or last TooLarge.is_tip_dry returned true)
 }
 
 // Takes a portion to its tube, and returns whether the probe found anything there.
@@ -499,6 +532,8 @@ fn serve(deck: Deck, edit plunger: Plunger, portion: Portion, learned: Envelope)
   claim was.held - portion.volume <= plunger.ledger.held <= was.held
   claim if succeeds { plunger.ledger.held == was.held - portion.volume }
   claim if fails Cause(cause) and cause != :blocked_tip { plunger.ledger == was }
+  claim if fails TooLarge(_) { plunger.ledger == was }
+  claim plunger.ledger.returned == was.returned
 
   // Only `dispense_portion` puts liquid in a tube, and it's given that tube's own shape.
   claim never uses Plunger.dispense_to except [stroke.dispense_portion]
@@ -530,6 +565,7 @@ fn enter_source(deck: Deck, edit plunger: Plunger, site: Int) -> Source fails Ca
 
   claim plunger.ledger.drawn == old plunger.ledger.drawn
   claim plunger.ledger.dispensed == old plunger.ledger.dispensed
+  claim plunger.ledger.returned == old plunger.ledger.returned
 
   discard(deck, edit plunger)
   plunger.fit_tip()

@@ -46,6 +46,7 @@ pub fn Plunger.draw_to(edit self, held: Nanoliters) fails Stall {
   }
 
   claim @ledger.dispensed == old @ledger.dispensed and @ledger.discarded == old @ledger.discarded
+  claim @ledger.returned == old @ledger.returned
 
   drawn =
     @ledger.drawn.checked_add(held - @ledger.held) else panic("nine billion liters were drawn")
@@ -64,6 +65,7 @@ pub fn Plunger.dispense_to(edit self, held: Nanoliters) fails Stall {
   }
 
   claim @ledger.drawn == old @ledger.drawn and @ledger.discarded == old @ledger.discarded
+  claim @ledger.returned == old @ledger.returned
 
   Head.move_plunger(@air_gap + held)
   @ledger = Ledger { ..@ledger, dispensed: @ledger.dispensed + (@ledger.held - held), held }
@@ -104,6 +106,7 @@ pub fn Plunger.drop_tip(edit self) fails Stall {
   }
 
   claim @ledger.drawn == old @ledger.drawn and @ledger.dispensed == old @ledger.dispensed
+  claim @ledger.returned == old @ledger.returned
 
   Head.drop_tip()
   @ledger = Ledger { ..@ledger, discarded: @ledger.discarded + @ledger.held, held: 0 }

@@ -99,6 +99,7 @@ pub fn draw(edit plunger: Plunger, source: Source, profile: Profile) fails Cause
   claim if succeeds { plunger.ledger.held == profile.volume }
   claim plunger.ledger.dispensed == old plunger.ledger.dispensed
   claim plunger.ledger.discarded == old plunger.ledger.discarded
+  claim plunger.ledger.returned == old plunger.ledger.returned
   claim before Head.move_plunger(position) {
     position == old plunger.air_gap + next_held(profile.liquid, profile.volume)
   }
@@ -278,7 +279,11 @@ pub fn dispense(edit plunger: Plunger, tube: Tube, profile: Profile, room_pressu
 pub type TooLarge { in_open: Zero }
 
 // In shallow liquid, the search gets as low as it may go before it has believed the probe.
-pub fn TooLarge.is_tip_dry(self) -> Bool { not @in_open.is_wet(Zero.measure().as_reading()) }
+pub fn TooLarge.is_tip_dry(self) -> Bool {
+  claim if result { last Zero.is_wet returned false }
+
+  not @in_open.is_wet(Zero.measure().as_reading())
+}
 
 // Dispenses the profile's volume into the tube below, and keeps the rest of what's in the tip.
 // Returns whether the probe found anything there.
@@ -287,6 +292,7 @@ pub fn dispense_portion(edit plunger: Plunger, tube: Tube, profile: Profile) -> 
   require profile.volume <= plunger.ledger.held
   claim plunger.ledger.drawn == old plunger.ledger.drawn
   claim plunger.ledger.discarded == old plunger.ledger.discarded
+  claim plunger.ledger.returned == old plunger.ledger.returned
 
   spec kept = old plunger.ledger.held - profile.volume
   claim kept <= plunger.ledger.held <= old plunger.ledger.held
@@ -296,6 +302,8 @@ pub fn dispense_portion(edit plunger: Plunger, tube: Tube, profile: Profile) -> 
       or (cause is :destination_full | :surface_unconfirmed
         and plunger.ledger == old plunger.ledger)
   }
+
+  claim if fails TooLarge(_) { plunger.ledger == old plunger.ledger }
 
   // The tube is searched and checked as in `dispense`, for this portion alone.
   claim before descend(searched, _, start) {
@@ -308,6 +316,10 @@ pub fn dispense_portion(edit plunger: Plunger, tube: Tube, profile: Profile) -> 
 
   claim if fails Cause.destination_full {
     last descend returned contact and not has_room(tube, contact else tube.lowest(), profile.volume)
+  }
+
+  claim if fails TooLarge(_) {
+    descend never returned some(_) and not has_room(tube, tube.lowest(), profile.volume)
   }
 
   // If the probe got wet, in the search or at its end, the caller is told.
@@ -362,6 +374,32 @@ fn blocked_rise(profile: Profile) -> Int {
 // A leftover of any size is judged by that, since a short stroke is the start of a longer one.
 pub fn give_back(edit plunger: Plunger, source: Source, drawn: Profile) fails Cause | Stall {
   require plunger.ledger.held <= drawn.volume
+
+  // What leaves the tip is recorded as returned, and as nothing else.
+  spec was = old plunger.ledger
+  claim plunger.ledger.dispensed == was.dispensed and plunger.ledger.discarded == was.discarded
+  claim plunger.ledger.held <= was.held
+  claim plunger.ledger.returned - was.returned == was.held - plunger.ledger.held
+  claim if succeeds { plunger.ledger.held == 0 }
+  claim if fails Cause(cause) {
+    cause == :blocked_tip
+      or (cause is :destination_full | :surface_unconfirmed and plunger.ledger == was)
+  }
+
+  // The source is searched and checked as in `dispense`.
+  claim before descend(searched, _, start) {
+    identical(searched, source.tube) and start == source.tube.floor + source.tube.shape.depth
+  }
+
+  claim before Head.move_plunger(_) {
+    last descend returned contact
+      and has_room(source.tube, contact else source.tube.lowest(), was.held)
+  }
+
+  claim if fails Cause.destination_full {
+    last descend returned contact
+      and not has_room(source.tube, contact else source.tube.lowest(), was.held)
+  }
 
   leftover = plunger.ledger.held
   in_open = Zero.measure()
