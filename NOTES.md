@@ -114,7 +114,8 @@ Rules 1 to 9 hold for transfers and distributions alike.
 ### Saving the leftover
 - A leftover goes back whole or not at all, unless a fault interrupts it. It's pushed out at the
   source's surface, and the tip is then blown out at the rim, as in a transfer.
-- Nothing is returned after a fault that ends the job, or from a well whose surface is unconfirmed.
+- A tip returns nothing after a fault that ends the job, or after a well whose surface is
+  unconfirmed.
 - A stall or a blocked tip in a return fails no portion. It's the job's fault even after the last.
 - A return that a fault interrupts reports the plunger's travel as returned, and less may have
   arrived. The rest is discarded.
