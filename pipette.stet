@@ -231,6 +231,7 @@ pub fn Driver.distribute(
     invariant outcomes.size == serve.calls.size and outcomes.size <= marked.size
     invariant dispensed_by(outcomes) == @ledger().dispensed - start.dispensed
     invariant @ledger().drawn >= start.drawn
+    invariant save_leftover or @ledger().returned == start.returned
     invariant if @ledger().drawn == start.drawn { @ledger().held <= start.held }
 
     serve_next_draw(
@@ -472,6 +473,8 @@ fn serve_next_draw(
     invariant dispensed_by(outcomes) - dispensed_by(old outcomes)
       == plunger.ledger.dispensed - was.dispensed
     invariant plunger.ledger.held >= total_of(portions[index..first + draw.count])
+    invariant stroke.dispense_portion never failed and stroke.dispense_portion never returned true
+    invariant every earlier in first..index { not portions[earlier].holds_liquid }
 
     portion = portions[index]
     had = plunger.ledger.held
