@@ -1,6 +1,7 @@
 import pipette { EnvelopeError, Fault, Liquid, Shape }
-import pipette/simulator { Contents, Fluid, Hazard }
+import pipette/simulator { Contents, Fluid, Hazard, Medium }
 import ./lab { Lab, conical, water }
+import ./plate { plate }
 
 test "learning draws three of each volume, and sends it all to the waste" {
   var lab = Lab.new(water(500))
@@ -32,6 +33,21 @@ test "nor is foam that's faint enough to stay inside the bands" {
   hazard = Hazard { medium: :foam, after: 45_000.0 }
   var lab = Lab.new(Contents { ..water(500), hazard })
   expect lab.learn(Liquid { flow: 10 }, 50_000, 50_000) fails EnvelopeError.curves_disagree(50_000)
+}
+
+test "nor is air or foam that comes just as the plunger stops" {
+  (flow, largest, medium, after) = each(
+    (250, 10_000, Medium.air, 5_850.0),
+    (50, 2_000, :air, 1_160.0),
+    (50, 2_000, :foam, 1_000.0),
+    (150, 30_000, :air, 26_790.0),
+  )
+
+  var spoiled = plate(1, Contents { ..water(1_600), hazard: Hazard { medium, after } })
+  expect spoiled.learn(Liquid { flow }, 1_000, largest) fails EnvelopeError.curves_disagree(largest)
+
+  envelope = plate(1, water(1_600)).learn(Liquid { flow }, 1_000, largest)
+  expect plate(1).transfer(largest, envelope: envelope) == largest
 }
 
 test "two ticks are too few to see a liquid come to rest" {
