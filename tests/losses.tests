@@ -703,3 +703,75 @@ test "a draw that's just over the limit doesn't lose more to foam, wherever the 
     }
   }
 }
+
+// The curve of the largest draw, and the nanoliters that it really got. The ticks that the head
+// idles first decide where a foam's bubbles fall.
+fn Method.record(self, sample: Contents, idle_ticks: Int, seed: Int) -> (Curve, F64) {
+  var lab = @lab(sample, seed)
+  curve = with Head = edit lab.bench {
+    for _ in 0..idle_ticks { _ = Head.sample() }
+    lab.driver.record(conical, @liquid, @largest)
+  }
+
+  (curve, lab.bench.wasted)
+}
+
+// Trouble is hardest to see before there's any drag, as the plunger stops, and near the limit.
+fn Method.any_spoiled(self, edit rng: Rng, healthy: F64) -> Contents {
+  flow = F64(@liquid.flow)
+  lag_ticks = 20.0 * @viscosity
+  at_stop = healthy - flow * lag_ticks * (1.0 - (-F64(@largest) / flow / lag_ticks).exp())
+  after = match rng.below(4) {
+    0 => 0.0
+    1 => at_stop + flow * (3.0 * rng.float() - 1.0)
+    2 => healthy - 250.0 - F64(@largest) / 100.0 - 100.0 * rng.float()
+    else => healthy * rng.float()
+  }
+
+  // The search lets in up to 4 nL, and air that came sooner would leave the surface unconfirmed.
+  medium = if rng.chance(0.5) { Medium.air } else { :foam }
+  Contents { ..@stock(), hazard: Hazard { medium, after: max(after, 5.0) } }
+}
+
+test "whatever is learned, air or foam cost none of its draws more than 250 nL and 1%" (seed: Int) {
+  set_time_limit(120s)
+  var rng = random.new(seed)
+  viscosity = scatter(edit rng, 17, 1_000)
+  flow = scatter(edit rng, 10, 1_000)
+  volume = scatter(edit rng, 260, 100 * flow)
+  method = Method {
+    liquid: Liquid {
+      flow,
+      settle_ticks: scatter(edit rng, viscosity, viscosity * 2),
+      tolerance: if rng.chance(0.5) { 15 } else { rng.between(0, 100) },
+    },
+    viscosity: F64(viscosity) / 100.0,
+    smallest: volume,
+    largest: volume,
+    vessel: :flat(14_000, 2_500),
+  }
+
+  // An envelope's largest volume is checked the most, so half the time there's a good one above.
+  double = Method { ..method, largest: 2 * volume, vessel: :flat(20_000, 2_500) }
+  above = List.filled_by(3 * rng.below(2), noise => double.record(double.stock(), 0, noise).0)
+  (_, healthy) = method.record(method.stock(), 0, 0)
+
+  for _ in 0..20 {
+    // It's most like a normal curve when the three draws meet the same trouble at the same tick.
+    is_alike = rng.chance(0.7)
+    var curves = copy above, least = healthy, sample = method.stock(), idle_ticks = 0
+    for draw in 0..3 {
+      if draw == 0 or not is_alike {
+        sample = method.any_spoiled(edit rng, healthy)
+        idle_ticks = rng.below(9)
+      }
+
+      (curve, got) = method.record(sample, idle_ticks, rng.below(1_000))
+      curves.push(curve)
+      least = min(least, got)
+    }
+
+    _ = Envelope.new(method.liquid, curves) catch EnvelopeError(_) { continue }
+    expect healthy - least <= 250.0 + F64(volume) / 100.0
+  }
+}
