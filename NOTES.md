@@ -29,6 +29,8 @@ Rules 1 to 9 hold for transfers and distributions alike.
 13. Liquid that's reported as returned was dispensed into the job's source, and nowhere else. It's
     taken off the volume drawn, and isn't counted as dispensed.
 14. Unless a job is asked to save its leftover, it makes no move to return any, and returns 0.
+15. Learning fails if air or foam costs one of its draws more than 250 nL plus 1%. That's for draws
+    of 1 µL or more, of a liquid that's at least a sixth as viscous as water.
 
 ## Other rules
 - A tip's capacity includes the air gap, so the largest transfer is the capacity less that gap.
@@ -59,8 +61,8 @@ Rules 1 to 9 hold for transfers and distributions alike.
 - A recorded draw is refused if the tip could end over 0.5 mm from its usual depth. So learning has
   to leave 1.2 mm of liquid, and in a cone about a third of its last volume. A vial's stem has to
   stay covered.
-- Learning trusts its liquid. The same late clot in all three draws of a volume can be learned as
-  normal, and so can foam in draws of a microliter or less. Rules 6, 8 and 12 then aren't assured.
+- Learning can take the same late clot in all three draws of a volume as normal. It can do the same
+  with air or foam that costs less than rule 15's limit. Rules 6, 8 and 12 then aren't assured.
 - Too much suction is a clot. Too little is foam if it swings both ways, and otherwise air. So a
   liquid that's thicker than its envelope's reads as a clot, and a thinner one as air. A probe that
   goes dry during a draw is also air, and so is foam at under 10 µL/s.

@@ -21,6 +21,36 @@ pub const depth_allowance = 40
 // A stroke of up to this many ticks is over before the suction stops climbing fast.
 const short_stroke_ticks = 5
 
+// A healthy fall is at most three times the next one, and this many pascals. Noise makes up to half
+// of them. A bubble that stays under that costs less than 250 nL.
+const fall_allowance = 40
+
+// Whether a recorded curve, or the median of its repeats, has a bubble in it. `Signs` can't tell
+// that alone, since they'd take a bubble in the median for the way that the drag dies away.
+pub fn has_sudden_fall(curve: [Suction], median: [Suction], stop: Size) -> Bool {
+  require curve.size == median.size
+
+  for tick in 1..curve.size - 2 {
+    if falls_suddenly(median, stop, tick) { return true }
+
+    // A spike falls suddenly too, but it's back at the median by its third reading.
+    is_lasting = [tick, tick + 1, tick + 2].all(each => curve[each] < median[each] - margin)
+    if is_lasting and falls_suddenly(curve, stop, tick) { return true }
+  }
+
+  false
+}
+
+// Suction doesn't fall before the whole steps end, at tick `stop`. After that, each fall is at
+// least a third of the one before, for any liquid that's a twentieth as viscous as water.
+fn falls_suddenly(curve: [Suction], stop: Size, tick: Size) -> Bool {
+  require 1 <= tick < curve.size - 1
+
+  next_fall = max(curve[tick] - curve[tick + 1], 0)
+  most = if tick < stop { 2 * noise } else { 3 * next_fall + fall_allowance }
+  curve[tick - 1] - curve[tick] > most
+}
+
 // What a bubble looks like in a draw of one liquid.
 pub type Signs {
   // For each tick of the stroke, the suction under which there's no drag. It's none where a healthy

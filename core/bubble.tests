@@ -50,3 +50,26 @@ test "a glitch of one or two samples isn't a bubble" {
   glitch: List<Suction> = List.filled(each(1, 2), each(-900, 0, 900))
   expect first_bubble(altered(each(4..22), glitch)) is none
 }
+
+// For three draws that are all alike.
+fn is_sudden(curve: [Suction], stop: Size = stroke.size) -> Bool {
+  has_sudden_fall(curve, curve, stop)
+}
+
+test "a fall is sudden if it's over 8 pascals in the stroke, or if it stops short after that" {
+  expect not is_sudden(altered(9, [372])) and is_sudden(altered(9, [371]))
+
+  // The next fall is 5 pascals, so this one may be 55.
+  expect not is_sudden(stroke + [360, 305, 300, 300]) and is_sudden(stroke + [361, 305, 300, 300])
+}
+
+test "a thin liquid's fall isn't sudden, however large" {
+  expect not is_sudden([6_000, 8_000, 9_000, 3_000, 1_000, 333, 111, 37, 12, 4, 1], 3)
+}
+
+test "a sudden fall in just one curve counts if it lasts for three readings" {
+  median = stroke + settling
+  spike: List<Suction> = List.filled(each(1, 2), each(-900, 0, 900))
+  expect not has_sudden_fall(altered(each(0..22), spike), median, stroke.size)
+  expect has_sudden_fall(altered(6, [340, 355, 364]), median, stroke.size)
+}

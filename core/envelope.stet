@@ -1,6 +1,6 @@
 // What a good draw of one liquid looks like, learned from recordings at several volumes.
 
-import ./bubble { Signs, Watch, air_over_rest, depth_allowance, noise }
+import ./bubble { Signs, Watch, air_over_rest, depth_allowance, has_sudden_fall, noise }
 import ./loss { Sensitivity, check_limit, depth_to_spare, keeps_limit }
 import ./monitor { Band, is_rejected, margin }
 import ./units { Microns, Nanoliters, Percent, Suction, max_microns }
@@ -129,7 +129,11 @@ pub fn Envelope.new(liquid: Liquid, curves: [Curve]) -> Envelope fails EnvelopeE
     stop = volume / liquid.flow
     if volume == largest.volume and not comes_to_rest(typical[stop..]) { fail :never_settles }
 
-    // Foam that was in every draw would otherwise be learned as normal.
+    // Air or foam that was in every draw would otherwise be learned as normal.
+    if repeats.any(curve => has_sudden_fall(curve.suction, typical, stop)) {
+      fail :curves_disagree(volume)
+    }
+
     signs = Signs.new(typical[..stop], typical[stop..], bands, liquid.tolerance)
     watch = Watch.new(signs, stop, bands[bands.size - 1].low)
     if repeats.any(curve => watch.finds_any(curve.suction)) { fail :curves_disagree(volume) }
