@@ -79,17 +79,16 @@ Tracker is Head {
   }
 }
 
-// Distributes water, and also returns the trips of the tips that reached the waste.
+// Distributes, and also returns the trips of the tips that reached the waste.
 pub fn track(
   edit lab: Lab,
   portions: [Portion],
   save_leftover: Bool = false,
+  envelope: Envelope = water_envelope,
 ) -> (Report, List<Trip>) {
   var tracker = Tracker {}
   report = with Head = edit lab.bench {
-    with Head = edit tracker {
-      lab.driver.distribute(0, portions, water_envelope, save_leftover)
-    }
+    with Head = edit tracker { lab.driver.distribute(0, portions, envelope, save_leftover) }
   }
 
   (report, tracker.trips)
