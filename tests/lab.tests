@@ -1,6 +1,7 @@
 // A driver and a simulated bench, for tests that use the package as its users do.
 
 import pipette { Deck, Driver, Envelope, Liquid, Nanoliters, Request, Shape, Tube }
+import random { Rng }
 import pipette/hardware { Head }
 import pipette/simulator { Bench, Contents, Fluid }
 
@@ -55,4 +56,9 @@ pub fn Lab.volume_in(self, site: Int) -> F64 { @bench.wells[site].contents.nanol
 pub fn Lab.totals(self) -> (Int, Int, Int, Int) {
   ledger = @driver.ledger()
   (ledger.drawn, ledger.dispensed, ledger.discarded, ledger.held)
+}
+
+// Each order of magnitude is as likely as the next.
+pub fn scatter(edit rng: Rng, low: Int, high: Int) -> Int {
+  (F64(low) * (F64(high + 1) / F64(low)).pow(rng.float())).to_int_clamped(low, high)
 }

@@ -7,7 +7,7 @@ import pipette {
 import random { Rng }
 import pipette/hardware { Head }
 import pipette/simulator { Bench, Contents, Fluid, Hazard, Medium }
-import ./lab { Lab, conical, water }
+import ./lab { Lab, conical, scatter, water }
 
 // How a liquid is learned.
 data Method {
@@ -421,11 +421,6 @@ test "slow water is learned whatever the noise" (seed: Int) {
   expect Method { liquid: Liquid { flow: 10 }, smallest: 1_000, largest: 30_000 }.learn(
     seed
   ) succeeds
-}
-
-// Each order of magnitude is as likely as the next.
-fn scatter(edit rng: Rng, low: Int, high: Int) -> Int {
-  (F64(low) * (F64(high + 1) / F64(low)).pow(rng.float())).to_int_clamped(low, high)
 }
 
 // A tube of any usual kind, 3 to 30 mm wide, that holds this much with 3 mm or more to spare.

@@ -1,9 +1,10 @@
 // A destination that holds oil, which only the pressure can show.
 
-import pipette { Fault, Liquid, Outcome }
+import pipette { Fault, Liquid, Outcome, Shape }
+import random
 import pipette/simulator { Contents, Fluid }
-import ./lab { water }
-import ./plate { learn, plate, portions_of, totals_of, track }
+import ./lab { scatter, water }
+import ./plate { distribute, learn, plate, portions_of, totals_of, track }
 
 fn oil(nanoliters: Int) -> Contents {
   Contents { nanoliters: F64(nanoliters), fluid: Fluid { conducts: false } }
@@ -33,5 +34,54 @@ test "just over 8 mm of oil stops a transfer, however thick its liquid" {
       dispensed: 0,
       ..,
     }
+  }
+}
+
+// A source that's nearly used up leaves the tip deep in its point, and so fuller than usual.
+test "8 mm of oil or more is found, with any settings that are always learned and any source" (
+  seed: Int,
+) {
+  set_time_limit(120s)
+  var rng = random.new(seed)
+  tenths = scatter(edit rng, 4, 100)
+  fluid = Fluid { viscosity: F64(tenths) / 10.0 }
+  liquid = Liquid {
+    flow: scatter(edit rng, 150.ceil_div(tenths), 1_000),
+    settle_ticks: scatter(edit rng, 15 * tenths, 30 * tenths),
+    tolerance: rng.between(0, 25),
+  }
+
+  volume = scatter(edit rng, 1_000, min(liquid.flow * 1_000, 90_000))
+  both = 2 * volume + 1_000 + volume.ceil_div(25)
+  envelope = plate(0, Contents { ..water(1_500), fluid }).learn(liquid, volume, both)
+
+  diameter = scatter(edit rng, 3_000, 16_000)
+  well = if rng.chance(0.5) { Shape.flat(diameter, 20_000) } else { Shape.round(diameter, 20_000) }
+  depth = if rng.chance(0.7) { 8_000 } else { rng.between(8_000, 20_000) }
+  cone = Shape.conical(rng.between(5_000, 9_000), rng.between(10_000, 60_000), 20_000)
+  is_transfer = rng.chance(0.5)
+
+  // The stock is raised until the draw isn't refused.
+  var spare = scatter(edit rng, 500, 20_000)
+  loop {
+    stock = Contents { nanoliters: F64(spare + if is_transfer { volume } else { both }), fluid }
+    var lab = plate(2, stock, rng.below(1_000), well, cone)
+    lab.bench.wells[2].contents = oil(well.volume_at(depth) + 1)
+    spare *= 2
+
+    if is_transfer {
+      _ = lab.transfer(volume, destination: 2, envelope: envelope) catch fault {
+        if fault.cause == :not_enough_liquid { continue }
+        expect fault == Fault { cause: :surface_unconfirmed, drawn: volume, dispensed: 0, held: 0 }
+        return
+      }
+
+      panic("the transfer passed")
+    }
+
+    report = distribute(edit lab, portions_of([volume, volume]), envelope)
+    if report.fault == :not_enough_liquid { continue }
+    expect report.outcomes == [Outcome.delivered(volume), :failed(:surface_unconfirmed, 0)]
+    return
   }
 }
