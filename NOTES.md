@@ -19,7 +19,8 @@ Rules 1 to 9 hold for transfers and distributions alike.
    least a sixth as viscous as water. For water at the defaults, it's 250 nL plus 0.25%.
 7. The tip never moves sideways while it's inside a tube.
 8. A healthy draw of the learned liquid passes.
-9. A destination isn't filled over its rim, if the probe can see what it holds.
+9. A destination isn't filled over its rim, if the probe can see what it holds, or if that's 8 mm
+   of oil or more.
 10. A tip that has been in a marked destination, or one where the probe found anything, never enters
     another tube.
 11. No portion is dispensed twice, or beyond its volume. The portions' dispensed volumes add up to
@@ -76,9 +77,13 @@ Rules 1 to 9 hold for transfers and distributions alike.
 - Liquid is dispensed at the destination's surface, which the probe alone finds. If it would come
   within about 0.2 mm of the rim, it's discarded, though a few nanoliters may have seeped out as the
   tip touched the surface.
-- A destination's contents that don't conduct count as none, if they're under about 7 mm deep, so
-  a well of them can overflow. Any deeper, the pressure shows them, and the transfer or the portion
-  fails as `surface_unconfirmed`.
+- Contents that don't conduct, such as oil, fail a transfer or a portion as `surface_unconfirmed`
+  if they're 8 mm deep or more, in a destination that's at least 1 mm wide there. Shallower oil
+  usually shows from about 7 mm, and can from 4.7. Where it doesn't, it counts as none.
+- If the probe finds nothing in a destination, the tip waits at the bottom for half of
+  `settle_ticks`, to feel for oil. If it feels some, it drains at the rim and searches once more.
+- A transfer whose draw may have ended over 0.5 mm deeper than usual waits at the source's rim for
+  `settle_ticks`, so that a drop which it can't hold falls back.
 - A fault while dispensing reports the plunger's travel as dispensed, and less may have arrived. A
   clot that comes too late to fail the draw shows up this way, as a blocked tip.
 - A move that stalls isn't recorded. If a stall keeps a tip from the waste, its liquid stays held

@@ -111,7 +111,11 @@ pub fn Driver.transfer(edit self, request: Request, learned: Envelope) -> Int fa
       and last Zero.measure returned source.zero
   }
 
-  claim before Zero.measure() { is_clear_of_rims(old @deck) }
+  // Only the second search for oil takes a zero at a rim, and that's just for the tip's pressure.
+  claim before Zero.measure() {
+    is_clear_of_rims(old @deck) or (stroke.draw returned _ and surface.feels_oil returned true)
+  }
+
   claim never uses Plunger.return_to
 
   // Only `dispense` puts liquid in a tube, and it judges the room by the destination's own shape.
@@ -376,6 +380,10 @@ fn carry(deck: Deck, edit plunger: Plunger, request: Request, profile: Profile)
 
   source = enter_source(deck, edit plunger, request.source)
   stroke.draw(edit plunger, source, profile)
+
+  // A drop that's yet to fall has already raised the tip's pressure, which would hide oil.
+  if source.may_leave_drop(profile) { stroke.drain(source.tube, profile.liquid) }
+
   travel(deck, :tube(request.destination))
   stroke.dispense(edit plunger, deck.tubes[request.destination], profile, source.zero.pressure)
   Head.move_height(deck.travel_height)

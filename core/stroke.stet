@@ -8,7 +8,7 @@ import ./fault { Cause }
 import ./monitor { Diagnosis, Monitor }
 import ./plunger { Plunger }
 import ./shape { level_step }
-import ./surface { Zero, back_pressure_pascals, debounce_ticks, descend, overshoot }
+import ./surface { Zero, back_pressure_pascals, debounce_ticks, descend, feels_oil, overshoot }
 import ./units { Microns, Nanoliters, Suction }
 
 // How many microns under the surface the tip is kept, and the least that will do near the floor.
@@ -18,6 +18,9 @@ const least_immersion = 500
 // How many microns from the usual depth a curve may be recorded at. Their pressure is learned as
 // normal, so it has to be a small part of the margin that every band has.
 const recording_leeway = 500
+
+// A tip can hold in the open all that it took from this many microns deeper than usual.
+const holding_leeway = 500
 
 // The fewest microns that a dispense leaves under the rim. Doubt about the level adds up to 100.
 const headroom = 150
@@ -201,6 +204,11 @@ fn Source.extra_depth(self, volume: Nanoliters, shortfall: Nanoliters) -> Int {
   shape.level_of(most_left + shortfall) - followed
 }
 
+// Whether the tip could come to rest so deep that it has taken more than it can hold in the open.
+pub fn Source.may_leave_drop(self, profile: Profile) -> Bool {
+  profile.leeways.all(each => @extra_depth(profile.volume, each.shortfall) > holding_leeway)
+}
+
 // The plunger takes one step for each reading, which is what keeps it in time with the bands.
 spec fn next_held(liquid: Liquid, volume: Int) -> Int {
   min((Head.sample.calls.size + 1) * liquid.flow, volume)
@@ -269,7 +277,7 @@ pub fn dispense(edit plunger: Plunger, tube: Tube, profile: Profile, room_pressu
   // The descent watches for a change from the pressure that the full tip has in the open.
   in_open = Zero.measure()
   zero = Zero { ..in_open, pressure: room_pressure }
-  contact = find_room(tube, in_open, profile.volume)
+  contact = find_room(tube, in_open, profile.liquid, profile.volume)
   ticks = profile.liquid.ticks_to_move(profile.volume)
   push_out(edit plunger, tube, contact, profile.volume, profile, zero, ticks, Plunger.dispense_to)
   blow_out(plunger, tube, zero, profile.liquid)
@@ -330,7 +338,7 @@ pub fn dispense_portion(edit plunger: Plunger, tube: Tube, profile: Profile) -> 
   // What's kept hangs in the tip, and its suction could hide a small portion's blockage. So each
   // pressure is judged against the tip's own, and not the room's.
   in_open = Zero.measure()
-  contact = descend(tube, in_open, tube.rim())
+  contact = search(tube, in_open, profile.liquid)
   if not fits(tube, contact, profile.volume) {
     if contact is none { fail TooLarge { in_open } }
     fail Cause.destination_full
@@ -403,7 +411,7 @@ pub fn give_back(edit plunger: Plunger, source: Source, drawn: Profile) fails Ca
 
   leftover = plunger.ledger.held
   in_open = Zero.measure()
-  contact = find_room(source.tube, in_open, leftover)
+  contact = find_room(source.tube, in_open, drawn.liquid, leftover)
 
   // Only the steps are watched. If the draw came up short, it's air that's left to leave after
   // them, which can take more pressure than liquid. The blow-out shows a late blockage.
@@ -419,8 +427,24 @@ pub fn drain(tube: Tube, liquid: Liquid) fails Stall {
 }
 
 // Searches a destination from its rim down, and returns the height at which the probe got wet.
-fn find_room(tube: Tube, in_open: Zero, volume: Nanoliters) -> Size? fails Cause | Stall {
+fn search(tube: Tube, in_open: Zero, liquid: Liquid) -> Size? fails Cause | Stall {
+  // Any liquid that can be learned gets seven eighths of the way to rest in this time.
+  patience = liquid.settle_ticks / 2
   contact = descend(tube, in_open, tube.rim())
+  if contact is not none or not feels_oil(in_open, patience) { return contact }
+
+  // Oil feels up to 2 mm deeper to a tip that held less than it could. This one no longer does, so
+  // a second try tells shallow oil from deep.
+  drain(tube, liquid)
+  full = Zero { ..in_open, pressure: Zero.measure().pressure }
+  again = descend(tube, full, tube.rim())
+  if feels_oil(full, patience) { fail Cause.surface_unconfirmed }
+  again
+}
+
+fn find_room(tube: Tube, in_open: Zero, liquid: Liquid, volume: Nanoliters) -> Size?
+    fails Cause | Stall {
+  contact = search(tube, in_open, liquid)
   if not fits(tube, contact, volume) { fail Cause.destination_full }
   contact
 }

@@ -195,7 +195,7 @@ test "a dispense takes a step before each reading, settles, and then blows out a
 }
 
 test "the tip rises with the level, from the surface or from just above an empty floor" {
-  (dry_steps, start) = each((97, 6_000), (196, 1_200))
+  (dry_steps, start) = each((97, 6_000), (196 + 15, 1_200))
   var rig = Rig.over(dry_steps, [0])
   rig.dispense()
   heights = rig.head.heights.last_items(42)[..41]
@@ -251,8 +251,8 @@ fn Rig.serving(search: [Reading], rises: [Int]) -> Rig {
   rig
 }
 
-// The search takes 196 steps to get as low as it may.
-const empty_tube = List.filled(196 + 8, dry(300))
+// The search takes 196 steps to get as low as it may, and then waits for half the settling time.
+const empty_tube = List.filled(196 + 15 + 8, dry(300))
 
 fn Rig.dispense_portion(edit self) -> Bool {
   profile = profile_of(learned, volume) else panic("it was learned")
@@ -262,9 +262,9 @@ fn Rig.dispense_portion(edit self) -> Bool {
 test "a portion leaves the rest in the tip, which drains at the rim and isn't blown out" {
   var rig = Rig.serving(empty_tube, [0])
   expect not rig.dispense_portion()
-  steps = List.filled_by(40, tick => (212 + tick, 9_900 - 100 * tick))
-  expect rig.head.positions == steps + [(252, 5_950)]
-  expect rig.head.heights.last() == (282, 11_000) and rig.head.samples == 282 + 30 + 8
+  steps = List.filled_by(40, tick => (227 + tick, 9_900 - 100 * tick))
+  expect rig.head.positions == steps + [(267, 5_950)]
+  expect rig.head.heights.last() == (297, 11_000) and rig.head.samples == 297 + 30 + 8
   expect rig.plunger.ledger.dispensed == volume and rig.plunger.ledger.held == 9_000 - volume
 }
 
@@ -283,8 +283,8 @@ test "the probe has found liquid even if it only gets wet at the search's last s
 }
 
 test "a spike in the probe neither makes a find nor hides one" {
-  start = each(190..203)
-  var empty = copy empty_tube, shallow = empty_tube[..195] + List.filled(9, wet(300))
+  start = each(190..218)
+  var empty = copy empty_tube, shallow = empty_tube[..195] + List.filled(1 + 15 + 8, wet(300))
   for tick in start..start + 2 {
     empty[tick] = wet(300)
     shallow[tick] = dry(300)
@@ -292,6 +292,15 @@ test "a spike in the probe neither makes a find nor hides one" {
 
   expect not Rig.serving(empty, [0]).dispense_portion()
   expect Rig.serving(shallow, [0]).dispense_portion()
+}
+
+test "oil is 45 pascals for three readings in the wait, and again once the tip has drained" {
+  first = empty_tube[..208] + List.filled(3, dry(255)) + List.filled(30 + 8 + 196 + 12, dry(280))
+  var rig = Rig.serving(first + List.filled(3, dry(235)), [0])
+  expect rig.dispense_portion() fails Cause.surface_unconfirmed
+  expect rig.head.positions.is_empty()
+
+  expect Rig.serving(first + List.filled(3 + 8, dry(236)), [0]).dispense_portion() succeeds
 }
 
 test "a blocked portion stops the plunger, though the pressure is still under the room's" {

@@ -13,6 +13,9 @@ pub const debounce_ticks = 3
 const contact_femtofarads = 200
 pub const back_pressure_pascals = 40
 
+// Given time, 8 mm of oil raises a tip's pressure by over 50 pascals, if it has no drop to lose.
+const oil_pascals = 45
+
 const descent_microns_per_tick = 50
 const puff_nanoliters_per_tick = 25
 const zeroing_ticks = 8
@@ -108,6 +111,18 @@ spec fn was_dry_by(zero: Zero, height: Int) -> Bool {
       and Head.sample.calls[tick].result is some(reading)
       and reading.capacitance < zero.capacitance + contact_femtofarads
   }
+}
+
+// Waits where a descent ended, and says whether the pressure shows that the tip is deep in oil. Oil
+// has to push its way in past the tip's own liquid, so with a thick one it lags far behind.
+pub fn feels_oil(zero: Zero, ticks: Size) -> Bool {
+  var sunk_ticks = 0
+  for _ in 0..ticks {
+    sunk_ticks = if zero.suction(Head.sample()) <= -oil_pascals { sunk_ticks + 1 } else { 0 }
+    if sunk_ticks == debounce_ticks { return true }
+  }
+
+  false
 }
 
 // Pushes out the air gap, and says whether anything resisted. It stops as soon as something does,

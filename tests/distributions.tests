@@ -14,6 +14,7 @@ test "10 microliters to each of 96 wells take six draws" {
   for site in 1..=96 { expect 9_500.0 <= lab.volume_in(site) <= 10_500.0 }
   expect totals_of(report) == (985_200, 960_000, 25_200, 0)
   expect lab.totals() == totals_of(report)
+  expect lab.bench.ticks <= 115_000
 }
 
 test "portions are served in order, and never split" {

@@ -4,7 +4,7 @@ import pipette { Fault, Liquid, Outcome, Shape }
 import random
 import pipette/simulator { Contents, Fluid }
 import ./lab { scatter, water }
-import ./plate { distribute, learn, plate, portions_of, totals_of, track }
+import ./plate { distribute, is_all_delivered, learn, plate, portions_of, totals_of, track }
 
 fn oil(nanoliters: Int) -> Contents {
   Contents { nanoliters: F64(nanoliters), fluid: Fluid { conducts: false } }
@@ -35,6 +35,14 @@ test "just over 8 mm of oil stops a transfer, however thick its liquid" {
       ..,
     }
   }
+}
+
+test "5 mm of oil doesn't stop a portion, though the one before has left the tip less than full" {
+  well = Shape.round(7_000, 10_000)
+  var lab = plate(2, seed: each(0..4), well_shape: well)
+  lab.bench.wells[2].contents = oil(well.volume_at(5_000))
+  portions = portions_of([1_941, 51_332])
+  expect is_all_delivered(distribute(edit lab, portions), portions)
 }
 
 // A source that's nearly used up leaves the tip deep in its point, and so fuller than usual.
