@@ -1,18 +1,25 @@
 // A sensor that's wrong for a reading or two.
 
-import pipette { Deck, Driver, Fault, Request, Shape, Tube }
-import pipette/hardware { Head, Reading, Stall }
+import pipette { Deck, Driver, Envelope, Fault, Nanoliters, Request, Section, Shape, Tube }
+import pipette/hardware { Head, Place, Reading, Stall }
 import pipette/simulator { Bench }
 import ./lab { Lab, water, water_envelope }
+import ./plate
 
 // It adds to `ticks` readings in a row, of which the first is number `start`.
 data Spike { start: Int, ticks: Int = 1, pascals: i16 = 0, femtofarads: i16 = 0 }
 
-// `position` is where the plunger was when the spike began.
-type Spiky { spike: Spike, samples: Int = 0, position: Int = 0 }
+// `position` is where the plunger was when the spike began, and `arrival` is the number of the
+// first reading over site 1.
+type Spiky { spike: Spike, samples: Int = 0, position: Int = 0, arrival: Int = 0 }
 
 Spiky is Head {
-  forward go_to, move_height, drop_tip, fit_tip
+  forward move_height, drop_tip, fit_tip
+
+  fn go_to(edit self, place: Place) fails Stall {
+    Head.go_to(place)
+    if place == :tube(1) { @arrival = @samples }
+  }
 
   fn move_plunger(edit self, nanoliters: Int) fails Stall {
     Head.move_plunger(nanoliters)
@@ -32,11 +39,16 @@ Spiky is Head {
 
 const volume = 10_000
 
-fn transfer(edit lab: Lab, edit head: Spiky) -> Fault? {
-  request = Request { source: 0, destination: 1, volume }
+fn transfer(
+  edit lab: Lab,
+  edit head: Spiky,
+  nanoliters: Nanoliters = volume,
+  envelope: Envelope = water_envelope,
+) -> Fault? {
+  request = Request { source: 0, destination: 1, volume: nanoliters }
   with Head = edit lab.bench {
     with Head = edit head {
-      _ = lab.driver.transfer(request, water_envelope) catch fault { return fault }
+      _ = lab.driver.transfer(request, envelope) catch fault { return fault }
     }
   }
 
@@ -92,5 +104,33 @@ test "a spike at any tick changes nothing, unless it looks like a bubble at eith
     expect lab.volume_in(1) == water(microliters).nanoliters
   } else {
     expect outcome == expected
+  }
+}
+
+// A body under a neck, each given as its diameter and height.
+fn vial(body: (Int, Int), neck: (Int, Int)) -> Shape {
+  Shape.new([body, neck].map(((diameter, height)) => {
+    Section { height, bottom_diameter: diameter, top_diameter: diameter }
+  }))
+}
+
+test "low readings as the probe searches a vial don't let it overflow, or refuse one with room" {
+  set_time_limit(120s)
+  (microliters, ticks) = (each(2_900, 3_024, 3_032), each(1, 2))
+  shape = vial((14_000, 20_000), (6_000, 5_000))
+  var quiet = Spiky { spike: Spike { start: 0 } }, rehearsal = plate.plate(1, well_shape: shape)
+  _ = transfer(edit rehearsal, edit quiet, 199_000, plate.water_envelope)
+
+  // The deepest of these surfaces is 124 steps under the rim.
+  for start in quiet.arrival..quiet.arrival + 150 {
+    var lab = plate.plate(1, well_shape: shape)
+    lab.bench.wells[1].contents = water(microliters)
+    var head = Spiky { spike: Spike { start, ticks, femtofarads: -600 } }
+    fault = transfer(edit lab, edit head, 199_000, plate.water_envelope)
+    if microliters == 2_900 {
+      expect fault is none
+    } else {
+      expect fault == Fault { cause: :destination_full, drawn: 199_000, dispensed: 0, held: 0 }
+    }
   }
 }
