@@ -81,7 +81,8 @@ pub fn descend(tube: Tube, zero: Zero, start: Size) -> Size? fails Cause | Stall
       and reading.capacitance >= zero.capacitance + contact_femtofarads
   }
 
-  // It ends within 0.15 mm of its start, or of a height where the probe read dry.
+  // It ends within 0.15 mm of its start, or of a height where the probe read dry for longer than a
+  // spike lasts.
   claim if succeeds {
     end = result else tube.lowest()
     start <= end + 150 or was_dry_by(zero, end + 150)
@@ -104,13 +105,20 @@ pub fn descend(tube: Tube, zero: Zero, start: Size) -> Size? fails Cause | Stall
   }
 }
 
-// In a descent, where each reading follows one move, the probe read dry at this height or under it.
+// In a descent, where each reading follows one move, three in a row were dry this low or lower.
 spec fn was_dry_by(zero: Zero, height: Int) -> Bool {
-  any tick in 0..min(Head.sample.calls.size, Head.move_height.calls.size) {
-    Head.move_height.calls[tick].args.microns <= height
-      and Head.sample.calls[tick].result is some(reading)
-      and reading.capacitance < zero.capacitance + contact_femtofarads
+  any tick in 2..min(Head.sample.calls.size, Head.move_height.calls.size) {
+    is_dry_by(zero, tick - 2, height)
+      and is_dry_by(zero, tick - 1, height)
+      and is_dry_by(zero, tick, height)
   }
+}
+
+spec fn is_dry_by(zero: Zero, tick: Int, height: Int) -> Bool {
+  0 <= tick < min(Head.sample.calls.size, Head.move_height.calls.size)
+    and Head.move_height.calls[tick].args.microns <= height
+    and Head.sample.calls[tick].result is some(reading)
+    and reading.capacitance < zero.capacitance + contact_femtofarads
 }
 
 // Waits where a descent ended, and says whether the pressure shows that the tip is deep in oil. Oil

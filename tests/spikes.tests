@@ -1,6 +1,7 @@
 // A sensor that's wrong for a reading or two.
 
-import pipette { Deck, Driver, Envelope, Fault, Nanoliters, Request, Section, Shape, Tube }
+import pipette { Deck, Driver, Envelope, Fault, Nanoliters, Portion, Request, Section, Shape, Tube }
+import random
 import pipette/hardware { Head, Place, Reading, Stall }
 import pipette/simulator { Bench }
 import ./lab { Lab, water, water_envelope }
@@ -132,5 +133,39 @@ test "low readings as the probe searches a vial don't let it overflow, or refuse
     } else {
       expect fault == Fault { cause: :destination_full, drawn: 199_000, dispensed: 0, held: 0 }
     }
+  }
+}
+
+// The neck holds less than 0.05 mm of the body does, so any error in the level can spill.
+test "no spike lets a transfer or a portion overflow a vial, however shallow its liquid" (
+  seed: Int,
+) {
+  set_time_limit(120s)
+  var rng = random.new(seed)
+  (diameter, height) = (rng.between(10_000, 16_000), rng.between(400, 1_200))
+  shape = vial((diameter, height), (2_000, 1_000))
+  nanoliters = rng.between(10_000, 30_000)
+  before = F64(shape.capacity() - nanoliters + rng.between(1_000, 5_000))
+  (ticks, is_transfer) = (rng.between(1, 2), rng.chance(0.5))
+  (pascals, femtofarads) = (i16(rng.between(-900, 900)), i16(rng.between(-900, 0)))
+
+  // The first run has no spike, and counts the readings over the vial.
+  var spike = Spike { start: 0, ticks: 0 }, last = 0
+  while spike.start <= last {
+    var lab = plate.plate(1, water(60), seed, shape, Shape.flat(6_500, 2_000))
+    var head = Spiky { spike }
+    lab.bench.wells[1].contents.nanoliters = before
+    if is_transfer {
+      _ = transfer(edit lab, edit head, nanoliters)
+    } else {
+      portion = Portion { destination: 1, volume: nanoliters }
+      with Head = edit lab.bench {
+        with Head = edit head { _ = lab.driver.distribute(0, [portion], water_envelope) }
+      }
+    }
+
+    expect lab.volume_in(1) <= F64(shape.capacity())
+    if spike.ticks == 0 { last = head.samples }
+    spike = Spike { start: max(spike.start + 1, head.arrival), ticks, pascals, femtofarads }
   }
 }
