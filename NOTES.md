@@ -20,7 +20,7 @@ Rules 1 to 9 hold for transfers and distributions alike.
 7. The tip never moves sideways while it's inside a tube.
 8. A healthy draw of the learned liquid passes.
 9. A destination isn't filled over its rim, if the probe can see what it holds, or if that's 8 mm
-   of oil or more.
+   of oil or more. A spike of one or two readings doesn't change that.
 10. A tip that has been in a marked destination, or one where the probe found anything, never enters
     another tube.
 11. No portion is dispensed twice, or beyond its volume. The portions' dispensed volumes add up to
@@ -70,7 +70,8 @@ Rules 1 to 9 hold for transfers and distributions alike.
 - A sudden loss of the liquid's drag is air or foam, even inside the tolerance. So a sample that's
   thin enough to look like air fails, however wide the tolerance is.
 - A spike of one or two readings is ignored. At a draw's very first tick, or just after the plunger
-  stops, its end can look like a bubble, and then the draw fails.
+  stops, its end can look like a bubble, and then the draw fails. A high one in the probe can make a
+  surface seem up to 0.1 mm higher, so that a destination with little room to spare is refused.
 - A tolerance of 0 is taken as 1%, since the tube's width alone can change the suction so much.
 - However tight the tolerance, the suction may be 5% low, up to 40 Pa, since the tip
   gets deeper as it empties a cone.

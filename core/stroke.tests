@@ -164,14 +164,15 @@ test "a recording has each tick's suction, however odd" {
   expect rig.head.positions.size == 41 and rig.plunger.ledger.held == volume
 }
 
-// A full tip over a tube whose probe first reads wet `dry_steps` steps under the rim. It takes 8
-// readings for the zero and 3 to believe the contact, and `pressures` follow those.
+// A search whose probe first reads wet `dry_steps` steps under the rim. It takes 3 readings to
+// believe the contact, and 3 more to check that it's dry above that.
+fn finding(dry_steps: Size, suction: Int) -> List<Reading> {
+  List.filled(dry_steps, dry(suction)) + List.filled(3, wet(suction)) + List.filled(3, dry(suction))
+}
+
+// A full tip over a tube. `pressures` follow the zero's 8 readings and the search.
 fn Rig.over(dry_steps: Size, pressures: [Int]) -> Rig {
-  var rig = Rig.new(
-    List.filled(8 + dry_steps, dry(100))
-      + List.filled(3, wet(100))
-      + pressures.map(each => wet(-each))
-  )
+  var rig = Rig.new(finding(8 + dry_steps, 100) + pressures.map(each => wet(-each)))
 
   with Head = edit rig.head { rig.plunger.draw_to(volume) }
   rig.head.positions.clear()
@@ -188,14 +189,14 @@ fn Rig.dispense(edit self) {
 test "a dispense takes a step before each reading, settles, and then blows out at the rim" {
   var rig = Rig.over(97, [0])
   rig.dispense()
-  steps = List.filled_by(40, tick => (108 + tick, 4_950 - 100 * tick))
-  expect rig.head.positions == steps + [(148, 1_000), (178, 0)]
-  expect rig.head.heights.last() == (178, 11_000) and rig.head.samples == 181
+  steps = List.filled_by(40, tick => (111 + tick, 4_950 - 100 * tick))
+  expect rig.head.positions == steps + [(151, 1_000), (181, 0)]
+  expect rig.head.heights.last() == (181, 11_000) and rig.head.samples == 184
   expect rig.plunger.ledger.dispensed == volume and rig.plunger.ledger.held == 0
 }
 
 test "the tip rises with the level, from the surface or from just above an empty floor" {
-  (dry_steps, start) = each((97, 6_000), (196 + 15, 1_200))
+  (dry_steps, start) = each((97, 6_000), (196 + 3 + 15, 1_200))
   var rig = Rig.over(dry_steps, [0])
   rig.dispense()
   heights = rig.head.heights.last_items(42)[..41]
@@ -219,7 +220,7 @@ test "a dispense is blocked at its third reading of over 40 pascals above the dr
   from = each(0, 20, 67)
   var rig = Rig.over(97, most[..from] + most[from..].map(pressure => pressure + 1) + [0])
   expect rig.dispense() fails Cause.blocked_tip
-  expect rig.head.samples == 108 + from + 3
+  expect rig.head.samples == 111 + from + 3
   expect rig.plunger.ledger.dispensed == min(100 * (from + 3), volume)
 }
 
@@ -251,8 +252,8 @@ fn Rig.serving(search: [Reading], rises: [Int]) -> Rig {
   rig
 }
 
-// The search takes 196 steps to get as low as it may, and then waits for half the settling time.
-const empty_tube = List.filled(196 + 15 + 8, dry(300))
+// The search takes 196 steps to get as low as it may, 3 to check, and half the settling time.
+const empty_tube = List.filled(196 + 3 + 15 + 8, dry(300))
 
 fn Rig.dispense_portion(edit self) -> Bool {
   profile = profile_of(learned, volume) else panic("it was learned")
@@ -262,29 +263,31 @@ fn Rig.dispense_portion(edit self) -> Bool {
 test "a portion leaves the rest in the tip, which drains at the rim and isn't blown out" {
   var rig = Rig.serving(empty_tube, [0])
   expect not rig.dispense_portion()
-  steps = List.filled_by(40, tick => (227 + tick, 9_900 - 100 * tick))
-  expect rig.head.positions == steps + [(267, 5_950)]
-  expect rig.head.heights.last() == (297, 11_000) and rig.head.samples == 297 + 30 + 8
+  steps = List.filled_by(40, tick => (230 + tick, 9_900 - 100 * tick))
+  expect rig.head.positions == steps + [(270, 5_950)]
+  expect rig.head.heights.last() == (300, 11_000) and rig.head.samples == 300 + 30 + 8
   expect rig.plunger.ledger.dispensed == volume and rig.plunger.ledger.held == 9_000 - volume
 }
 
 test "a portion's tube needs room for that portion alone" {
-  expect Rig.serving(List.filled(21, dry(300)) + List.filled(11, wet(300)), [0]).dispense_portion()
+  expect Rig.serving(finding(21, 300), [0]).dispense_portion()
 
-  var rig = Rig.serving(List.filled(20, dry(300)) + List.filled(11, wet(300)), [0])
+  var rig = Rig.serving(finding(20, 300), [0])
   expect rig.dispense_portion() fails Cause.destination_full
   expect rig.head.positions.is_empty()
 }
 
 test "the probe has found liquid even if it only gets wet at the search's last step" {
   wet_steps = each(1, 2, 3, 100)
-  search = List.filled(196 - wet_steps, dry(300)) + List.filled(min(wet_steps, 3) + 8, wet(300))
-  expect Rig.serving(search, [0]).dispense_portion()
+  search = List.filled(196 - wet_steps, dry(300)) + List.filled(min(wet_steps, 3), wet(300))
+  expect Rig.serving(search + List.filled(3, dry(300)), [0]).dispense_portion()
 }
 
 test "a spike in the probe neither makes a find nor hides one" {
-  start = each(190..218)
-  var empty = copy empty_tube, shallow = empty_tube[..195] + List.filled(1 + 15 + 8, wet(300))
+  // A spike in the check makes it take up to 4 more readings.
+  start = each(190..221)
+  var empty = empty_tube + List.filled(4, dry(300))
+  var shallow = empty_tube[..195] + [wet(300)] + empty_tube[..3] + List.filled(15 + 8, wet(300))
   for tick in start..start + 2 {
     empty[tick] = wet(300)
     shallow[tick] = dry(300)
@@ -295,7 +298,7 @@ test "a spike in the probe neither makes a find nor hides one" {
 }
 
 test "oil is 45 pascals for three readings in the wait, and again once the tip has drained" {
-  first = empty_tube[..208] + List.filled(3, dry(255)) + List.filled(30 + 8 + 196 + 12, dry(280))
+  first = empty_tube[..211] + List.filled(3, dry(255)) + List.filled(30 + 8 + 199 + 12, dry(280))
   var rig = Rig.serving(first + List.filled(3, dry(235)), [0])
   expect rig.dispense_portion() fails Cause.surface_unconfirmed
   expect rig.head.positions.is_empty()
@@ -319,8 +322,7 @@ test "a portion is blocked if the pressure that's left could hold back 100 nL pl
 // A tip with a leftover in it under 30 pascals of suction, whose probe first reads wet `dry_steps`
 // steps under the source's rim. The stroke's `rises` in pressure follow the search.
 fn Rig.returning(leftover: Nanoliters, dry_steps: Size, rises: [Int]) -> Rig {
-  search = List.filled(8 + dry_steps, dry(30)) + List.filled(3, wet(30))
-  var rig = Rig.new(search + rises.map(rise => wet(30 - rise)))
+  var rig = Rig.new(finding(8 + dry_steps, 30) + rises.map(rise => wet(30 - rise)))
   with Head = edit rig.head { rig.plunger.draw_to(leftover) }
   rig.head.positions.clear()
   rig
@@ -343,9 +345,9 @@ fn Rig.totals(self) -> (Int, Int, Int, Int) {
 test "a leftover goes back at the surface that's found now, settles, and is blown out" {
   var rig = Rig.returning(1_050, 97, [0])
   rig.give_back()
-  steps = List.filled_by(10, tick => (108 + tick, 1_950 - 100 * tick))
-  expect rig.head.positions == steps + [(118, 1_000), (148, 0)]
-  expect rig.head.heights.last_items(2) == [(118, 6_200), (148, 11_000)]
+  steps = List.filled_by(10, tick => (111 + tick, 1_950 - 100 * tick))
+  expect rig.head.positions == steps + [(121, 1_000), (151, 0)]
+  expect rig.head.heights.last_items(2) == [(121, 6_200), (151, 11_000)]
   expect rig.totals() == (0, 0, 1_050, 0)
 }
 

@@ -66,9 +66,9 @@ pub fn Zero.has_back_pressure(self, reading: Reading) -> Bool {
   @suction(reading) <= -back_pressure_pascals
 }
 
-// Lowers the tip from `start` until the probe is wet, and returns its height there. Returns none
-// if the tip gets as low as it may go. It fails if the pressure shows that the tip has sunk into
-// something that the probe can't see, which takes in less than the least air gap.
+// Lowers the tip from `start` to just under where the probe gets wet, and returns that height.
+// Returns none if the tip gets as low as it may go. It fails if the pressure shows that the tip has
+// sunk into something that the probe can't see, which takes in less than the least air gap.
 pub fn descend(tube: Tube, zero: Zero, start: Size) -> Size? fails Cause | Stall {
   claim if fails Cause(cause) {
     cause == :surface_unconfirmed
@@ -77,8 +77,9 @@ pub fn descend(tube: Tube, zero: Zero, start: Size) -> Size? fails Cause | Stall
   }
 
   claim if succeeds and result is not none {
-    last Head.sample returned reading
-      and reading.capacitance >= zero.capacitance + contact_femtofarads
+    any Head.sample returned reading {
+      reading.capacitance >= zero.capacitance + contact_femtofarads
+    }
   }
 
   // It ends within 0.15 mm of its start, or of a height where the probe read dry for longer than a
@@ -88,11 +89,28 @@ pub fn descend(tube: Tube, zero: Zero, start: Size) -> Size? fails Cause | Stall
     start <= end + 150 or was_dry_by(zero, end + 150)
   }
 
+  // A low spike looks just like a surface that's further down, so the tip goes back up to check.
+  var contact = lower_until_wet(tube, zero, start), height = contact else tube.lowest()
+  while height + overshoot < start {
+    invariant Head.move_height.calls.size == Head.sample.calls.size
+
+    // A high spike mustn't make a find. Once there is one, it only errs on the safe side, and a
+    // full tip seeps for as long as it waits under the surface.
+    wet_limit = if contact is none { debounce_ticks } else { 1 }
+    if is_dry_at(zero, height + overshoot, wet_limit) { break }
+    height += descent_microns_per_tick
+    contact = height
+  }
+
+  Head.move_height(height)
+  contact
+}
+
+fn lower_until_wet(tube: Tube, zero: Zero, start: Size) -> Size? fails Cause | Stall {
   var height = start, wet_ticks = 0, sunk_ticks = 0
   loop {
     invariant Head.move_height.calls.size == Head.sample.calls.size
     invariant 0 <= wet_ticks < debounce_ticks and 0 <= sunk_ticks < debounce_ticks
-    invariant start <= height + 50 * wet_ticks or was_dry_by(zero, height + 50 * wet_ticks)
 
     height = max(height - descent_microns_per_tick, tube.lowest())
     Head.move_height(height)
@@ -103,6 +121,27 @@ pub fn descend(tube: Tube, zero: Zero, start: Size) -> Size? fails Cause | Stall
     if sunk_ticks == debounce_ticks { fail Cause.surface_unconfirmed }
     if height == tube.lowest() { return none }
   }
+}
+
+// Holds the tip at a height until the probe has read dry three times in a row, which no spike can
+// make it do, or else wet `wet_limit` times in all.
+fn is_dry_at(zero: Zero, height: Size, wet_limit: Size) -> Bool fails Stall {
+  var dry_ticks = 0, wet_ticks = 0
+  while dry_ticks < debounce_ticks and wet_ticks < wet_limit {
+    invariant Head.move_height.calls.size == Head.sample.calls.size
+    invariant 0 <= dry_ticks <= debounce_ticks
+    invariant every back in 1..=dry_ticks { is_dry_by(zero, Head.sample.calls.size - back, height) }
+
+    Head.move_height(height)
+    if zero.is_wet(Head.sample()) {
+      dry_ticks = 0
+      wet_ticks += 1
+    } else {
+      dry_ticks += 1
+    }
+  }
+
+  dry_ticks == debounce_ticks
 }
 
 // In a descent, where each reading follows one move, three in a row were dry this low or lower.

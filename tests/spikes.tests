@@ -75,9 +75,9 @@ test "a spike as the probe is zeroed doesn't hide a full destination" {
   var rehearsal = lab_into(160), quiet = Spiky { spike: Spike { start: 0 } }
   expect transfer(edit rehearsal, edit quiet)?.cause == :destination_full
 
-  // The last 14 readings are the zero's and the descent's.
+  // The last 17 readings are the zero's and the descent's.
   var lab = lab_into(160)
-  var head = Spiky { spike: Spike { start: quiet.samples - each(1..=14), femtofarads: 4_000 } }
+  var head = Spiky { spike: Spike { start: quiet.samples - each(1..=17), femtofarads: 4_000 } }
   expect transfer(edit lab, edit head)?.cause == :destination_full
 }
 
@@ -94,8 +94,8 @@ test "a spike at any tick changes nothing, unless it looks like a bubble at eith
   var rehearsal = lab_into(microliters), quiet = Spiky { spike: Spike { start: 0 } }
   expected = transfer(edit rehearsal, edit quiet)
 
-  // The first and the last few ticks get more than their share, as does the draw's stop at 270.
-  start = each(when % quiet.samples, when % 32, 264 + when % 12, quiet.samples - 1 - when % 16)
+  // The first and the last few ticks get more than their share, as does the draw's stop at 273.
+  start = each(when % quiet.samples, when % 32, 267 + when % 12, quiet.samples - 1 - when % 16)
   var lab = lab_into(microliters)
   var head = Spiky { spike: Spike { start, ticks, pascals, femtofarads } }
   outcome = transfer(edit lab, edit head)
@@ -168,4 +168,12 @@ test "no spike lets a transfer or a portion overflow a vial, however shallow its
     if spike.ticks == 0 { last = head.samples }
     spike = Spike { start: max(spike.start + 1, head.arrival), ticks, pascals, femtofarads }
   }
+}
+
+test "low readings don't lower the surface that's found in a source either" {
+  // The draw would be refused if the surface seemed 0.2 mm lower.
+  var lab = lab_into(0)
+  lab.bench.wells[0].contents.nanoliters = 39_000.0
+  var head = Spiky { spike: Spike { start: each(120..140), ticks: each(1, 2), femtofarads: -600 } }
+  expect transfer(edit lab, edit head) is none
 }
