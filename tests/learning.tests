@@ -87,3 +87,18 @@ test "learning reports a volume that's too large, and a stall" {
   expect lab.learn(Liquid {}, 1_000, 100_001) fails Fault { cause: :over_capacity, .. }
   expect lab.learn(Liquid {}, 1_000, 10_000) fails Fault { cause: :stalled(:height), .. }
 }
+
+test "a fault from learning counts all of that call's draws, and no others" {
+  var lab = plate(1, water(1_600))
+  if each(false, true) {
+    _ = lab.transfer(10_000, envelope: lab.learn(Liquid {}, 1_000, 20_000))
+  }
+
+  lab.bench.wells[0].contents = water(1_000)
+  expect lab.learn(Liquid {}, 1_000, 199_000) fails Fault {
+    cause: :not_enough_liquid,
+    drawn: 945_250,
+    dispensed: 0,
+    held: 0,
+  }
+}
