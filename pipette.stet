@@ -77,6 +77,15 @@ pub unique type Driver { pub readonly deck: Deck, plunger: Plunger }
     before Head.drop_tip() { is_over(:waste) }
   }
 
+  // A fault's volumes are those of the whole call. The two that are excepted never fail with one.
+  claim every pub method except [distribute, discard_tip] {
+    if fails Fault(found) {
+      @ledger().drawn == (old self).ledger().drawn + found.drawn
+        and @ledger().dispensed == (old self).ledger().dispensed + found.dispensed
+        and @ledger().held == found.held
+    }
+  }
+
 // The air gap takes up part of the tip, and is at least 175 nL. Nothing moves until the first job.
 pub fn Driver.new(take deck: Deck, tip_capacity: Nanoliters, air_gap: AirGap = 1_000) -> Driver {
   require air_gap <= tip_capacity
@@ -134,13 +143,7 @@ pub fn Driver.transfer(edit self, request: Request, learned: Envelope) -> Int fa
       and @ledger().dispensed == was.dispensed + result
   }
 
-  // So does a fault. One for a clot, foam or air has put nothing in the destination.
-  claim if fails Fault(found) {
-    @ledger().drawn == was.drawn + found.drawn
-      and @ledger().dispensed == was.dispensed + found.dispensed
-      and @ledger().held == found.held
-  }
-
+  // A fault for a clot, foam or air has put nothing in the destination.
   claim if fails Fault(found) and found.cause is :clot | :foam | :air { found.dispensed == 0 }
 
   start = @ledger()
