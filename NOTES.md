@@ -32,6 +32,8 @@ Rules 1 to 9 hold for transfers and distributions alike.
 14. Unless a job is asked to save its leftover, it makes no move to return any, and returns 0.
 15. Learning fails if air or foam costs one of its draws more than 250 nL plus 1%. That's for draws
     of 1 µL or more, of a liquid that's at least a sixth as viscous as water.
+16. A fault's volumes are those of the whole call, and agree with the ledger to the nanoliter. That
+    goes for learning as it does for a transfer.
 
 ## Other rules
 - A tip's capacity includes the air gap, so the largest transfer is the capacity less that gap.

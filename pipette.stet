@@ -284,9 +284,14 @@ pub fn Driver.learn(
   require smallest <= largest
   claim never uses Head except [Driver.record]
 
+  start = @ledger()
   var curves = List<Curve>(), volume = largest
   loop {
-    for _ in 0..curves_per_volume { curves.push(@record(source, liquid, volume)) }
+    for _ in 0..curves_per_volume {
+      curve = @record(source, liquid, volume) catch fault { fail @fault(fault.cause, start) }
+      curves.push(curve)
+    }
+
     if volume == smallest { return Envelope.new(liquid, curves) }
     volume = max(volume / 2, smallest)
   }
