@@ -1,6 +1,6 @@
 // A driver and a simulated bench, for tests that use the package as its users do.
 
-import pipette { Deck, Driver, Envelope, Liquid, Nanoliters, Request, Shape, Tube }
+import pipette { Deck, Driver, Envelope, Liquid, Nanoliters, Request, Section, Shape, Tube }
 import random { Rng }
 import pipette/hardware { Head }
 import pipette/simulator { Bench, Contents, Fluid }
@@ -21,6 +21,13 @@ pub fn Lab.new(contents: Contents, site: Int = conical, seed: Int = 0) -> Lab {
   var bench = Bench.new(deck, 101_000, seed)
   bench.wells[site].contents = contents
   Lab { driver: Driver.new(deck, 101_000), bench }
+}
+
+// Each cylinder is given as its diameter and height, from the floor up.
+pub fn stack(cylinders: [(Int, Int)]) -> Shape {
+  Shape.new(cylinders.map(((diameter, height)) => {
+    Section { height, bottom_diameter: diameter, top_diameter: diameter }
+  }))
 }
 
 pub fn water(microliters: Int) -> Contents { Contents { nanoliters: F64(microliters * 1_000) } }

@@ -1,10 +1,10 @@
 // A sensor that's wrong for a reading or two.
 
-import pipette { Deck, Driver, Envelope, Fault, Nanoliters, Portion, Request, Section, Shape, Tube }
+import pipette { Deck, Driver, Envelope, Fault, Nanoliters, Portion, Request, Shape, Tube }
 import random
 import pipette/hardware { Head, Place, Reading, Stall }
 import pipette/simulator { Bench }
-import ./lab { Lab, water, water_envelope }
+import ./lab { Lab, stack, water, water_envelope }
 import ./plate
 
 // It adds to `ticks` readings in a row, of which the first is number `start`.
@@ -108,17 +108,10 @@ test "a spike at any tick changes nothing, unless it looks like a bubble at eith
   }
 }
 
-// A body under a neck, each given as its diameter and height.
-fn vial(body: (Int, Int), neck: (Int, Int)) -> Shape {
-  Shape.new([body, neck].map(((diameter, height)) => {
-    Section { height, bottom_diameter: diameter, top_diameter: diameter }
-  }))
-}
-
 test "low readings as the probe searches a vial don't let it overflow, or refuse one with room" {
   set_time_limit(120s)
   (microliters, ticks) = (each(2_900, 3_024, 3_032), each(1, 2))
-  shape = vial((14_000, 20_000), (6_000, 5_000))
+  shape = stack([(14_000, 20_000), (6_000, 5_000)])
   var quiet = Spiky { spike: Spike { start: 0 } }, rehearsal = plate.plate(1, well_shape: shape)
   _ = transfer(edit rehearsal, edit quiet, 199_000, plate.water_envelope)
 
@@ -143,7 +136,7 @@ test "no spike lets a transfer or a portion overflow a vial, however shallow its
   set_time_limit(120s)
   var rng = random.new(seed)
   (diameter, height) = (rng.between(10_000, 16_000), rng.between(400, 1_200))
-  shape = vial((diameter, height), (2_000, 1_000))
+  shape = stack([(diameter, height), (2_000, 1_000)])
   nanoliters = rng.between(10_000, 30_000)
   before = F64(shape.capacity() - nanoliters + rng.between(1_000, 5_000))
   (ticks, is_transfer) = (rng.between(1, 2), rng.chance(0.5))
