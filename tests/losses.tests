@@ -26,6 +26,7 @@ type Vessel =
   | conical(Microns, Microns, Microns)
   | round(Microns, Microns)
   | stemmed(Microns, Microns, Microns, Microns)
+  | stacked(List<Section>)
 
 fn Vessel.shape(self) -> Shape {
   match self {
@@ -36,6 +37,7 @@ fn Vessel.shape(self) -> Shape {
       Section { height: stem, bottom_diameter: bore, top_diameter: bore },
       Section { height: wall, bottom_diameter: diameter, top_diameter: diameter },
     ])
+    :stacked(sections) => Shape.new(sections)
   }
 }
 
@@ -768,5 +770,54 @@ test "whatever is learned, air or foam cost none of its draws more than 250 nL a
 
     _ = Envelope.new(method.liquid, curves) catch EnvelopeError(_) { continue }
     expect healthy - least <= 250.0 + F64(volume) / 100.0
+  }
+}
+
+// Up to four cones and cylinders of any width, on a wide base and under a wide top. It also returns
+// a stock whose level reaches the bottom of one of them within this many nanoliters.
+fn any_stack(edit rng: Rng, nanoliters: Int) -> (Vessel, Int) {
+  var sections = List<Section>()
+  sections.push(Section { height: 4_000, bottom_diameter: 30_000, top_diameter: 30_000 })
+  for _ in 0..rng.between(1, 4) {
+    top_diameter = scatter(edit rng, 500, 20_000)
+    bottom_diameter = if rng.chance(0.6) { top_diameter } else { scatter(edit rng, 500, 20_000) }
+    sections.push(Section { height: scatter(edit rng, 500, 20_000), bottom_diameter, top_diameter })
+  }
+
+  level = sections[..rng.between(1, sections.size)].sum(section => section.height)
+  sections.push(Section { height: 8_000, bottom_diameter: 20_000, top_diameter: 20_000 })
+  vessel = Vessel.stacked(sections)
+  (vessel, vessel.shape().volume_at(level) + rng.below(nanoliters))
+}
+
+test "in a tube of any shape, a healthy draw passes or is refused with nothing drawn" (seed: Int) {
+  set_time_limit(120s)
+  var rng = random.new(seed)
+  (learned, envelope) = any_accepted_method(edit rng)
+  for _ in 0..4 {
+    volume = scatter(edit rng, learned.smallest, learned.largest)
+    (vessel, stock) = any_stack(edit rng, volume + 70_000)
+    method = Method { ..learned, vessel }
+    var lab = method.lab(Contents { ..method.filling(0), nanoliters: F64(stock) }, rng.below(1_000))
+    _ = lab.transfer(volume, envelope: envelope) catch fault {
+      expect fault.cause == :not_enough_liquid and fault.drawn == 0
+      continue
+    }
+  }
+}
+
+test "learning in a tube of any shape is refused as too little, or else suits any draw" (
+  seed: Int,
+) {
+  set_time_limit(120s)
+  var rng = random.new(seed)
+  volume = scatter(edit rng, 10_000, 60_000)
+  liquid = Liquid { flow: scatter(edit rng, 20, 100), tolerance: rng.between(0, 15) }
+  method = Method { liquid, smallest: volume, largest: volume }
+  for _ in 0..4 {
+    (vessel, stock) = any_stack(edit rng, 3 * volume)
+    if Method { ..method, vessel }.learn_from(stock, rng.below(1_000)) is some(envelope) {
+      expect method.deliver(envelope, volume, water(2_000), rng.below(1_000)) is not none
+    }
   }
 }
