@@ -18,7 +18,8 @@ Rules 1 to 9 hold for transfers and distributions alike.
    250 nL plus 1% of its volume to them, whatever settings it was learned with, if the sample is at
    least a sixth as viscous as water. For water at the defaults, it's 250 nL plus 0.25%.
 7. The tip never moves sideways while it's inside a tube.
-8. A healthy draw of the learned liquid passes.
+8. A healthy draw of the learned liquid passes, in a tube of any shape, or else it's refused as
+   `not_enough_liquid` with nothing drawn.
 9. A destination isn't filled over its rim, if the probe can see what it holds, or if that's 8 mm
    of oil or more. A spike of one or two readings doesn't change that.
 10. A tip that has been in a marked destination, or one where the probe found anything, never enters
@@ -60,10 +61,13 @@ Rules 1 to 9 hold for transfers and distributions alike.
   leave less than 0.7 mm of liquid is refused before it starts. So is one that would end so near
   the point of a long, slender cone that the tip could get deeper than its envelope allows for,
   which is least when the tolerance is near the widest that's accepted. The same goes for any tube
-  that narrows, such as a vial with a stem. Most of those draws would have passed.
+  that narrows, such as a vial with a stem, and for a draw whose level could be in a narrow waist or
+  neck at any step, however much is under that. Most of those draws would have passed.
 - A recorded draw is refused if the tip could end over 0.5 mm from its usual depth. So learning has
   to leave 1.2 mm of liquid, and in a cone about a third of its last volume. A vial's stem has to
-  stay covered.
+  stay covered, and so does a narrow waist, unless the level is already under it.
+- Curves that are recorded in a tube under 2 mm wide have a little less suction than others. With a
+  tolerance of a few percent, a healthy draw from a wider tube can then fail as a clot.
 - Learning can take the same late clot in all three draws of a volume as normal. It can do the same
   with air or foam that costs less than rule 15's limit. Rules 6, 8 and 12 then aren't assured.
 - Too much suction is a clot. Too little is foam if it swings both ways, and otherwise air. So a

@@ -204,6 +204,7 @@ pub type Profile {
   smaller: [Band],
   larger: [Band],
   signs: read Signs,
+  compliance: F64,
 
   // If its last step isn't the size of theirs, it can settle a tick sooner or later.
   slip: Size,
@@ -248,6 +249,7 @@ pub fn profile_of(envelope: Envelope, volume: Nanoliters) -> Profile? {
     smaller: below.settling,
     larger: above.settling,
     signs: above.signs,
+    compliance: above.sensitivity.compliance,
     slip: if below.volume % flow == volume % flow == above.volume % flow { 0 } else { 1 },
     leeways: [1.0, 0.25, 0.0625, 0.0].map(share => {
       leeway(envelope.liquid, volume, below.sensitivity, above.sensitivity, share)
@@ -255,9 +257,20 @@ pub fn profile_of(envelope: Envelope, volume: Nanoliters) -> Profile? {
   }
 }
 
-// At one moment near a draw's end: the most liquid that the stretched air has left in the source,
+// At one moment of a draw: the most liquid that the stretched air has left in the source,
 // and how much deeper than usual the tip can be before the draw looks like air, or could hide some.
 pub data Leeway { shortfall: Nanoliters, depth: Microns }
+
+// No more can be short than has been drawn, and each pascal is a hundred microns of water.
+fn Leeway.new(shortfall: F64, drawn: Nanoliters, pascals: F64) -> Leeway {
+  Leeway {
+    shortfall: shortfall.to_int_clamped(0, drawn),
+    depth: (100.0 * pascals).to_int_clamped(0, max_microns),
+  }
+}
+
+// A reading's noise, and the zero's.
+const noise_with_zero = 1.5 * F64(noise)
 
 // Works it out for when a share of the drag is left.
 fn leeway(
@@ -272,18 +285,25 @@ fn leeway(
   in_band = F64(suction - band_around(suction, liquid.tolerance).low)
   in_watch = max(larger.drag - F64(air_over_rest), F64(depth_allowance))
 
-  // The zero has noise too, and each pascal is a hundred microns of water.
-  var pascals = min(in_band, in_watch) - 1.5 * F64(noise)
+  var pascals = min(in_band, in_watch) - noise_with_zero
   if share == 0.0 {
     pascals = min(pascals, depth_to_spare(liquid, volume, smaller, larger))
   }
 
   // The suction takes a while to answer to the depth, so it's an earlier shortfall that counts.
   stretch = F64(rest) + share.sqrt() * larger.drag
-  Leeway {
-    shortfall: (larger.compliance * stretch).to_int_clamped(0, volume),
-    depth: (100.0 * pascals).to_int_clamped(0, max_microns),
-  }
+  Leeway.new(larger.compliance * stretch, volume, pascals)
+}
+
+// The leeway after one of the stroke's whole steps.
+pub fn Profile.leeway_at(self, tick: Size) -> Leeway {
+  require tick < @volume / @liquid.flow
+
+  // What was learned is never under the middle of its band.
+  band = @stroke[tick]
+  lowest = max(band.low, @signs.air_levels[tick] else band.low)
+  pascals = F64((band.low + band.high) / 2 - lowest) - noise_with_zero
+  Leeway.new(@compliance * F64(band.high), (tick + 1) * @liquid.flow, pascals)
 }
 
 pub fn Profile.watch(self) -> Watch {

@@ -99,6 +99,17 @@ fn sphere_width(diameter: Microns, rise: Microns) -> Microns {
   (4 * rise * (diameter - rise)).isqrt()
 }
 
+// Whether the tube is anywhere narrower than it is lower down, as at a waist or a neck.
+pub fn Shape.has_waist(self) -> Bool {
+  var widest = 0
+  for section in @sections {
+    if not (widest <= section.bottom_diameter <= section.top_diameter) { return true }
+    widest = section.top_diameter
+  }
+
+  false
+}
+
 // The nanoliters that fill the tube to a level above its floor, which is rounded down to a step.
 // A level over the rim gives the whole tube's volume.
 pub fn Shape.volume_at(self, level: Int) -> Volume {

@@ -70,3 +70,12 @@ test "a shape that no tip could work in is refused" {
   pinched = Section { height: 1_000, bottom_diameter: 0, top_diameter: 5_000 }
   expect Shape.new([cylinder(5_000, 1_000), pinched]) fails :closed_section(1)
 }
+
+test "a tube has a waist only if it's somewhere narrower than it is lower down" {
+  usual = [Shape.flat(6_500, 900), Shape.conical(9_000, 900, 900), Shape.round(7_001, 900)]
+  expect not usual.any(shape => shape.has_waist())
+  expect not Shape.new([cylinder(2_000, 900), cylinder(9_000, 900)]).has_waist()
+  expect Shape.new([cylinder(9_000, 900), cylinder(8_999, 900)]).has_waist()
+  expect Shape.new([Section { height: 900, bottom_diameter: 9_000, top_diameter: 8_999 }])
+    .has_waist()
+}

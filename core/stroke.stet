@@ -3,7 +3,7 @@
 import ../hardware { Head, Stall }
 import ./bubble { Watch, noise }
 import ./deck { Tube, floor_clearance }
-import ./envelope { Flow, Liquid, Profile }
+import ./envelope { Flow, Leeway, Liquid, Profile }
 import ./fault { Cause }
 import ./monitor { Diagnosis, Monitor }
 import ./plunger { Plunger }
@@ -18,6 +18,10 @@ const least_immersion = 500
 // How many microns from the usual depth a curve may be recorded at. Their pressure is learned as
 // normal, so it has to be a small part of the margin that every band has.
 const recording_leeway = 500
+
+// How far the liquid lags isn't known until it's learned. A microliter rules out a waist that's
+// under about 2 mm wide, where the lag would change the suction by more than any band has to allow.
+const waist_leeway = Leeway { shortfall: 1_000, depth: recording_leeway }
 
 // A tip can hold in the open all that it took from this many microns deeper than usual.
 const holding_leeway = 500
@@ -83,7 +87,10 @@ pub fn record(
     position == old plunger.air_gap + next_held(liquid, volume)
   }
 
-  if source.extra_depth(volume, 0) > recording_leeway { fail Cause.not_enough_liquid }
+  if source.extra_depth(volume, 0) > recording_leeway
+      or source.sinks_in_waist(volume, liquid.flow, _ => waist_leeway) {
+    fail Cause.not_enough_liquid
+  }
 
   var intake = Intake.begin(source, liquid.flow, volume, immersion - recording_leeway)
   var curve = List<Suction>()
@@ -164,6 +171,10 @@ pub fn draw(edit plunger: Plunger, source: Source, profile: Profile) fails Cause
     fail Cause.not_enough_liquid
   }
 
+  if source.sinks_in_waist(profile.volume, profile.liquid.flow, tick => profile.leeway_at(tick)) {
+    fail Cause.not_enough_liquid
+  }
+
   var intake = Intake.begin(source, profile.liquid.flow, profile.volume, least_immersion)
   var monitor = Monitor.new(), bubbles = profile.watch()
   for tick in 0..profile.liquid.ticks_to_move(profile.volume) {
@@ -202,6 +213,23 @@ fn Source.extra_depth(self, volume: Nanoliters, shortfall: Nanoliters) -> Int {
   most_left = shape.volume_at(level + overshoot + level_step - 1) - volume
   followed = max(shape.level_of(least_left), floor_clearance + immersion)
   shape.level_of(most_left + shortfall) - followed
+}
+
+// In most tubes the tip is deepest near the end of a draw. But it goes down a waist ahead of the
+// liquid, and can be back at its usual depth by the end. So there, each step is checked.
+fn Source.sinks_in_waist(
+  self,
+  volume: Nanoliters,
+  flow: Flow,
+  leeway_at: fn(Size) -> Leeway,
+) -> Bool {
+  if not @tube.shape.has_waist() { return false }
+  for tick in 0..volume / flow {
+    leeway = leeway_at(tick)
+    if @extra_depth((tick + 1) * flow, leeway.shortfall) > leeway.depth { return true }
+  }
+
+  false
 }
 
 // Whether the tip could come to rest so deep that it has taken more than it can hold in the open.
