@@ -18,6 +18,12 @@ test "a thick liquid isn't learned until it's given time to settle" {
   expect lab.learn(Liquid { flow: 10, settle_ticks: 1_500 }, 5_000, 10_000) succeeds
 }
 
+test "a thick liquid that's drawn fast is learned, whatever the noise" {
+  var lab = Lab.new(Contents { ..water(500), fluid: Fluid { viscosity: 10.0 } }, seed: each(0..40))
+  liquid = Liquid { flow: 290, settle_ticks: 1_500, tolerance: 25 }
+  expect lab.learn(liquid, 2_500, 5_000) succeeds
+}
+
 test "a volume too small to feel isn't learned" {
   var lab = Lab.new(water(500))
   expect lab.learn(Liquid {}, 20, 20) fails EnvelopeError.too_faint(20)
