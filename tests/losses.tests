@@ -821,3 +821,33 @@ test "learning in a tube of any shape is refused as too little, or else suits an
     }
   }
 }
+
+// Half the time, it's one of the two ends.
+fn any_edge(edit rng: Rng, low: Int, high: Int) -> Int {
+  if rng.chance(0.5) { scatter(edit rng, low, high) } else if rng.chance(0.5) { low } else { high }
+}
+
+test "ordinary settings are learned at the edges of their ranges too" (seed: Int) {
+  set_time_limit(120s)
+  var rng = random.new(seed)
+  viscosity = any_edge(edit rng, 40, 1_000)
+
+  // Where one step is just over the limit on the loss, air has to show from the very first tick.
+  near_limit = List.filled_by(4, _ => rng.between(260, 330))
+  for flow in [any_edge(edit rng, 1_500.ceil_div(viscosity), 1_000)] + near_limit {
+    method = Method {
+      liquid: Liquid {
+        flow,
+        settle_ticks: any_edge(edit rng, (3 * viscosity).ceil_div(2), 3 * viscosity),
+        tolerance: 26 - any_edge(edit rng, 1, 26),
+      },
+      viscosity: F64(viscosity) / 100.0,
+      smallest: 1_000,
+      largest: rng.between(1_000, 20_000),
+      vessel: :flat(14_000, 3_000),
+    }
+
+    expect method.is_ordinary()
+    expect method.learn(rng.below(1_000)) succeeds
+  }
+}
