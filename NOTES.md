@@ -49,7 +49,8 @@ Rules 1 to 9 hold for transfers and distributions alike.
   and serum of viscosity 1.6 at 50 µL/s, with 300 ms of settling and a tolerance of 15% or 30%.
 - So is any range within 1 µL to 1 mL, with strokes of up to 10 s, if the viscosity is 0.4 to 10,
   the flow times the viscosity is at least 15 µL/s, the flow is at most 1 mL/s, settling takes 150 to
-  300 ms times the viscosity, and the tolerance is at most 25%.
+  300 ms times the viscosity, and the tolerance is at most 25%. For the thinnest of those at its
+  slowest flow, noise still refuses about one try in 100,000.
 - Every draw takes a new tip.
 - A transfer for an unknown site, or for a volume that's over capacity or outside the envelope's
   range, is refused before anything moves. It's never split, and a fault is never retried.

@@ -21,6 +21,9 @@ pub const depth_allowance = 40
 // A stroke of up to this many ticks is over before the suction stops climbing fast.
 const short_stroke_ticks = 5
 
+// How many ticks of a slow fall it takes to stand out from the noise.
+const averaged_ticks = 8
+
 // A healthy fall is at most three times the next one, and this many pascals. Noise makes up to half
 // of them. A bubble that stays under that costs less than 250 nL.
 const fall_allowance = 40
@@ -86,7 +89,7 @@ pub fn Signs.new(
   Signs { air_levels, rebound: bands[1].high, decay }
 }
 
-// The best of three estimates, none of which is too high.
+// The best of four estimates, none of which is too high.
 fn least_drag(stroke: [Suction], settling: [Suction], tick: Size) -> Int {
   require tick < stroke.size, settling.size >= 1
 
@@ -100,8 +103,14 @@ fn least_drag(stroke: [Suction], settling: [Suction], tick: Size) -> Int {
   whole_fall = settling[0] - settling[min(stroke.size, last)] + noise
   scaled = Suction.of(fall.mul_div(peak - settling[last], whole_fall, :floor) else 0) else 0
 
+  // A thick liquid's first falls are lost in the noise, but are at least the mean of a longer run.
+  run = max(tick + 1, averaged_ticks)
+  run_fall = settling[0] - settling[min(run, last)] - noise
+  run_drag = run_fall.mul_div(peak - settling[last], whole_fall, :floor) else 0
+  averaged = Suction.of(run_drag.mul_div(tick + 1, run, :floor) else 0) else 0
+
   // The weight never gets beyond what it is at rest.
-  max(max(mirrored, scaled), stroke[tick] - settling[last])
+  max(max(mirrored, max(scaled, averaged)), stroke[tick] - settling[last])
 }
 
 // Follows one draw. `air_levels` are those of its own stroke.

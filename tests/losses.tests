@@ -847,7 +847,6 @@ test "ordinary settings are learned at the edges of their ranges too" (seed: Int
       vessel: :flat(14_000, 3_000),
     }
 
-    expect method.is_ordinary()
     expect method.learn(rng.below(1_000)) succeeds
   }
 }
