@@ -1,11 +1,7 @@
 # Notes
 
 ## Open questions
-- Should a leftover be saved from a tip that has been in a marked well, or one where the probe found
-  anything? We assume not, since rule 10 outranks it. So a plate of samples saves nothing. If that
-  tube was the source itself, the leftover is saved, since the tip enters no other.
-- Should it be saved after a portion that's too large for its empty, unmarked well? We assume so,
-  since that tip is as clean as one that delivered, and can hold most of a draw.
+None.
 
 ## Rules that must always hold
 Rules 1 to 9 hold for transfers and distributions alike.
@@ -54,10 +50,18 @@ Rules 1 to 9 hold for transfers and distributions alike.
 - Every draw takes a new tip.
 - A transfer for an unknown site, or for a volume that's over capacity or outside the envelope's
   range, is refused before anything moves. It's never split, and a fault is never retried.
-- A tube may be its own destination, which mixes it.
+- A destination's room is only checked after the draw, even if the whole tube is too small.
+- A tube may be its own destination, which mixes it. It needs room like any other, so mixing a
+  nearly full one fails as `destination_full`, and discards what was drawn.
 - Foam on top of a liquid isn't a fault, since the search goes on to the liquid under it. A liquid
   that only one sensor can find, such as oil, is refused. So is foam that's deeper than 40 mm for
   each microliter of the tip's capacity, since it could be liquid that a dead sensor has missed.
+- Each 0.15 mm of a source's foam costs a puff of the whole air gap. So under 10 mm of foam, a
+  transfer of 10 µL takes 4 s with a gap of 1 µL, 28 s with 10 µL, and 135 s with 50 µL.
+- Foam that stands 5 mm over the deck's tallest rim wets the probe as it's zeroed, so the probe
+  can't see that tube's contents. They then count as if they didn't conduct.
+- A source that's under 0.2 mm deep is `no_liquid`. From there to 0.3 mm it's `surface_unconfirmed`,
+  though both sensors work.
 - The tip stays 1.5 mm under the surface, and at least 0.2 mm above the floor. A draw that would
   leave less than 0.7 mm of liquid is refused before it starts. So is one that would end so near
   the point of a long, slender cone that the tip could get deeper than its envelope allows for,
@@ -71,20 +75,24 @@ Rules 1 to 9 hold for transfers and distributions alike.
   tolerance of a few percent, a healthy draw from a wider tube can then fail as a clot.
 - Learning can take the same late clot in all three draws of a volume as normal. It can do the same
   with air or foam that costs less than rule 15's limit. Rules 6, 8 and 12 then aren't assured.
+- A liquid that's under a twentieth as viscous as water can look like air, and fail to be learned.
 - Too much suction is a clot. Too little is foam if it swings both ways, and otherwise air. So a
   liquid that's thicker than its envelope's reads as a clot, and a thinner one as air. A probe that
   goes dry during a draw is also air, and so is foam at under 10 µL/s.
 - A sudden loss of the liquid's drag is air or foam, even inside the tolerance. So a sample that's
   thin enough to look like air fails, however wide the tolerance is.
-- A spike of one or two readings is ignored. At a draw's very first tick, or just after the plunger
-  stops, its end can look like a bubble, and then the draw fails. A high one in the probe can make a
-  surface seem up to 0.1 mm higher, so that a destination with little room to spare is refused.
+- A spike of one or two readings is ignored. At a draw's very first tick, or while the drag dies
+  away after the plunger stops, its end can look like a bubble, and then the draw fails. For 400 Pa
+  in water, that's one tick after the stop at the defaults, and 44 at 500 µL/s.
+- A high spike in the probe can make a surface seem up to 0.1 mm higher, so that a destination with
+  little room to spare is refused.
 - A tolerance of 0 is taken as 1%, since the tube's width alone can change the suction so much.
 - However tight the tolerance, the suction may be 5% low, up to 40 Pa, since the tip
   gets deeper as it empties a cone.
 - Liquid is dispensed at the destination's surface, which the probe alone finds. If it would come
   within about 0.2 mm of the rim, it's discarded, though a few nanoliters may have seeped out as the
-  tip touched the surface.
+  tip touched the surface. An empty tube counts as filled to 0.4 mm, so a flat one needs 0.55 mm
+  under its rim. A vial's neck needs room for up to 0.1 mm of its body as well.
 - Contents that don't conduct, such as oil, fail a transfer or a portion as `surface_unconfirmed`
   if they're 8 mm deep or more, in a destination that's at least 1 mm wide there. Shallower oil
   usually shows from about 7 mm, and can from 4.7. Where it doesn't, it counts as none.
@@ -97,8 +105,8 @@ Rules 1 to 9 hold for transfers and distributions alike.
 - A move that stalls isn't recorded. If a stall keeps a tip from the waste, its liquid stays held
   until the next job discards it.
 - Learning needs three draws of each volume, and discards them all. It fails if they disagree or
-  show a bubble, as well as for the settings that README.md lists. An envelope only suits the kind
-  of tip that it was learned with.
+  show a bubble, as well as for the settings that README.md lists, which it only judges after the
+  last draw. An envelope only suits the kind of tip that it was learned with.
 
 ### Distributions
 - Portions are served in order, and never split. A draw takes as many of the next ones as fit the
@@ -120,7 +128,8 @@ Rules 1 to 9 hold for transfers and distributions alike.
   `volume_not_learned`. A refused job has no report.
 - Only a destination's `destination_full` or `surface_unconfirmed` lets the job go on. If it's the
   source's surface that's unconfirmed, the job ends.
-- A portion can also fail as a blocked tip if it pushes oil far up a narrow neck, above the tip.
+- A portion can also fail as a blocked tip if it pushes oil far up a narrow neck, above the tip. So
+  can a portion or a transfer that pushes any liquid up a neck that's under 1 mm wide.
 - A portion is being tried from when the tip sets out for its tube, until the pressure has shown
   that it left the tip. A stall in that time fails the portion, and any other fails only the job.
 - A job that has moved ends by taking its tip to the waste. If that stalls, the stall is the job's
@@ -130,7 +139,8 @@ Rules 1 to 9 hold for transfers and distributions alike.
 - A leftover goes back whole or not at all, unless a fault interrupts it. It's pushed out at the
   source's surface, and the tip is then blown out at the rim, as in a transfer.
 - A tip returns nothing after a fault that ends the job, or after a well whose surface is
-  unconfirmed.
+  unconfirmed. Nor does one that has been in a marked tube, or one where anything was found, unless
+  that's the source. It does after a portion that's too large for its empty, unmarked well.
 - A stall or a blocked tip in a return fails no portion. It's the job's fault even after the last.
-- A return that a fault interrupts reports the plunger's travel as returned, and less may have
-  arrived. The rest is discarded.
+- A return that a fault interrupts reports the plunger's travel as returned. Less may have
+  arrived, or none if the tip was blocked. The rest is discarded.

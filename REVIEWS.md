@@ -1,5 +1,8 @@
 # Reviews
 
+The five bugs below have since been fixed, and the owner has settled their questions as the driver
+behaved. NOTES.md has the rules as they are today.
+
 ## 2027-01-08, at 58abf7f
 I tried the library from callers that aren't committed, against the simulator.
 - About 64,000 random distributions that save their leftover, most of them followed by a transfer.
