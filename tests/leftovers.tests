@@ -1,8 +1,9 @@
 // A distribution that gives its leftover back to the source.
 
-import pipette { Liquid, Outcome, Portion, Report }
-import pipette/hardware { Head, Place, Reading, Stall }
-import pipette/simulator { Bench, Contents, Defects, Hazard }
+import pipette { Liquid, Nanoliters, Outcome, Portion, Report }
+import pipette/hardware { Head }
+import pipette/simulator { Contents, Defects, Hazard }
+import ./failing { Failing }
 import ./lab { water }
 import ./plate {
   Trip, distribute, is_all_delivered, plate, portions_of, totals_of, track, water_envelope,
@@ -67,30 +68,17 @@ test "a source that has no room gets nothing back, and that's no fault" {
   expect report.returned == 0 and totals_of(report) == (3_040, 2_000, 1_040, 0)
 }
 
-// A head that stalls the second time that it sets out for the source.
-type StallsGoingBack { visits: Int = 0 }
-
-StallsGoingBack is Head {
-  forward move_height, move_plunger, drop_tip, fit_tip, sample
-
-  fn go_to(edit self, place: Place) fails Stall {
-    if place == :tube(0) {
-      @visits += 1
-      if @visits == 2 { fail Stall { motor: :gantry } }
-    }
-
-    Head.go_to(place)
+// The defects begin as the first tip sets out for the source again. The usual portions take two
+// draws, whose leftovers are 4,800 and 1,200.
+fn first_return_with(defects: Defects, volumes: [Nanoliters] = [190_000, 10_000]) -> Report {
+  var lab = plate(volumes.size)
+  with Head = Failing { bench: lab.bench, defects, site: 0, visit: 2 } {
+    lab.driver.distribute(0, portions_of(volumes), water_envelope, save_leftover: true)
   }
 }
 
 test "a stall on the way back ends the job, and the portion stays delivered" {
-  var lab = plate(1)
-  report = with Head = edit lab.bench {
-    with Head = StallsGoingBack {} {
-      lab.driver.distribute(0, portions_of([10_000]), water_envelope, save_leftover: true)
-    }
-  }
-
+  report = first_return_with(Defects { stalls: 1 }, [10_000])
   expect report.outcomes == [:delivered(10_000)] and report.fault == :stalled(:gantry)
   expect report.returned == 0 and totals_of(report) == (11_200, 10_000, 1_200, 0)
 }
@@ -101,50 +89,6 @@ test "a failed draw isn't returned" {
   (report, trips) = track(edit lab, portions_of([10_000]), save_leftover: true)
   expect trips.map(trip => trip.sites) == [[0]]
   expect report.returned == 0 and report.discarded == report.drawn
-}
-
-// A bench that gets new defects when its head goes to the source for the second time. It loses them
-// with that tip.
-type Failing { bench: Bench, defects: Defects, visits: Int = 0 }
-
-Failing is Head {
-  fn move_height(edit self, microns: Int) fails Stall {
-    with Head = edit @bench { Head.move_height(microns) }
-  }
-
-  fn move_plunger(edit self, nanoliters: Int) fails Stall {
-    with Head = edit @bench { Head.move_plunger(nanoliters) }
-  }
-
-  fn fit_tip(edit self) fails Stall {
-    with Head = edit @bench { Head.fit_tip() }
-  }
-
-  fn sample(edit self) -> Reading {
-    with Head = edit @bench { Head.sample() }
-  }
-
-  fn drop_tip(edit self) fails Stall {
-    @bench.defects = Defects {}
-    with Head = edit @bench { Head.drop_tip() }
-  }
-
-  fn go_to(edit self, place: Place) fails Stall {
-    if place == :tube(0) {
-      @visits += 1
-      if @visits == 2 { @bench.defects = @defects }
-    }
-
-    with Head = edit @bench { Head.go_to(place) }
-  }
-}
-
-// The portions take two draws, whose leftovers are 4,800 and 1,200.
-fn first_return_with(defects: Defects) -> Report {
-  var lab = plate(2)
-  with Head = Failing { bench: lab.bench, defects } {
-    lab.driver.distribute(0, portions_of([190_000, 10_000]), water_envelope, save_leftover: true)
-  }
 }
 
 test "a tip that's blocked in a return stops mid-stroke, and ends the job" {
