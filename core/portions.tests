@@ -1,8 +1,8 @@
 import pipette { Liquid }
-import ../tests/lab { Lab, water }
+import ../tests/lab { rack, water }
 
 fn learn(smallest: Nanoliters, largest: Nanoliters) -> Envelope {
-  var lab = Lab.new(water(1_000))
+  var lab = rack(water(1_000))
   lab.learn(Liquid {}, smallest, largest)
 }
 

@@ -1,6 +1,6 @@
 // What really arrives of a portion that's reported as delivered, and of a leftover that's returned.
 
-import pipette { Envelope, Liquid, Nanoliters, Outcome, Portion, Report, Section, Shape }
+import pipette { Liquid, Nanoliters, Report, Section, Shape }
 import pipette/simulator { Contents, Fluid, Hazard, Medium }
 import ./lab { Lab, water }
 import ./plate { distribute, learn, plate, portions_of }

@@ -1,8 +1,8 @@
 // Where each tip of a distribution goes, and what the report says, whatever is on the plate.
 
 import pipette { Outcome, Portion, Shape }
-import pipette/simulator { Contents, Defects, Fluid }
-import ./lab { Lab, water }
+import pipette/simulator { Contents, Fluid }
+import ./lab { water }
 import ./plate { Trip, distribute, plate, portions_of, totals_of, track }
 
 test "a tip that touches a sample goes to the waste, however shallow that is" {

@@ -1,9 +1,9 @@
 // Deep under a surface, the liquid's own weight pushes it into the tip, with no help from the
 // plunger. So a sensor that misses the surface mustn't let the tip sink.
 
-import pipette { AirGap, Deck, Driver, Fault, Nanoliters, Shape, Tube }
-import pipette/simulator { Bench, Contents, Fluid }
-import ./lab { Lab, water }
+import pipette { AirGap, Fault, Nanoliters, Shape }
+import pipette/simulator { Contents, Fluid }
+import ./lab { Lab, pair, water }
 
 const oil = Contents { ..water(14_000), fluid: Fluid { conducts: false } }
 
@@ -14,11 +14,9 @@ fn lab_of(
   tip_capacity: Nanoliters,
   air_gap: AirGap,
 ) -> Lab {
-  deck = Deck.new(List.filled(2, Tube { shape: Shape.conical(14_500, 22_000, 95_000), floor: 0 }))
-  var bench = Bench.new(deck, tip_capacity)
-  bench.wells[0].contents = source
-  bench.wells[1].contents = destination
-  Lab { driver: Driver.new(deck, tip_capacity, air_gap), bench }
+  var lab = pair(Shape.conical(14_500, 22_000, 95_000), source, tip_capacity, air_gap)
+  lab.bench.wells[1].contents = destination
+  lab
 }
 
 test "a full tip isn't overfilled by a destination of oil, and takes next to none of it" {

@@ -1,6 +1,6 @@
 import pipette { Cause, Fault }
 import pipette/simulator { Contents, Defects, Hazard, Medium }
-import ./lab { Lab, conical, flat, round, water }
+import ./lab { Lab, first_well, rack, round_tube, stock_site, water }
 
 type Volume = Int where 1_000 <= it <= 100_000
 type Permille = Int where 1 <= it <= 1_000
@@ -14,7 +14,7 @@ table Trouble | medium: Medium | cause: Cause | ticks: Int {
 
 fn lab_with(trouble: Trouble, after: Int, seed: Int = 0) -> Lab {
   hazard = Hazard { medium: trouble.medium, after: F64(after) }
-  Lab.new(Contents { ..water(300), hazard }, conical, seed)
+  rack(Contents { ..water(300), hazard }, seed)
 }
 
 fn fault_of(edit lab: Lab, volume: Volume) -> Fault? {
@@ -32,19 +32,19 @@ test "a clot, foam or air is named, stopped mid-stroke and thrown away" {
   // Water lags a microliter behind the plunger, which moves 50 nanoliters a tick.
   expect after < fault.drawn <= after + 1_000 + 50 * trouble.ticks + after / 100 + 100
   expect lab.totals() == (fault.drawn, 0, fault.drawn, 0)
-  expect lab.volume_in(flat) == 0.0 and lab.bench.in_tip() == 0.0
+  expect lab.volume_in(first_well) == 0.0 and lab.bench.in_tip() == 0.0
 }
 
 // Returns how many nanoliters a transfer that passed left undelivered, beyond a healthy one.
 fn shortfall(trouble: Trouble, volume: Volume, after: Int, seed: Int) -> F64 {
-  var lab = lab_with(trouble, after, seed), healthy = Lab.new(water(300))
+  var lab = lab_with(trouble, after, seed), healthy = rack(water(300))
   if fault_of(edit lab, volume) is not none {
-    expect lab.volume_in(flat) == 0.0
+    expect lab.volume_in(first_well) == 0.0
     return 0.0
   }
 
   _ = healthy.transfer(volume)
-  healthy.volume_in(flat) - lab.volume_in(flat)
+  healthy.volume_in(first_well) - lab.volume_in(first_well)
 }
 
 // The last of a draw comes in on so little suction that losing it stays inside the bands.
@@ -67,8 +67,8 @@ test "so does trouble in the last microliter, after the plunger has stopped" {
 
 test "a tip that blocks as it dispenses reports how far it got" {
   after = each(0, 10_000, 19_000)
-  var lab = Lab.new(water(300))
-  lab.bench.wells[flat].contents = Contents {
+  var lab = rack(water(300))
+  lab.bench.wells[first_well].contents = Contents {
     ..water(100),
     hazard: Hazard { medium: :clot, after: F64(after) },
   }
@@ -80,9 +80,9 @@ test "a tip that blocks as it dispenses reports how far it got" {
 }
 
 test "a blockage too late for the stroke to show is caught by the blow-out" {
-  var lab = Lab.new(water(300))
+  var lab = rack(water(300))
   hazard = Hazard { medium: :clot, after: 19_500.0 }
-  lab.bench.wells[flat].contents = Contents { ..water(100), hazard }
+  lab.bench.wells[first_well].contents = Contents { ..water(100), hazard }
   expect lab.transfer(20_000) fails Fault { cause: :blocked_tip, dispensed: 20_000, .. }
 }
 
@@ -92,7 +92,7 @@ test "a stall at any move of a failed draw keeps its liquid from both destinatio
 
   // Most moves before the last 150 are just the descent.
   var lab = lab_with(:foam, 1_000)
-  lab.bench.wells[round].contents = water(300)
+  lab.bench.wells[round_tube].contents = water(300)
   lab.bench.defects = Defects {
     first_stall: dry_run.bench.moves - each(1..150),
     stalls: each(1, 3),
@@ -102,23 +102,23 @@ test "a stall at any move of a failed draw keeps its liquid from both destinatio
   expect lab.totals() == (fault.drawn, 0, fault.drawn - fault.held, fault.held)
 
   for _ in 0..4 {
-    _ = lab.transfer(2_000, source: round) catch Fault { cause: :stalled(_), .. } { continue }
+    _ = lab.transfer(2_000, source: round_tube) catch Fault { cause: :stalled(_), .. } { continue }
     break
   }
 
   expect lab.totals() == (fault.drawn + 2_000, 2_000, fault.drawn, 0)
-  expect (lab.volume_in(conical) + lab.bench.wasted - 300_000.0).abs() < 0.001
+  expect (lab.volume_in(stock_site) + lab.bench.wasted - 300_000.0).abs() < 0.001
 }
 
 test "a stall at any move of a good transfer is reported, with what arrived" {
-  var dry_run = Lab.new(water(1_600))
+  var dry_run = rack(water(1_600))
   _ = dry_run.transfer(2_000)
 
-  var lab = Lab.new(water(1_600))
+  var lab = rack(water(1_600))
   lab.bench.defects = Defects { first_stall: each(0..dry_run.bench.moves), stalls: each(1, 2) }
   fault = fault_of(edit lab, 2_000) else panic("the transfer passed")
   expect fault.cause is :stalled(_)
   expect lab.totals()
     == (fault.drawn, fault.dispensed, fault.drawn - fault.dispensed - fault.held, fault.held)
-  expect lab.volume_in(flat) <= F64(fault.dispensed)
+  expect lab.volume_in(first_well) <= F64(fault.dispensed)
 }

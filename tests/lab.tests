@@ -1,26 +1,52 @@
 // A driver and a simulated bench, for tests that use the package as its users do.
 
-import pipette { Deck, Driver, Envelope, Liquid, Nanoliters, Request, Section, Shape, Tube }
+import pipette { AirGap, Deck, Driver, Envelope, Liquid, Nanoliters, Request, Section, Shape, Tube }
 import random { Rng }
 import pipette/hardware { Head }
 import pipette/simulator { Bench, Contents, Fluid }
 
-// The sites, by the shapes of their tubes.
-pub const conical = 0
-pub const flat = 1
-pub const round = 2
+// On any deck, the stock is at this site, and a transfer goes from there to the next by default.
+pub const stock_site = 0
+pub const first_well = 1
 
 pub unique type Lab { pub driver: Driver, pub bench: Bench }
 
-pub fn Lab.new(contents: Contents, site: Int = conical, seed: Int = 0) -> Lab {
-  deck = Deck.new([
+// Every tube but the stock's starts empty.
+pub fn Lab.new(
+  take tubes: List<Tube>,
+  stock: Contents,
+  tip_capacity: Nanoliters = 200_000,
+  air_gap: AirGap = 1_000,
+  seed: Int = 0,
+) -> Lab {
+  deck = Deck.new(tubes)
+  var bench = Bench.new(deck, tip_capacity, seed)
+  bench.wells[stock_site].contents = stock
+  Lab { driver: Driver.new(deck, tip_capacity, air_gap), bench }
+}
+
+// A conical stock, a flat well and a round tube, at three heights. The tip takes 100 microliters.
+pub fn rack(stock: Contents, seed: Int = 0) -> Lab {
+  tubes = [
     Tube { shape: Shape.conical(9_000, 18_000, 20_000), floor: 3_000 },
     Tube { shape: Shape.flat(6_500, 11_000), floor: 24_000 },
     Tube { shape: Shape.round(7_000, 10_000), floor: 0 },
-  ])
-  var bench = Bench.new(deck, 101_000, seed)
-  bench.wells[site].contents = contents
-  Lab { driver: Driver.new(deck, 101_000), bench }
+  ]
+  Lab.new(tubes, stock, 101_000, seed: seed)
+}
+
+// The site of a rack's round tube.
+pub const round_tube = 2
+
+// A stock and a well of one shape.
+pub fn pair(
+  shape: Shape,
+  stock: Contents,
+  tip_capacity: Nanoliters = 101_000,
+  air_gap: AirGap = 1_000,
+  seed: Int = 0,
+) -> Lab {
+  Lab.new(List.filled(2, Tube { shape, floor: 0 }), stock, tip_capacity, air_gap, seed)
 }
 
 // Each cylinder is given as its diameter and height, from the floor up.
@@ -33,12 +59,12 @@ pub fn stack(cylinders: [(Int, Int)]) -> Shape {
 pub fn water(microliters: Int) -> Contents { Contents { nanoliters: F64(microliters * 1_000) } }
 
 pub fn Lab.learn(edit self, liquid: Liquid, smallest: Nanoliters, largest: Nanoliters) -> Envelope {
-  with Head = edit @bench { @driver.learn(conical, liquid, smallest, largest) }
+  with Head = edit @bench { @driver.learn(stock_site, liquid, smallest, largest) }
 }
 
 // An envelope from 1 to 100 microliters, learned in another lab.
 pub fn envelope_for(fluid: Fluid, liquid: Liquid) -> Envelope {
-  var lab = Lab.new(Contents { ..water(1_000), fluid })
+  var lab = rack(Contents { ..water(1_000), fluid })
   lab.learn(liquid, 1_000, 100_000)
 }
 
@@ -47,8 +73,8 @@ pub const water_envelope = envelope_for(Fluid {}, Liquid {})
 pub fn Lab.transfer(
   edit self,
   volume: Nanoliters,
-  source: Int = conical,
-  destination: Int = flat,
+  source: Int = stock_site,
+  destination: Int = first_well,
   envelope: Envelope = water_envelope,
 ) -> Int {
   with Head = edit @bench {

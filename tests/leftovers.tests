@@ -1,6 +1,6 @@
 // A distribution that gives its leftover back to the source.
 
-import pipette { Liquid, Nanoliters, Outcome, Portion, Report }
+import pipette { Liquid, Nanoliters, Outcome, Report }
 import pipette/hardware { Head }
 import pipette/simulator { Contents, Defects, Hazard }
 import ./failing { Failing }

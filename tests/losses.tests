@@ -1,13 +1,12 @@
 // How much a transfer that passes can have lost, whatever settings it was learned with.
 
 import pipette {
-  AirGap, Cause, Curve, Deck, Driver, Envelope, EnvelopeError, Fault, Liquid, Microns, Nanoliters,
-  Section, Shape, Tube,
+  AirGap, Cause, Curve, Envelope, EnvelopeError, Fault, Liquid, Microns, Nanoliters, Section, Shape,
 }
 import random { Rng }
 import pipette/hardware { Head }
-import pipette/simulator { Bench, Contents, Fluid, Hazard, Medium }
-import ./lab { Lab, conical, scatter, water }
+import pipette/simulator { Contents, Fluid, Hazard, Medium }
+import ./lab { Lab, pair, scatter, stock_site, water }
 
 // How a liquid is learned.
 data Method {
@@ -43,10 +42,7 @@ fn Vessel.shape(self) -> Shape {
 
 // A lab whose tip just holds the largest volume.
 fn Method.lab(self, contents: Contents, seed: Int = 0) -> Lab {
-  deck = Deck.new(List.filled(2, Tube { shape: @vessel.shape(), floor: 0 }))
-  var bench = Bench.new(deck, @largest + @air_gap, seed)
-  bench.wells[0].contents = contents
-  Lab { driver: Driver.new(deck, @largest + @air_gap, @air_gap), bench }
+  pair(@vessel.shape(), contents, @largest + @air_gap, @air_gap, seed)
 }
 
 fn Method.filling(self, microliters: Int) -> Contents {
@@ -343,7 +339,7 @@ fn Method.learn_from_kept_curves(self, seed: Int = 0) -> Envelope {
   var lab = @lab(@stock(), seed), curves = List<Curve>()
   with Head = edit lab.bench {
     for volume in [@smallest, @largest] {
-      for _ in 0..3 { curves.push(lab.driver.record(conical, @liquid, volume)) }
+      for _ in 0..3 { curves.push(lab.driver.record(stock_site, @liquid, volume)) }
     }
   }
 
@@ -707,7 +703,7 @@ fn Method.record(self, sample: Contents, idle_ticks: Int, seed: Int) -> (Curve, 
   var lab = @lab(sample, seed)
   curve = with Head = edit lab.bench {
     for _ in 0..idle_ticks { _ = Head.sample() }
-    lab.driver.record(conical, @liquid, @largest)
+    lab.driver.record(stock_site, @liquid, @largest)
   }
 
   (curve, lab.bench.wasted)

@@ -1,8 +1,8 @@
 // A source and a plate of wells, for tests of distributions.
 
-import pipette { Deck, Driver, Envelope, Liquid, Nanoliters, Outcome, Portion, Report, Shape, Tube }
+import pipette { Envelope, Liquid, Nanoliters, Outcome, Portion, Report, Shape, Tube }
 import pipette/hardware { Head, Place, Stall }
-import pipette/simulator { Bench, Contents, Fluid }
+import pipette/simulator { Contents, Fluid }
 import ./lab { Lab, water }
 
 // The source is at site 0, and the empty wells come after it. The tip takes 199 microliters.
@@ -15,10 +15,7 @@ pub fn plate(
 ) -> Lab {
   source = Tube { shape: source_shape else Shape.conical(9_000, 18_000, 20_000), floor: 3_000 }
   well = Tube { shape: well_shape else Shape.flat(6_500, 11_000), floor: 4_000 }
-  deck = Deck.new([source] + List.filled(wells, well))
-  var bench = Bench.new(deck, 200_000, seed)
-  bench.wells[0].contents = stock
-  Lab { driver: Driver.new(deck, 200_000), bench }
+  Lab.new([source] + List.filled(wells, well), stock, seed: seed)
 }
 
 // An envelope from 1 to 199 microliters.

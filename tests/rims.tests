@@ -1,7 +1,7 @@
 // How full a transfer can leave its destination, by the simulator's own geometry.
 
-import pipette { Deck, Driver, Fault, Section, Shape, Tube }
-import pipette/simulator { Bench, Contents }
+import pipette { Fault, Section, Shape, Tube }
+import pipette/simulator { Contents }
 import ./lab { Lab, water }
 
 type Kind = flat | conical | round | vial
@@ -26,11 +26,10 @@ fn shape_of(kind: Kind, diameter: Diameter, wall: Wall) -> Shape {
 }
 
 fn lab_into(shape: Shape, nanoliters: F64) -> Lab {
-  deck = Deck.new([Tube { shape: Shape.flat(9_000, 5_000), floor: 0 }, Tube { shape, floor: 777 }])
-  var bench = Bench.new(deck, 101_000)
-  bench.wells[0].contents = water(300)
-  bench.wells[1].contents = Contents { nanoliters }
-  Lab { driver: Driver.new(deck, 101_000), bench }
+  tubes = [Tube { shape: Shape.flat(9_000, 5_000), floor: 0 }, Tube { shape, floor: 777 }]
+  var lab = Lab.new(tubes, water(300), 101_000)
+  lab.bench.wells[1].contents = Contents { nanoliters }
+  lab
 }
 
 fn headroom_in(lab: Lab) -> F64 {

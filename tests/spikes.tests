@@ -1,10 +1,9 @@
 // A sensor that's wrong for a reading or two.
 
-import pipette { Deck, Driver, Envelope, Fault, Nanoliters, Portion, Request, Shape, Tube }
+import pipette { Envelope, Fault, Nanoliters, Portion, Request, Shape }
 import random
 import pipette/hardware { Head, Place, Reading, Stall }
-import pipette/simulator { Bench }
-import ./lab { Lab, stack, water, water_envelope }
+import ./lab { Lab, pair, stack, water, water_envelope }
 import ./plate
 
 // It adds to `ticks` readings in a row, of which the first is number `start`.
@@ -58,11 +57,9 @@ fn transfer(
 
 // A well that's 5 mm deep, and holds 166 microliters.
 fn lab_into(microliters: Int) -> Lab {
-  deck = Deck.new(List.filled(2, Tube { shape: Shape.flat(6_500, 5_000), floor: 0 }))
-  var bench = Bench.new(deck, 101_000)
-  bench.wells[0].contents = water(150)
-  bench.wells[1].contents = water(microliters)
-  Lab { driver: Driver.new(deck, 101_000), bench }
+  var lab = pair(Shape.flat(6_500, 5_000), water(150))
+  lab.bench.wells[1].contents = water(microliters)
+  lab
 }
 
 test "a spike as the sensors are zeroed doesn't fail a healthy draw" {
