@@ -1,5 +1,5 @@
 import pipette { Liquid }
-import ../tests/lab { rack, water }
+import ../tests/lab { portions_of, rack, water }
 
 fn learn(smallest: Nanoliters, largest: Nanoliters) -> Envelope {
   var lab = rack(water(1_000))
@@ -11,11 +11,6 @@ const narrow = learn(5_000, 52_000)
 
 fn limits(room: Nanoliters = 100_000, learned: Envelope = wide) -> Limits {
   Limits { sites: 10, room, learned }
-}
-
-// Each goes to a tube of its own, from site 1 on.
-fn portions_of(volumes: [Nanoliters]) -> List<Portion> {
-  List.filled_by(volumes.size, index => Portion { destination: index + 1, volume: volumes[index] })
 }
 
 test with_reserve {

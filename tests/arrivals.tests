@@ -1,9 +1,8 @@
 // What really arrives of a portion that's reported as delivered, and of a leftover that's returned.
 
-import pipette { Liquid, Nanoliters, Report, Section, Shape }
+import pipette { Liquid, Portion, Report, Section, Shape }
 import pipette/simulator { Contents, Fluid, Hazard, Medium }
-import ./lab { Lab, water }
-import ./plate { distribute, learn, plate, portions_of }
+import ./lab { Lab, envelope_for, is_all_delivered, plate, portions_of, water }
 
 table Recipe   | viscosity: F64 | flow: Int | settle_ticks: Int | tolerance: Int {
   usual_water  | 1.0            | 50        | 200               | 15
@@ -20,7 +19,7 @@ const envelopes = Recipe.all.map(recipe => {
     tolerance: recipe.tolerance,
   }
 
-  learn(liquid, Fluid { viscosity: recipe.viscosity })
+  envelope_for(liquid, Fluid { viscosity: recipe.viscosity })
 })
 
 fn Recipe.stock(self, microliters: Int = 1_500, hazard: Hazard? = none) -> Contents {
@@ -30,12 +29,12 @@ fn Recipe.stock(self, microliters: Int = 1_500, hazard: Hazard? = none) -> Conte
 // Each portion has a well of its own.
 fn distribute_and_weigh(
   edit lab: Lab,
-  volumes: [Nanoliters],
+  portions: [Portion],
   recipe: Recipe,
   save_leftover: Bool = false,
 ) -> Report {
   before = lab.bench.wells.map(well => well.contents.nanoliters)
-  report = distribute(edit lab, portions_of(volumes), envelopes[Int(recipe)], save_leftover)
+  report = lab.distribute(portions, envelopes[Int(recipe)], save_leftover)
   for index, outcome in report.outcomes {
     arrived = lab.volume_in(index + 1) - before[index + 1]
     if outcome is :delivered(volume) {
@@ -46,10 +45,6 @@ fn distribute_and_weigh(
   }
 
   report
-}
-
-fn is_all_delivered(report: Report) -> Bool {
-  report.fault is none and report.outcomes.all(outcome => outcome is :delivered(_))
 }
 
 type Small = Int where 1_000 <= it <= 5_000
@@ -96,7 +91,8 @@ test "the first, the last and any other portion arrive, in any well and on top o
     lab.bench.wells[index + 1].contents = filling.contents(vessel.shape(), depth)
   }
 
-  expect is_all_delivered(distribute_and_weigh(edit lab, [volumes.0, volumes.1, volumes.2], recipe))
+  portions = portions_of([volumes.0, volumes.1, volumes.2])
+  expect is_all_delivered(distribute_and_weigh(edit lab, portions, recipe), portions)
 }
 
 type Trouble = Medium where it != :liquid
@@ -109,9 +105,9 @@ test "so do they after trouble that's too late to fail the draw" (
   shortfall: Shortfall,
   seed: Int,
 ) {
-  all: List<Nanoliters> = [volumes.0, volumes.2, volumes.1]
+  all = portions_of([volumes.0, volumes.2, volumes.1])
   portions = all[..each(1, 2, 3)]
-  drawn = 1_000 + portions.sum() * 102 / 100
+  drawn = 1_000 + portions.sum(portion => portion.volume) * 102 / 100
 
   // A healthy draw stops this far short too, so only a hazard before that is ever met.
   after = F64(max(drawn - drawn / 250 - 100 - shortfall / each(1, 8), 0))
@@ -119,7 +115,7 @@ test "so do they after trouble that's too late to fail the draw" (
   report = distribute_and_weigh(edit lab, portions, recipe)
 
   // Air that's there from the very start keeps the surface from being confirmed.
-  expect is_all_delivered(report)
+  expect is_all_delivered(report, portions)
     or (after == 0.0 and report.fault == :surface_unconfirmed and report.drawn == 0)
     or (report.fault is :clot | :foam | :air and report.dispensed == 0)
     or (medium == :clot and report.outcomes[0] is :failed(:blocked_tip, _))
@@ -136,8 +132,9 @@ test "a tip that blocks in a well fails its portion, unless that had all but arr
   hazard = Hazard { medium: :clot, after: F64(volume - held_back) }
   var lab = plate(2, recipe.stock(), seed)
   lab.bench.wells[1].contents = Contents { ..water(100), hazard }
-  report = distribute_and_weigh(edit lab, [volume, others], recipe)
-  if not is_all_delivered(report) {
+  portions = portions_of([volume, others])
+  report = distribute_and_weigh(edit lab, portions, recipe)
+  if not is_all_delivered(report, portions) {
     expect report.fault == :blocked_tip
       and report.outcomes is [:failed(:blocked_tip, _), :not_tried]
   }
@@ -147,7 +144,8 @@ test "the smallest portion fails if a clot holds back just over its 140 nanolite
   hazard = Hazard { medium: :clot, after: each(0.0, 500.0, 800.0, 845.0) }
   var lab = plate(2, seed: each(0..4))
   lab.bench.wells[1].contents = Contents { ..water(100), hazard }
-  report = distribute_and_weigh(edit lab, [1_000, each(1_000, 190_000)], :usual_water)
+  portions = portions_of([1_000, each(1_000, 190_000)])
+  report = distribute_and_weigh(edit lab, portions, :usual_water)
   expect report.outcomes[0] is :failed(:blocked_tip, _)
 }
 
@@ -162,21 +160,25 @@ test "the first portion isn't too large after a draw that ends deep in the point
 ) {
   cone = Shape.conical(diameter, 90_000, 10_000)
   var lab = plate(2, recipe.stock(195 + spare), seed, source_shape: cone)
-  report = distribute_and_weigh(edit lab, [1_000, 189_000], recipe)
-  expect is_all_delivered(report) or (report.fault == :not_enough_liquid and report.drawn == 0)
+  portions = portions_of([1_000, 189_000])
+  report = distribute_and_weigh(edit lab, portions, recipe)
+  expect is_all_delivered(report, portions)
+    or (report.fault == :not_enough_liquid and report.drawn == 0)
 }
 
 test "a microliter of serum isn't 170 nanoliters over, after a draw that nearly empties a cone" {
   var lab =
     plate(2, Recipe.varied_serum.stock(196), source_shape: Shape.conical(3_000, 90_000, 10_000))
-  expect is_all_delivered(distribute_and_weigh(edit lab, [1_000, 189_000], :varied_serum))
+  portions = portions_of([1_000, 189_000])
+  expect is_all_delivered(distribute_and_weigh(edit lab, portions, :varied_serum), portions)
 }
 
 // A thick sample settles late. The draw's bands can forgive that, where the portion's wouldn't.
 test "a thick sample that passes its draw isn't then called a blocked tip" {
   (volume, viscosity) = each((11_998, 1.24), (23_986, 1.2), (48_961, 1.16))
   var lab = plate(2, Contents { ..water(1_500), fluid: Fluid { viscosity } })
-  expect is_all_delivered(distribute_and_weigh(edit lab, [volume, 2_000], :fast_water))
+  portions = portions_of([volume, 2_000])
+  expect is_all_delivered(distribute_and_weigh(edit lab, portions, :fast_water), portions)
 }
 
 test "a large portion fails at a late clot too, though 4% of it would be more" {
@@ -186,7 +188,8 @@ test "a large portion fails at a late clot too, though 4% of it would be more" {
     hazard: Hazard { medium: :clot, after: 49_000.0 },
   }
 
-  report = distribute_and_weigh(edit lab, [50_000, 100_000], :usual_water)
+  portions = portions_of([50_000, 100_000])
+  report = distribute_and_weigh(edit lab, portions, :usual_water)
   expect report.outcomes == [:failed(:blocked_tip, 50_000), :not_tried]
 }
 
@@ -197,17 +200,18 @@ test "a leftover really goes back, and a draw that came up short isn't then call
   shortfall: Shortfall,
   seed: Int,
 ) {
-  both: List<Nanoliters> = [volumes.0, volumes.1]
+  both = portions_of([volumes.0, volumes.1])
   portions = both[..each(1, 2)]
-  reserve = 1_000 + portions.sum().ceil_div(50)
-  after = F64(max(portions.sum() + reserve - shortfall, 1))
+  total = portions.sum(portion => portion.volume)
+  reserve = 1_000 + total.ceil_div(50)
+  after = F64(max(total + reserve - shortfall, 1))
   hazard = each(none, some(Hazard { medium: if is_foam { :foam } else { :air }, after }))
   var lab = plate(2, recipe.stock(hazard: hazard), seed)
   report = distribute_and_weigh(edit lab, portions, recipe, save_leftover: true)
   if hazard is not none and report.fault is :foam | :air {
     expect report.returned == 0 and report.discarded == report.drawn
   } else {
-    expect is_all_delivered(report) and report.returned == reserve
+    expect is_all_delivered(report, portions) and report.returned == reserve
 
     // The wells have their portions and the waste has nothing, so the rest is in the source.
     expect lab.bench.wasted == 0.0 and lab.bench.in_tip() == 0.0
@@ -220,7 +224,8 @@ test "a whole draw really goes back from a well that's too small for it" (
   seed: Int,
 ) {
   var lab = plate(1, recipe.stock(), seed, Shape.flat(1_000, 1_000))
-  report = distribute_and_weigh(edit lab, [volume], recipe, save_leftover: true)
+  portions = portions_of([volume])
+  report = distribute_and_weigh(edit lab, portions, recipe, save_leftover: true)
   expect report.outcomes == [:failed(:destination_full, 0)] and report.fault is none
   expect report.drawn == 0 and report.returned == volume + 1_000 + volume.ceil_div(50)
   expect (lab.volume_in(0) - 1_500_000.0).abs() < 1.0

@@ -2,8 +2,8 @@
 
 import pipette { Outcome, Portion, Shape }
 import pipette/simulator { Contents, Fluid }
-import ./lab { water }
-import ./plate { Trip, distribute, plate, portions_of, totals_of, track }
+import ./lab { plate, portions_of, totals_of, water }
+import ./trips { Trip, track }
 
 test "a tip that touches a sample goes to the waste, however shallow that is" {
   // The probe stops 0.2 mm above the floor, which is 6,637 nanoliters.
@@ -89,12 +89,12 @@ test "a surface that's unconfirmed ends the job only if it's the source's" {
   oil = Contents { ..water(1_500), fluid: Fluid { conducts: false } }
   var lab = plate(2)
   lab.bench.wells[1].contents = Contents { ..oil, nanoliters: 340_000.0 }
-  report = distribute(edit lab, portions_of([5_000, 5_000]))
+  report = lab.distribute(portions_of([5_000, 5_000]))
   expect report.outcomes == [:failed(:surface_unconfirmed, 0), :delivered(5_000)]
   expect report.fault is none
 
   lab.bench.wells[0].contents = oil
-  again = distribute(edit lab, portions_of([5_000, 5_000]))
+  again = lab.distribute(portions_of([5_000, 5_000]))
   expect again.outcomes == [:not_tried, :not_tried] and again.fault == :surface_unconfirmed
 }
 

@@ -1,7 +1,7 @@
 import pipette { Outcome, Portion, Refusal }
 import pipette/simulator { Contents, Hazard, Medium }
-import ./lab { Lab, water }
-import ./plate { Trip, distribute, is_all_delivered, plate, portions_of, totals_of, track }
+import ./lab { Lab, is_all_delivered, plate, portions_of, totals_of, water }
+import ./trips { Trip, track }
 
 test "10 microliters to each of 96 wells take six draws" {
   var lab = plate(96)
@@ -30,18 +30,18 @@ test "portions are served in order, and never split" {
 test "the largest portion fills the tip with its reserve" {
   var lab = plate(1)
   portions = portions_of([194_117])
-  report = distribute(edit lab, portions)
+  report = lab.distribute(portions)
   expect is_all_delivered(report, portions) and totals_of(report) == (199_000, 194_117, 4_883, 0)
 }
 
 test "a portion that's too large or too small refuses the whole job" {
   var lab = plate(2)
-  expect distribute(edit lab, portions_of([10_000, 194_118])) fails Refusal {
+  expect lab.distribute(portions_of([10_000, 194_118])) fails Refusal {
     cause: :over_capacity,
     portion: 1,
   }
 
-  expect distribute(edit lab, portions_of([10_000, 999])) fails Refusal {
+  expect lab.distribute(portions_of([10_000, 999])) fails Refusal {
     cause: :portion_too_small,
     portion: 1,
   }
@@ -51,7 +51,7 @@ test "a portion that's too large or too small refuses the whole job" {
 
 test "an empty list moves nothing" {
   var lab = plate(1)
-  report = distribute(edit lab, [])
+  report = lab.distribute([])
   expect is_all_delivered(report, []) and totals_of(report) == (0, 0, 0, 0)
   expect lab.bench.moves == 0
 }
@@ -71,7 +71,7 @@ test "a tip goes from a well that holds liquid to the waste, whether or not that
 test "a well that's too full fails its portion, and the job goes on" {
   var lab = plate(4)
   lab.bench.wells[2].contents = water(360)
-  report = distribute(edit lab, portions_of(List.filled(4, 20_000)))
+  report = lab.distribute(portions_of(List.filled(4, 20_000)))
   expect report.outcomes
     == [:delivered(20_000), :failed(:destination_full, 0), :delivered(20_000), :delivered(20_000)]
   expect report.fault is none and totals_of(report) == (124_400, 60_000, 64_400, 0)
@@ -87,7 +87,7 @@ test "a well that's served twice counts as marked the second time" {
 
 test "a source that runs low ends the job, and what was delivered stays so" {
   var lab = plate(30, water(250))
-  report = distribute(edit lab, portions_of(List.filled(30, 10_000)))
+  report = lab.distribute(portions_of(List.filled(30, 10_000)))
   expect report.outcomes
     == List.filled(19, Outcome.delivered(10_000)) + List.filled(11, Outcome.not_tried)
   expect report.fault == :not_enough_liquid and totals_of(report) == (194_800, 190_000, 4_800, 0)
@@ -101,14 +101,14 @@ fn spoiled(medium: Medium, after: F64) -> Lab {
 
 test "the portions of a draw that meets a clot aren't tried" {
   var lab = spoiled(:clot, 3_000.0)
-  report = distribute(edit lab, five)
+  report = lab.distribute(five)
   expect report.fault == :clot and report.outcomes == List.filled(5, Outcome.not_tried)
   for site in 1..=5 { expect lab.volume_in(site) == 0.0 }
 }
 
 test "a clot that's too late to fail the draw fails the first portion" {
   var lab = spoiled(:clot, 5_900.0)
-  report = distribute(edit lab, five)
+  report = lab.distribute(five)
   expect report.outcomes[1..] == List.filled(4, Outcome.not_tried)
   expect (report.fault, report.outcomes[0]) is (:clot, :not_tried)
     | (:blocked_tip, :failed(:blocked_tip, _))
@@ -116,7 +116,7 @@ test "a clot that's too late to fail the draw fails the first portion" {
 
 test "air that's too late to fail the draw leaves every portion whole" {
   var lab = spoiled(:air, 5_900.0)
-  report = distribute(edit lab, five)
+  report = lab.distribute(five)
   expect is_all_delivered(report, five) and report.drawn == 6_100
   for site in 1..=5 { expect 860.0 <= lab.volume_in(site) <= 1_140.0 }
 }

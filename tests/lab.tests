@@ -1,6 +1,9 @@
 // A driver and a simulated bench, for tests that use the package as its users do.
 
-import pipette { AirGap, Deck, Driver, Envelope, Liquid, Nanoliters, Request, Section, Shape, Tube }
+import pipette {
+  AirGap, Deck, Driver, Envelope, Liquid, Nanoliters, Outcome, Portion, Report, Request, Section,
+  Shape, Tube,
+}
 import random { Rng }
 import pipette/hardware { Head }
 import pipette/simulator { Bench, Contents, Fluid }
@@ -49,6 +52,19 @@ pub fn pair(
   Lab.new(List.filled(2, Tube { shape, floor: 0 }), stock, tip_capacity, air_gap, seed)
 }
 
+// A stock, and then a plate of wells. The tip takes 199 microliters.
+pub fn plate(
+  wells: Size,
+  stock: Contents = water(1_500),
+  seed: Int = 0,
+  well_shape: Shape? = none,
+  source_shape: Shape? = none,
+) -> Lab {
+  source = Tube { shape: source_shape else Shape.conical(9_000, 18_000, 20_000), floor: 3_000 }
+  well = Tube { shape: well_shape else Shape.flat(6_500, 11_000), floor: 4_000 }
+  Lab.new([source] + List.filled(wells, well), stock, seed: seed)
+}
+
 // Each cylinder is given as its diameter and height, from the floor up.
 pub fn stack(cylinders: [(Int, Int)]) -> Shape {
   Shape.new(cylinders.map(((diameter, height)) => {
@@ -62,13 +78,13 @@ pub fn Lab.learn(edit self, liquid: Liquid, smallest: Nanoliters, largest: Nanol
   with Head = edit @bench { @driver.learn(stock_site, liquid, smallest, largest) }
 }
 
-// An envelope from 1 to 100 microliters, learned in another lab.
-pub fn envelope_for(fluid: Fluid, liquid: Liquid) -> Envelope {
-  var lab = rack(Contents { ..water(1_000), fluid })
-  lab.learn(liquid, 1_000, 100_000)
+// An envelope from 1 to 199 microliters, learned in another lab.
+pub fn envelope_for(liquid: Liquid, fluid: Fluid = Fluid {}) -> Envelope {
+  var lab = plate(0, Contents { ..water(1_500), fluid })
+  lab.learn(liquid, 1_000, 199_000)
 }
 
-pub const water_envelope = envelope_for(Fluid {}, Liquid {})
+pub const water_envelope = envelope_for(Liquid {})
 
 pub fn Lab.transfer(
   edit self,
@@ -80,6 +96,32 @@ pub fn Lab.transfer(
   with Head = edit @bench {
     @driver.transfer(Request { source, destination, volume }, envelope)
   }
+}
+
+// One for each well in turn, and none of them marked.
+pub fn portions_of(volumes: [Nanoliters]) -> List<Portion> {
+  List.filled_by(volumes.size, index => Portion { destination: index + 1, volume: volumes[index] })
+}
+
+pub fn Lab.distribute(
+  edit self,
+  portions: [Portion],
+  envelope: Envelope = water_envelope,
+  save_leftover: Bool = false,
+) -> Report {
+  with Head = edit @bench {
+    @driver.distribute(stock_site, portions, envelope, save_leftover)
+  }
+}
+
+// Drawn, dispensed, discarded and held.
+pub fn totals_of(report: Report) -> (Int, Int, Int, Int) {
+  (report.drawn, report.dispensed, report.discarded, report.held)
+}
+
+pub fn is_all_delivered(report: Report, portions: [Portion]) -> Bool {
+  report.fault is none
+    and report.outcomes == portions.map(portion => Outcome.delivered(portion.volume))
 }
 
 // The nanoliters that are really in a tube.

@@ -1,7 +1,6 @@
 import pipette { EnvelopeError, Fault, Liquid, Shape }
 import pipette/simulator { Contents, Fluid, Hazard, Medium }
-import ./lab { rack, stock_site, water }
-import ./plate { plate }
+import ./lab { plate, rack, stock_site, water }
 
 test "learning draws three of each volume, and sends it all to the waste" {
   var lab = rack(water(500))

@@ -4,10 +4,8 @@ import pipette { Liquid, Nanoliters, Outcome, Report }
 import pipette/hardware { Head }
 import pipette/simulator { Contents, Defects, Hazard }
 import ./failing { Failing }
-import ./lab { water }
-import ./plate {
-  Trip, distribute, is_all_delivered, plate, portions_of, totals_of, track, water_envelope,
-}
+import ./lab { is_all_delivered, plate, portions_of, totals_of, water, water_envelope }
+import ./trips { Trip, track }
 
 const whole_plate = portions_of(List.filled(96, 10_000))
 
@@ -42,18 +40,18 @@ test "a leftover under the envelope's smallest volume is saved, and a report has
   var lab = plate(1)
   envelope = plate(0).learn(Liquid {}, 10_000, 199_000)
   portions = portions_of([10_000])
-  report = distribute(edit lab, portions, envelope, save_leftover: true)
+  report = lab.distribute(portions, envelope, save_leftover: true)
   expect is_all_delivered(report, portions)
   expect report.returned == 1_200 and totals_of(report) == (10_000, 10_000, 0, 0)
 
   // The well now holds liquid, so the next job saves nothing.
-  again = distribute(edit lab, portions, envelope, save_leftover: true)
+  again = lab.distribute(portions, envelope, save_leftover: true)
   expect again.returned == 0 and totals_of(again) == (11_200, 10_000, 1_200, 0)
 }
 
 test "what was saved stays saved when the source runs low" {
   var lab = plate(30, water(250))
-  report = distribute(edit lab, whole_plate[..30], save_leftover: true)
+  report = lab.distribute(whole_plate[..30], save_leftover: true)
   expect report.outcomes
     == List.filled(19, Outcome.delivered(10_000)) + List.filled(11, Outcome.not_tried)
   expect report.fault == :not_enough_liquid
@@ -63,7 +61,7 @@ test "what was saved stays saved when the source runs low" {
 test "a source that has no room gets nothing back, and that's no fault" {
   var lab = plate(1, water(1_650))
   portions = portions_of([2_000])
-  report = distribute(edit lab, portions, save_leftover: true)
+  report = lab.distribute(portions, save_leftover: true)
   expect is_all_delivered(report, portions)
   expect report.returned == 0 and totals_of(report) == (3_040, 2_000, 1_040, 0)
 }
@@ -109,14 +107,14 @@ test "a clot that's too late to fail the last portion ends the job in the return
   var lab = plate(1)
   hazard = Hazard { medium: :clot, after: 20_700.0 }
   lab.bench.wells[1].contents = Contents { nanoliters: 6_500.0, hazard }
-  report = distribute(edit lab, portions_of([21_000]), save_leftover: true)
+  report = lab.distribute(portions_of([21_000]), save_leftover: true)
   expect report.outcomes == [:delivered(21_000)] and report.fault == :blocked_tip
 }
 
 test "a return never fills its source to within 0.14 mm of the rim" {
   microliters = each(1_636..1_654)
   var lab = plate(1, water(microliters))
-  report = distribute(edit lab, portions_of([2_000]), save_leftover: true)
+  report = lab.distribute(portions_of([2_000]), save_leftover: true)
   headroom = F64(lab.bench.wells[0].tube.rim()) - lab.bench.wells[0].surface()
   expect if report.returned == 0 { headroom < 300.0 } else { headroom >= 140.0 }
 }

@@ -3,8 +3,8 @@
 import pipette { Fault, Liquid, Outcome, Shape }
 import random
 import pipette/simulator { Contents, Fluid }
-import ./lab { scatter, water }
-import ./plate { distribute, is_all_delivered, learn, plate, portions_of, totals_of, track }
+import ./lab { envelope_for, is_all_delivered, plate, portions_of, scatter, totals_of, water }
+import ./trips { track }
 
 fn oil(nanoliters: Int) -> Contents {
   Contents { nanoliters: F64(nanoliters), fluid: Fluid { conducts: false } }
@@ -12,7 +12,7 @@ fn oil(nanoliters: Int) -> Contents {
 
 test "a thick reagent isn't put on 9.9 mm of oil, and that tip goes only to the waste" {
   fluid = Fluid { viscosity: 6.0 }
-  envelope = learn(Liquid { settle_ticks: 1_200 }, fluid)
+  envelope = envelope_for(Liquid { settle_ticks: 1_200 }, fluid)
   var lab = plate(2, Contents { ..water(1_500), fluid })
   lab.bench.wells[1].contents = oil(330_000)
   portions = portions_of([100_000, 10_000])
@@ -25,7 +25,7 @@ test "a thick reagent isn't put on 9.9 mm of oil, and that tip goes only to the 
 test "just over 8 mm of oil stops a transfer, however thick its liquid" {
   viscosity = each(1, 3, 6, 10)
   fluid = Fluid { viscosity: F64(viscosity) }
-  envelope = learn(Liquid { settle_ticks: 200 * viscosity }, fluid)
+  envelope = envelope_for(Liquid { settle_ticks: 200 * viscosity }, fluid)
   for volume in [1_000, 50_000] {
     var lab = plate(1, Contents { ..water(1_500), fluid })
     lab.bench.wells[1].contents = oil(266_000)
@@ -42,7 +42,7 @@ test "5 mm of oil doesn't stop a portion, though the one before has left the tip
   var lab = plate(2, seed: each(0..4), well_shape: well)
   lab.bench.wells[2].contents = oil(well.volume_at(5_000))
   portions = portions_of([1_941, 51_332])
-  expect is_all_delivered(distribute(edit lab, portions), portions)
+  expect is_all_delivered(lab.distribute(portions), portions)
 }
 
 // A source that's nearly used up leaves the tip deep in its point, and so fuller than usual.
@@ -87,7 +87,7 @@ test "8 mm of oil or more is found, with any settings that are always learned an
       panic("the transfer passed")
     }
 
-    report = distribute(edit lab, portions_of([volume, volume]), envelope)
+    report = lab.distribute(portions_of([volume, volume]), envelope)
     if report.fault == :not_enough_liquid { continue }
     expect report.outcomes == [Outcome.delivered(volume), :failed(:surface_unconfirmed, 0)]
     return

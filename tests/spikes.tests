@@ -1,10 +1,9 @@
 // A sensor that's wrong for a reading or two.
 
-import pipette { Envelope, Fault, Nanoliters, Portion, Request, Shape }
+import pipette { Fault, Nanoliters, Portion, Request, Shape }
 import random
 import pipette/hardware { Head, Place, Reading, Stall }
-import ./lab { Lab, pair, stack, water, water_envelope }
-import ./plate
+import ./lab { Lab, pair, plate, stack, water, water_envelope }
 
 // It adds to `ticks` readings in a row, of which the first is number `start`.
 data Spike { start: Int, ticks: Int = 1, pascals: i16 = 0, femtofarads: i16 = 0 }
@@ -39,16 +38,11 @@ Spiky is Head {
 
 const volume = 10_000
 
-fn transfer(
-  edit lab: Lab,
-  edit head: Spiky,
-  nanoliters: Nanoliters = volume,
-  envelope: Envelope = water_envelope,
-) -> Fault? {
+fn transfer(edit lab: Lab, edit head: Spiky, nanoliters: Nanoliters = volume) -> Fault? {
   request = Request { source: 0, destination: 1, volume: nanoliters }
   with Head = edit lab.bench {
     with Head = edit head {
-      _ = lab.driver.transfer(request, envelope) catch fault { return fault }
+      _ = lab.driver.transfer(request, water_envelope) catch fault { return fault }
     }
   }
 
@@ -109,15 +103,15 @@ test "low readings as the probe searches a vial don't let it overflow, or refuse
   set_time_limit(120s)
   (microliters, ticks) = (each(2_900, 3_024, 3_032), each(1, 2))
   shape = stack([(14_000, 20_000), (6_000, 5_000)])
-  var quiet = Spiky { spike: Spike { start: 0 } }, rehearsal = plate.plate(1, well_shape: shape)
-  _ = transfer(edit rehearsal, edit quiet, 199_000, plate.water_envelope)
+  var quiet = Spiky { spike: Spike { start: 0 } }, rehearsal = plate(1, well_shape: shape)
+  _ = transfer(edit rehearsal, edit quiet, 199_000)
 
   // The deepest of these surfaces is 124 steps under the rim.
   for start in quiet.arrival..quiet.arrival + 150 {
-    var lab = plate.plate(1, well_shape: shape)
+    var lab = plate(1, well_shape: shape)
     lab.bench.wells[1].contents = water(microliters)
     var head = Spiky { spike: Spike { start, ticks, femtofarads: -600 } }
-    fault = transfer(edit lab, edit head, 199_000, plate.water_envelope)
+    fault = transfer(edit lab, edit head, 199_000)
     if microliters == 2_900 {
       expect fault is none
     } else {
@@ -142,7 +136,7 @@ test "no spike lets a transfer or a portion overflow a vial, however shallow its
   // The first run has no spike, and counts the readings over the vial.
   var spike = Spike { start: 0, ticks: 0 }, last = 0
   while spike.start <= last {
-    var lab = plate.plate(1, water(60), seed, shape, Shape.flat(6_500, 2_000))
+    var lab = plate(1, water(60), seed, shape, Shape.flat(6_500, 2_000))
     var head = Spiky { spike }
     lab.bench.wells[1].contents.nanoliters = before
     if is_transfer {

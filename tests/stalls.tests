@@ -2,8 +2,8 @@
 
 import pipette { Outcome, Portion, Shape }
 import pipette/simulator { Defects }
-import ./lab { Lab, water }
-import ./plate { distribute, plate, portions_of, totals_of, track }
+import ./lab { Lab, plate, portions_of, totals_of, water }
+import ./trips { track }
 
 // The first tip serves an empty well and a sample, the second finds a full well, and the third
 // serves the last.
@@ -21,7 +21,7 @@ fn lab_stalling(first_stall: Size, stalls: Size) -> Lab {
 
 fn healthy_moves() -> Size {
   var lab = lab_stalling(0, 0)
-  _ = distribute(edit lab, portions)
+  _ = lab.distribute(portions)
   lab.bench.moves
 }
 
@@ -37,7 +37,7 @@ const healthy: List<Outcome> = [
 test "a stall at any move ends the job, with a report of what each portion got" {
   var lab = lab_stalling(each(0..moves), each(1, 2))
   before = lab.bench.wells.map(well => well.contents.nanoliters)
-  report = distribute(edit lab, portions)
+  report = lab.distribute(portions)
   cause = report.fault else panic("the job had no fault")
   expect cause is :stalled(_)
 
@@ -61,17 +61,17 @@ test "a stall at any move ends the job, with a report of what each portion got" 
 
 test "a stall on the last trip to the waste leaves every portion as it was, and the reserve held" {
   var lab = lab_stalling(moves - each(1, 2, 3), 1)
-  report = distribute(edit lab, portions)
+  report = lab.distribute(portions)
   expect report.outcomes == healthy and report.fault is :stalled(_) and report.held == 1_020
 }
 
 test "what a stall left in the tip goes to the waste, and isn't counted as the next job's" {
   var lab = lab_stalling(moves - 1, 3)
-  first = distribute(edit lab, portions)
+  first = lab.distribute(portions)
   expect first.held == 1_020
 
   next = [Portion { destination: 1, volume: 1_000 }]
-  stalled = distribute(edit lab, next)
+  stalled = lab.distribute(next)
   expect stalled.outcomes == [:not_tried] and totals_of(stalled) == (0, 0, 0, 0)
   expect lab.totals() == totals_of(first)
 
@@ -93,7 +93,7 @@ fn saving_lab(first_stall: Size, stalls: Size) -> Lab {
 
 fn moves_to_save() -> Size {
   var lab = saving_lab(0, 0)
-  _ = distribute(edit lab, saving, save_leftover: true)
+  _ = lab.distribute(saving, save_leftover: true)
   lab.bench.moves
 }
 
@@ -101,7 +101,7 @@ const saving_moves = moves_to_save()
 
 test "a stall at any move ends a job that saves its leftover, and its volumes still agree" {
   var lab = saving_lab(each(0..saving_moves), each(1, 2))
-  report = distribute(edit lab, saving, save_leftover: true)
+  report = lab.distribute(saving, save_leftover: true)
   expect report.fault is :stalled(_)
   expect report.dispensed == report.outcomes.sum(outcome => outcome.dispensed())
   expect totals_of(report) == lab.totals() and report.returned == lab.driver.ledger().returned
@@ -116,7 +116,7 @@ test "a stall partway through a return discards the rest" {
   // After the last step come a lift, a blow-out and three moves to drop the tip.
   // That step is 20 nanoliters, and the tip that found the sample has discarded 2,040.
   var lab = saving_lab(saving_moves - 6, 1)
-  report = distribute(edit lab, saving, save_leftover: true)
+  report = lab.distribute(saving, save_leftover: true)
   expect report.outcomes == List.filled(3, Outcome.delivered(1_000))
   expect report.fault == :stalled(:plunger)
   expect report.returned == 2_020 and totals_of(report) == (5_060, 3_000, 2_060, 0)

@@ -37,7 +37,7 @@ test "liquid is drawn from under a layer of foam" {
 
 test "each liquid needs its own envelope" {
   serum = Fluid { viscosity: 2.0 }
-  envelope = envelope_for(serum, Liquid { settle_ticks: 300 })
+  envelope = envelope_for(Liquid { settle_ticks: 300 }, serum)
   var lab = rack(Contents { ..water(300), fluid: serum })
   expect lab.transfer(30_000) fails Fault { cause: :clot, .. }
   expect lab.transfer(30_000, envelope: envelope) == 30_000

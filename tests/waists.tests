@@ -1,8 +1,7 @@
 // A source that's narrow part of the way down, where the level falls far faster than elsewhere.
 
 import pipette { Shape }
-import ./lab { stack, water }
-import ./plate { plate, water_envelope }
+import ./lab { plate, stack, water }
 
 fn hourglass() -> Shape { stack([(20_000, 10_000), (2_000, 15_000), (20_000, 10_000)]) }
 
@@ -10,7 +9,7 @@ test "a healthy draw through a narrow waist passes, or is refused with nothing d
   set_time_limit(120s)
   for microliters in 3_100..=3_500 {
     var lab = plate(1, water(microliters), source_shape: hourglass())
-    moved = lab.transfer(199_000, envelope: water_envelope) catch fault {
+    moved = lab.transfer(199_000) catch fault {
       expect fault.cause == :not_enough_liquid and fault.drawn == 0
       continue
     }
@@ -21,5 +20,5 @@ test "a healthy draw through a narrow waist passes, or is refused with nothing d
 
 test "one that stays above the waist, or starts in it or under it, passes" {
   var lab = plate(1, water(each(3_000, 3_180, 3_500, 5_000)), source_shape: hourglass())
-  expect lab.transfer(199_000, envelope: water_envelope) == 199_000
+  expect lab.transfer(199_000) == 199_000
 }
