@@ -1,4 +1,5 @@
-import ../simulator { Bench, Contents, Defects, Fluid, Well }
+import ../simulator { Bench, Contents, Defects, Well }
+import ../tests/lab { oil, water }
 import ./deck { Deck }
 import ./shape { Shape }
 
@@ -43,11 +44,9 @@ test "the least air gap finds it at the first try, whatever the noise" (fill: Fi
 test "an empty tube has no surface" { expect depth_found(Contents {}) fails :no_liquid }
 
 test "one sensor isn't enough" {
-  water = Contents { nanoliters: 500_000.0 }
-  oil = Contents { ..water, fluid: Fluid { conducts: false } }
-  expect depth_found(water, Defects { dead_probe: true }) fails :surface_unconfirmed
-  expect depth_found(water, Defects { dead_pressure_sensor: true }) fails :surface_unconfirmed
-  expect depth_found(oil) fails :surface_unconfirmed
+  expect depth_found(water(500), Defects { dead_probe: true }) fails :surface_unconfirmed
+  expect depth_found(water(500), Defects { dead_pressure_sensor: true }) fails :surface_unconfirmed
+  expect depth_found(oil(500)) fails :surface_unconfirmed
   expect depth_found(Contents { foam: 3_000.0 }) fails :surface_unconfirmed
 }
 

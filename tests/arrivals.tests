@@ -2,7 +2,7 @@
 
 import pipette { Liquid, Portion, Report, Section, Shape }
 import pipette/simulator { Contents, Fluid, Hazard, Medium }
-import ./lab { Lab, envelope_for, is_all_delivered, plate, portions_of, water }
+import ./lab { Lab, envelope_for, is_all_delivered, oil_fluid, plate, portions_of, water }
 
 table Recipe   | viscosity: F64 | flow: Int | settle_ticks: Int | tolerance: Int {
   usual_water  | 1.0            | 50        | 200               | 15
@@ -75,7 +75,7 @@ fn Filling.contents(self, shape: Shape, depth: Depth) -> Contents {
     :nothing => Contents {}
     :liquid => Contents { nanoliters }
     :foam => Contents { foam: F64(depth) }
-    :oil => Contents { nanoliters, fluid: Fluid { conducts: false } }
+    :oil => Contents { nanoliters, fluid: oil_fluid }
   }
 }
 

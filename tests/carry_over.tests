@@ -1,8 +1,8 @@
 // Where each tip of a distribution goes, and what the report says, whatever is on the plate.
 
 import pipette { Outcome, Portion, Shape }
-import pipette/simulator { Contents, Fluid }
-import ./lab { plate, portions_of, totals_of, water }
+import pipette/simulator { Contents }
+import ./lab { oil, plate, portions_of, totals_of, water }
 import ./trips { Trip, track }
 
 test "a tip that touches a sample goes to the waste, however shallow that is" {
@@ -22,8 +22,7 @@ test "so does one that only touches foam" {
 
 test "what the probe can't see has to be marked" {
   var lab = plate(2), portions = portions_of([5_000, 5_000])
-  lab.bench.wells[1].contents =
-    each(water(6), Contents { ..water(100), fluid: Fluid { conducts: false } })
+  lab.bench.wells[1].contents = each(water(6), oil(100))
   portions[0].holds_liquid = each(false, true)
   (_, trips) = track(edit lab, portions)
   expect trips.size == if portions[0].holds_liquid { 2 } else { 1 }
@@ -35,7 +34,7 @@ test "a tip that's been in a sample or a marked well takes nothing back, and the
     (Contents { nanoliters: 6_700.0 }, false),
     (Contents { foam: 250.0 }, false),
     (water(360), false),
-    (Contents { ..water(340), fluid: Fluid { conducts: false } }, false),
+    (oil(340), false),
   )
 
   var lab = plate(2), portions = portions_of([5_000, 5_000])
@@ -86,14 +85,13 @@ test "a tip whose last portion went to the source leaves the rest there too" {
 }
 
 test "a surface that's unconfirmed ends the job only if it's the source's" {
-  oil = Contents { ..water(1_500), fluid: Fluid { conducts: false } }
   var lab = plate(2)
-  lab.bench.wells[1].contents = Contents { ..oil, nanoliters: 340_000.0 }
+  lab.bench.wells[1].contents = oil(340)
   report = lab.distribute(portions_of([5_000, 5_000]))
   expect report.outcomes == [:failed(:surface_unconfirmed, 0), :delivered(5_000)]
   expect report.fault is none
 
-  lab.bench.wells[0].contents = oil
+  lab.bench.wells[0].contents = oil(1_500)
   again = lab.distribute(portions_of([5_000, 5_000]))
   expect again.outcomes == [:not_tried, :not_tried] and again.fault == :surface_unconfirmed
 }
@@ -105,7 +103,7 @@ table Filling.contents(self) -> Contents {
   :nothing  => Contents {}
   :sample   => Contents { nanoliters: 8_000.0 }
   :full     => Contents { nanoliters: 1_320_000.0 }
-  :deep_oil => Contents { nanoliters: 400_000.0, fluid: Fluid { conducts: false } }
+  :deep_oil => oil(400)
 }
 
 // The tickets' rules, for wells that are 40 mm deep. Site 0 is the source. The last result is the

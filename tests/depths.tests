@@ -2,10 +2,8 @@
 // plunger. So a sensor that misses the surface mustn't let the tip sink.
 
 import pipette { AirGap, Fault, Nanoliters, Shape }
-import pipette/simulator { Contents, Fluid }
-import ./lab { Lab, pair, water }
-
-const oil = Contents { ..water(14_000), fluid: Fluid { conducts: false } }
+import pipette/simulator { Contents }
+import ./lab { Lab, oil, oil_fluid, pair, water }
 
 // Two tubes of 15 milliliters, in which 14 stand 99 mm deep.
 fn lab_of(
@@ -20,15 +18,15 @@ fn lab_of(
 }
 
 test "a full tip isn't overfilled by a destination of oil, and takes next to none of it" {
-  var lab = lab_of(water(300), oil, 101_000, 1_000)
+  var lab = lab_of(water(300), oil(14_000), 101_000, 1_000)
   expect lab.transfer(100_000) fails Fault { cause: :surface_unconfirmed, dispensed: 0, .. }
   expect lab.bench.wasted <= 101_000.0
-  expect oil.nanoliters - lab.volume_in(1) < 175.0
+  expect 14_000_000.0 - lab.volume_in(1) < 175.0
 }
 
 test "a small tip isn't overfilled by a source that only one sensor can find" {
   is_oil = each(true, false)
-  var lab = lab_of(if is_oil { oil } else { water(15_500) }, Contents {}, 2_000, 175)
+  var lab = lab_of(if is_oil { oil(14_000) } else { water(15_500) }, Contents {}, 2_000, 175)
   lab.bench.defects.dead_pressure_sensor = not is_oil
   expect lab.transfer(1_000) fails Fault { cause: :surface_unconfirmed, drawn: 0, .. }
   expect lab.bench.wasted <= 2_000.0
@@ -48,13 +46,13 @@ test "while either sensor can find the liquid, a tip that's just large enough is
   var lab = lab_of(water(in_source), water(in_destination), volume + air_gap, air_gap)
   match blindness {
     :nothing => {}
-    :oil_in_source => lab.bench.wells[0].contents.fluid = oil.fluid
-    :oil_in_destination => lab.bench.wells[1].contents.fluid = oil.fluid
+    :oil_in_source => lab.bench.wells[0].contents.fluid = oil_fluid
+    :oil_in_destination => lab.bench.wells[1].contents.fluid = oil_fluid
     :dead_probe => lab.bench.defects.dead_probe = true
     :dead_pressure_sensor => lab.bench.defects.dead_pressure_sensor = true
   }
 
-  _ = lab.transfer(volume) catch fault {
+  if lab.fault_of(volume) is some(fault) {
     // Nothing here blocks the tip, so no fault may come once the dispense has begun.
     expect fault.dispensed == 0
     expect blindness != :nothing or in_source < 30 or fault.cause == :destination_full
@@ -62,7 +60,7 @@ test "while either sensor can find the liquid, a tip that's just large enough is
 }
 
 test "a few millimeters of oil in a destination don't stop a transfer" {
-  var lab = lab_of(water(300), Contents { ..oil, nanoliters: 10_000.0 }, 101_000, 1_000)
+  var lab = lab_of(water(300), oil(10), 101_000, 1_000)
   expect lab.transfer(each(1_000, 100_000)) succeeds
 }
 

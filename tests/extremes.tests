@@ -53,11 +53,7 @@ test "a tube that's narrower than the deck says leaves the tip in air, or in its
   foam = each(0.0, 3_000.0)
   var lab = pair(Shape.flat(9_000, 40_000), Contents { ..water(200), foam })
   lab.bench.wells[0].tube.shape = Shape.flat(3_000, 40_000)
-  _ = lab.transfer(100_000) catch fault {
-    expect fault.cause == if foam > 0.0 { :foam } else { :air }
-    expect fault.drawn < 20_000 and lab.volume_in(first_well) == 0.0
-    return
-  }
-
-  panic("the transfer passed")
+  fault = lab.fault_of(100_000) else panic("the transfer passed")
+  expect fault.cause == if foam > 0.0 { :foam } else { :air }
+  expect fault.drawn < 20_000 and lab.volume_in(first_well) == 0.0
 }

@@ -17,16 +17,11 @@ fn lab_with(trouble: Trouble, after: Int, seed: Int = 0) -> Lab {
   rack(Contents { ..water(300), hazard }, seed)
 }
 
-fn fault_of(edit lab: Lab, volume: Volume) -> Fault? {
-  _ = lab.transfer(volume) catch fault { return fault }
-  none
-}
-
 test "a clot, foam or air is named, stopped mid-stroke and thrown away" {
   trouble = each(Trouble.all)
   after = each(3_000, 20_000, 55_555, 90_000)
   var lab = lab_with(trouble, after)
-  fault = fault_of(edit lab, 100_000) else panic("the transfer passed")
+  fault = lab.fault_of(100_000) else panic("the transfer passed")
   expect fault.cause == trouble.cause
 
   // Water lags a microliter behind the plunger, which moves 50 nanoliters a tick.
@@ -38,7 +33,7 @@ test "a clot, foam or air is named, stopped mid-stroke and thrown away" {
 // Returns how many nanoliters a transfer that passed left undelivered, beyond a healthy one.
 fn shortfall(trouble: Trouble, volume: Volume, after: Int, seed: Int) -> F64 {
   var lab = lab_with(trouble, after, seed), healthy = rack(water(300))
-  if fault_of(edit lab, volume) is not none {
+  if lab.fault_of(volume) is not none {
     expect lab.volume_in(first_well) == 0.0
     return 0.0
   }
@@ -73,7 +68,7 @@ test "a tip that blocks as it dispenses reports how far it got" {
     hazard: Hazard { medium: :clot, after: F64(after) },
   }
 
-  fault = fault_of(edit lab, 20_000) else panic("the transfer passed")
+  fault = lab.fault_of(20_000) else panic("the transfer passed")
   expect fault.cause == :blocked_tip
   expect after < fault.dispensed <= after + 2_500
   expect lab.totals() == (20_000, fault.dispensed, 20_000 - fault.dispensed, 0)
@@ -88,7 +83,7 @@ test "a blockage too late for the stroke to show is caught by the blow-out" {
 
 test "a stall at any move of a failed draw keeps its liquid from both destinations" {
   var dry_run = lab_with(:foam, 1_000)
-  _ = fault_of(edit dry_run, 5_000)
+  _ = dry_run.fault_of(5_000)
 
   // Most moves before the last 150 are just the descent.
   var lab = lab_with(:foam, 1_000)
@@ -98,7 +93,7 @@ test "a stall at any move of a failed draw keeps its liquid from both destinatio
     stalls: each(1, 3),
   }
 
-  fault = fault_of(edit lab, 5_000) else panic("the transfer passed")
+  fault = lab.fault_of(5_000) else panic("the transfer passed")
   expect lab.totals() == (fault.drawn, 0, fault.drawn - fault.held, fault.held)
 
   for _ in 0..4 {
@@ -116,7 +111,7 @@ test "a stall at any move of a good transfer is reported, with what arrived" {
 
   var lab = rack(water(1_600))
   lab.bench.defects = Defects { first_stall: each(0..dry_run.bench.moves), stalls: each(1, 2) }
-  fault = fault_of(edit lab, 2_000) else panic("the transfer passed")
+  fault = lab.fault_of(2_000) else panic("the transfer passed")
   expect fault.cause is :stalled(_)
   expect lab.totals()
     == (fault.drawn, fault.dispensed, fault.drawn - fault.dispensed - fault.held, fault.held)

@@ -1,8 +1,8 @@
 // A driver and a simulated bench, for tests that use the package as its users do.
 
 import pipette {
-  AirGap, Deck, Driver, Envelope, Liquid, Nanoliters, Outcome, Portion, Report, Request, Section,
-  Shape, Tube,
+  AirGap, Deck, Driver, Envelope, Fault, Liquid, Nanoliters, Outcome, Portion, Report, Request,
+  Section, Shape, Tube,
 }
 import random { Rng }
 import pipette/hardware { Head }
@@ -74,6 +74,11 @@ pub fn stack(cylinders: [(Int, Int)]) -> Shape {
 
 pub fn water(microliters: Int) -> Contents { Contents { nanoliters: F64(microliters * 1_000) } }
 
+// The probe can't see it.
+pub const oil_fluid = Fluid { conducts: false }
+
+pub fn oil(microliters: Int) -> Contents { Contents { ..water(microliters), fluid: oil_fluid } }
+
 pub fn Lab.learn(edit self, liquid: Liquid, smallest: Nanoliters, largest: Nanoliters) -> Envelope {
   with Head = edit @bench { @driver.learn(stock_site, liquid, smallest, largest) }
 }
@@ -96,6 +101,30 @@ pub fn Lab.transfer(
   with Head = edit @bench {
     @driver.transfer(Request { source, destination, volume }, envelope)
   }
+}
+
+// Makes a transfer from the stock, and returns its fault, or none if it returned its volume.
+pub fn Lab.fault_of(
+  edit self,
+  volume: Nanoliters,
+  envelope: Envelope = water_envelope,
+  destination: Int = first_well,
+) -> Fault? {
+  moved = @transfer(volume, stock_site, destination, envelope) catch fault { return fault }
+  expect moved == volume
+  none
+}
+
+// A healthy transfer has to pass, or else be refused as too little with nothing drawn. This makes
+// one, and returns whether it was refused.
+pub fn Lab.refuses_healthy(
+  edit self,
+  volume: Nanoliters,
+  envelope: Envelope = water_envelope,
+) -> Bool {
+  fault = @fault_of(volume, envelope) else return false
+  expect fault.cause == :not_enough_liquid and fault.drawn == 0
+  true
 }
 
 // One for each well in turn, and none of them marked.

@@ -67,7 +67,7 @@ fn Method.deliver(
   seed: Int = 0,
 ) -> F64? {
   var lab = @lab(sample, seed)
-  moved = lab.transfer(volume, envelope: envelope) catch fault {
+  if lab.fault_of(volume, envelope) is some(fault) {
     expect lab.volume_in(1) == 0.0
     if fault.dispensed == 0 { return none }
 
@@ -77,7 +77,6 @@ fn Method.deliver(
     return lab.bench.wasted
   }
 
-  expect moved == volume
   lab.volume_in(1)
 }
 
@@ -168,13 +167,10 @@ test "trouble in a slow draw is named, and stops the plunger within half a micro
   method = Method { liquid: Liquid { flow: 10 }, smallest: 100_000, largest: 100_000 }
   (medium, cause) = each((Medium.foam, Cause.foam), (:air, :air))
   var lab = method.lab(method.spoiled(medium, 80_000))
-  _ = lab.transfer(100_000, envelope: method.learn()) catch Fault(fault) {
-    // The liquid is 0.8 microliters behind the plunger by then.
-    expect fault.cause == cause and fault.drawn < 81_300
-    return
-  }
+  fault = lab.fault_of(100_000, method.learn()) else panic("the transfer passed")
 
-  panic("the transfer passed")
+  // The liquid is 0.8 microliters behind the plunger by then.
+  expect fault.cause == cause and fault.drawn < 81_300
 }
 
 test "a slow draw passes though it nearly empties a cone, which takes the tip deeper" {
@@ -209,10 +205,7 @@ test "near the point of a long cone, a healthy draw is refused before it starts 
 
   for spare in 1_000..=16_000 by 250 {
     var lab = slender.lab(Contents { ..method.filling(0), nanoliters: F64(volume + spare) }, spare)
-    _ = lab.transfer(volume, envelope: envelope) catch fault {
-      expect fault.cause == :not_enough_liquid and fault.drawn == 0 and spare < 16_000
-      continue
-    }
+    expect not lab.refuses_healthy(volume, envelope) or spare < 16_000
   }
 }
 
@@ -241,10 +234,7 @@ fn Method.expect_limit_when_low(self, envelope: Envelope, volume: Nanoliters, se
     sample = Contents { ..@filling(0), nanoliters: F64(volume + spare) }
     spare += spare / 2
     var lab = @lab(sample, seed)
-    _ = lab.transfer(volume, envelope: envelope) catch fault {
-      expect fault.cause == :not_enough_liquid and fault.drawn == 0
-      continue
-    }
+    if lab.refuses_healthy(volume, envelope) { continue }
 
     healthy = lab.volume_in(1)
     for medium in [Medium.clot, :foam, :air] {
@@ -381,12 +371,8 @@ test "a very thick liquid is refused, or else it passes and a clot stops it in m
 
   expect method.deliver(envelope, 800_000, method.filling(2_000)) is not none
   var lab = method.lab(method.spoiled(:clot, 200_000))
-  _ = lab.transfer(800_000, envelope: envelope) catch fault {
-    expect fault.cause == :clot and fault.drawn < 500_000
-    return
-  }
-
-  panic("the transfer passed")
+  fault = lab.fault_of(800_000, envelope) else panic("the transfer passed")
+  expect fault.cause == :clot and fault.drawn < 500_000
 }
 
 test "the thickest and fastest of the settings that are always learned stays under a vacuum" {
@@ -501,8 +487,8 @@ fn any_trial(edit rng: Rng) -> Trial {
   loop {
     sample = Contents { ..method.filling(0), nanoliters: F64(volume + spare) }
     var lab = method.lab(sample, seed)
-    _ = lab.transfer(volume, envelope: envelope) catch fault {
-      expect fault.cause == :not_enough_liquid and fault.drawn == 0 and spare < ample
+    if lab.refuses_healthy(volume, envelope) {
+      expect spare < ample
       spare *= 2
       continue
     }
@@ -593,10 +579,7 @@ test "however tight the tolerance, a healthy draw passes with little to spare" (
   for _ in 0..4 {
     sample = Contents { nanoliters: F64(volume + scatter(edit rng, 3_000, 40_000)) }
     var lab = method.lab(sample, seed)
-    _ = lab.transfer(volume, envelope: envelope) catch fault {
-      expect fault.cause == :not_enough_liquid and fault.drawn == 0
-      continue
-    }
+    _ = lab.refuses_healthy(volume, envelope)
   }
 }
 
@@ -795,10 +778,7 @@ test "in a tube of any shape, a healthy draw passes or is refused with nothing d
     (vessel, stock) = any_stack(edit rng, volume + 70_000)
     method = Method { ..learned, vessel }
     var lab = method.lab(Contents { ..method.filling(0), nanoliters: F64(stock) }, rng.below(1_000))
-    _ = lab.transfer(volume, envelope: envelope) catch fault {
-      expect fault.cause == :not_enough_liquid and fault.drawn == 0
-      continue
-    }
+    _ = lab.refuses_healthy(volume, envelope)
   }
 }
 

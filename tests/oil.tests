@@ -3,18 +3,16 @@
 import pipette { Fault, Liquid, Outcome, Shape }
 import random
 import pipette/simulator { Contents, Fluid }
-import ./lab { envelope_for, is_all_delivered, plate, portions_of, scatter, totals_of, water }
-import ./trips { track }
-
-fn oil(nanoliters: Int) -> Contents {
-  Contents { nanoliters: F64(nanoliters), fluid: Fluid { conducts: false } }
+import ./lab {
+  envelope_for, is_all_delivered, oil, oil_fluid, plate, portions_of, scatter, totals_of, water,
 }
+import ./trips { track }
 
 test "a thick reagent isn't put on 9.9 mm of oil, and that tip goes only to the waste" {
   fluid = Fluid { viscosity: 6.0 }
   envelope = envelope_for(Liquid { settle_ticks: 1_200 }, fluid)
   var lab = plate(2, Contents { ..water(1_500), fluid })
-  lab.bench.wells[1].contents = oil(330_000)
+  lab.bench.wells[1].contents = oil(330)
   portions = portions_of([100_000, 10_000])
   (report, trips) = track(edit lab, portions, save_leftover: true, envelope: envelope)
   expect report.outcomes == [Outcome.failed(:surface_unconfirmed, 0), :delivered(10_000)]
@@ -28,7 +26,7 @@ test "just over 8 mm of oil stops a transfer, however thick its liquid" {
   envelope = envelope_for(Liquid { settle_ticks: 200 * viscosity }, fluid)
   for volume in [1_000, 50_000] {
     var lab = plate(1, Contents { ..water(1_500), fluid })
-    lab.bench.wells[1].contents = oil(266_000)
+    lab.bench.wells[1].contents = oil(266)
     expect lab.transfer(volume, envelope: envelope) fails Fault {
       cause: :surface_unconfirmed,
       dispensed: 0,
@@ -40,7 +38,11 @@ test "just over 8 mm of oil stops a transfer, however thick its liquid" {
 test "5 mm of oil doesn't stop a portion, though the one before has left the tip less than full" {
   well = Shape.round(7_000, 10_000)
   var lab = plate(2, seed: each(0..4), well_shape: well)
-  lab.bench.wells[2].contents = oil(well.volume_at(5_000))
+  lab.bench.wells[2].contents = Contents {
+    nanoliters: F64(well.volume_at(5_000)),
+    fluid: oil_fluid,
+  }
+
   portions = portions_of([1_941, 51_332])
   expect is_all_delivered(lab.distribute(portions), portions)
 }
@@ -66,6 +68,7 @@ test "8 mm of oil or more is found, with any settings that are always learned an
   diameter = scatter(edit rng, 3_000, 16_000)
   well = if rng.chance(0.5) { Shape.flat(diameter, 20_000) } else { Shape.round(diameter, 20_000) }
   depth = if rng.chance(0.7) { 8_000 } else { rng.between(8_000, 20_000) }
+  in_well = well.volume_at(depth) + 1
   cone = Shape.conical(rng.between(5_000, 9_000), rng.between(10_000, 60_000), 20_000)
   is_transfer = rng.chance(0.5)
 
@@ -74,17 +77,14 @@ test "8 mm of oil or more is found, with any settings that are always learned an
   loop {
     stock = Contents { nanoliters: F64(spare + if is_transfer { volume } else { both }), fluid }
     var lab = plate(2, stock, rng.below(1_000), well, cone)
-    lab.bench.wells[2].contents = oil(well.volume_at(depth) + 1)
+    lab.bench.wells[2].contents = Contents { nanoliters: F64(in_well), fluid: oil_fluid }
     spare *= 2
 
     if is_transfer {
-      _ = lab.transfer(volume, destination: 2, envelope: envelope) catch fault {
-        if fault.cause == :not_enough_liquid { continue }
-        expect fault == Fault { cause: :surface_unconfirmed, drawn: volume, dispensed: 0, held: 0 }
-        return
-      }
-
-      panic("the transfer passed")
+      fault = lab.fault_of(volume, envelope, destination: 2) else panic("the transfer passed")
+      if fault.cause == :not_enough_liquid { continue }
+      expect fault == Fault { cause: :surface_unconfirmed, drawn: volume, dispensed: 0, held: 0 }
+      return
     }
 
     report = lab.distribute(portions_of([volume, volume]), envelope)

@@ -57,7 +57,7 @@ test "a destination is filled to about 0.2 mm under its rim, and no further" (
   shape = shape_of(kind, diameter, wall)
   before = min(nanoliters_to(shape, headroom) - F64(volume), nanoliters_to(shape, 0))
   var lab = lab_into(shape, before)
-  _ = lab.transfer(volume) catch fault {
+  if lab.fault_of(volume) is some(fault) {
     expect fault == Fault { cause: :destination_full, drawn: volume, dispensed: 0, held: 0 }
 
     // A few nanoliters seep out as the tip touches the surface.

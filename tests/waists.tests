@@ -9,12 +9,7 @@ test "a healthy draw through a narrow waist passes, or is refused with nothing d
   set_time_limit(120s)
   for microliters in 3_100..=3_500 {
     var lab = plate(1, water(microliters), source_shape: hourglass())
-    moved = lab.transfer(199_000) catch fault {
-      expect fault.cause == :not_enough_liquid and fault.drawn == 0
-      continue
-    }
-
-    expect moved == 199_000
+    _ = lab.refuses_healthy(199_000)
   }
 }
 
