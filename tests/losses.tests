@@ -1,87 +1,13 @@
 // How much a transfer that passes can have lost, whatever settings it was learned with.
 
-import pipette {
-  AirGap, Cause, Curve, Envelope, EnvelopeError, Fault, Liquid, Microns, Nanoliters, Section, Shape,
-}
-import random { Rng }
+import pipette { Cause, Curve, Envelope, EnvelopeError, Liquid, Nanoliters }
+import random
 import pipette/hardware { Head }
 import pipette/simulator { Contents, Fluid, Hazard, Medium }
-import ./lab { Lab, pair, scatter, stock_site, water }
-
-// How a liquid is learned.
-data Method {
-  liquid: Liquid = Liquid {},
-  viscosity: F64 = 1.0,
-  smallest: Nanoliters = 10_000,
-  largest: Nanoliters = 199_000,
-  air_gap: AirGap = 1_000,
-  vessel: Vessel = :conical(14_000, 20_000, 60_000),
-}
-
-// The arguments of a `Shape`, which a failing test can print. A stemmed vial is a narrow cylinder
-// under a wide one, and has the diameter and height of each.
-type Vessel =
-  | flat(Microns, Microns)
-  | conical(Microns, Microns, Microns)
-  | round(Microns, Microns)
-  | stemmed(Microns, Microns, Microns, Microns)
-  | stacked(List<Section>)
-
-fn Vessel.shape(self) -> Shape {
-  match self {
-    :flat(diameter, depth) => Shape.flat(diameter, depth)
-    :conical(diameter, cone, wall) => Shape.conical(diameter, cone, wall)
-    :round(diameter, wall) => Shape.round(diameter, wall)
-    :stemmed(bore, stem, diameter, wall) => Shape.new([
-      Section { height: stem, bottom_diameter: bore, top_diameter: bore },
-      Section { height: wall, bottom_diameter: diameter, top_diameter: diameter },
-    ])
-    :stacked(sections) => Shape.new(sections)
-  }
-}
-
-// A lab whose tip just holds the largest volume.
-fn Method.lab(self, contents: Contents, seed: Int = 0) -> Lab {
-  pair(@vessel.shape(), contents, @largest + @air_gap, @air_gap, seed)
-}
-
-fn Method.filling(self, microliters: Int) -> Contents {
-  Contents { ..water(microliters), fluid: Fluid { viscosity: @viscosity } }
-}
-
-fn Method.stock(self) -> Contents {
-  @filling(min(@vessel.shape().capacity() * 9 / 10_000, 9_000))
-}
-
-fn Method.learn(self, seed: Int = 0) -> Envelope {
-  var lab = @lab(@stock(), seed)
-  lab.learn(@liquid, @smallest, @largest)
-}
-
-// The nanoliters that arrive, or none if the draw fails, which has to dispense nothing.
-fn Method.deliver(
-  self,
-  envelope: Envelope,
-  volume: Nanoliters,
-  sample: Contents,
-  seed: Int = 0,
-) -> F64? {
-  var lab = @lab(sample, seed)
-  if lab.fault_of(volume, envelope) is some(fault) {
-    expect lab.volume_in(1) == 0.0
-    if fault.dispensed == 0 { return none }
-
-    // A clot that's too late to fail the draw still blocks the dispense. What the draw got is then
-    // in the waste, and is held to the same limit.
-    expect fault.cause == :blocked_tip and sample.hazard?.medium == :clot
-    return lab.bench.wasted
-  }
-
-  lab.volume_in(1)
-}
-
-fn Method.spoiled(self, medium: Medium, after: Int) -> Contents {
-  Contents { ..@filling(2_000), hazard: Hazard { medium, after: F64(after) } }
+import ./lab { scatter, stock_site, water }
+import ./methods { Method, Vessel }
+import ./random_methods {
+  any_accepted_method, any_edge, any_method, any_spoiled, any_stack, any_trial, any_vessel,
 }
 
 // The sensor's noise can tip a faint fault either way, so this tries several seeds.
@@ -260,14 +186,6 @@ test "a wide tolerance doesn't let late trouble hide near the point of a long co
   slender.expect_limit_when_low(method.learn_with_widest_tolerance(seed), 25_253, seed)
 }
 
-// Returns none if the stock is refused as too little.
-fn Method.learn_from(self, nanoliters: Int, seed: Int = 0) -> Envelope? {
-  var lab = @lab(Contents { ..@filling(0), nanoliters: F64(nanoliters) }, seed)
-  lab.learn(@liquid, @smallest, @largest) catch Fault { cause: :not_enough_liquid, .. } {
-    return none
-  }
-}
-
 test "nothing is learned as the level nears a vial's stem, since healthy draws would then fail" {
   // The stem holds 141 microliters, and the next tenth of a millimeter holds 126.
   method = Method { smallest: 40_000, largest: 40_000 }
@@ -322,18 +240,6 @@ test "samples that are a little thinner or thicker than the serum that was learn
   method = Method { liquid: Liquid { settle_ticks: 300, tolerance }, viscosity: 1.6 }
   sample = Contents { ..water(2_000), fluid: Fluid { viscosity } }
   expect method.deliver(method.learn(), 50_000, sample) is not none
-}
-
-// Only the two ends of the range are recorded, however far apart they are.
-fn Method.learn_from_kept_curves(self, seed: Int = 0) -> Envelope {
-  var lab = @lab(@stock(), seed), curves = List<Curve>()
-  with Head = edit lab.bench {
-    for volume in [@smallest, @largest] {
-      for _ in 0..3 { curves.push(lab.driver.record(stock_site, @liquid, volume)) }
-    }
-  }
-
-  Envelope.new(@liquid, curves)
 }
 
 fn Method.refusal(self) -> Text? {
@@ -405,106 +311,6 @@ test "slow water is learned whatever the noise" (seed: Int) {
   expect Method { liquid: Liquid { flow: 10 }, smallest: 1_000, largest: 30_000 }.learn(
     seed
   ) succeeds
-}
-
-// A tube of any usual kind, 3 to 30 mm wide, that holds this much with 3 mm or more to spare.
-fn any_vessel(edit rng: Rng, nanoliters: Int) -> Vessel {
-  // Its wall is kept to about 100 mm, only so that the tests are quick.
-  diameter = scatter(edit rng, max(3_000, (nanoliters * 13).isqrt()), 30_000)
-  wall = nanoliters * 1_273_240 / (diameter * diameter) + rng.between(3_000, 6_000)
-  match rng.below(3) {
-    0 => :flat(diameter, wall)
-    1 => :round(diameter, wall)
-    else => :conical(diameter, scatter(edit rng, diameter / 4, 40_000), wall)
-  }
-}
-
-// A stroke is kept to 10,000 ticks, only so that the tests are quick.
-fn any_method(edit rng: Rng) -> Method {
-  viscosity = scatter(edit rng, 10, 1_000)
-  flow = scatter(edit rng, 2, 1_000)
-  largest = scatter(edit rng, 1_000, min(flow * 10_000, 1_000_000))
-  Method {
-    liquid: Liquid {
-      flow,
-      settle_ticks: scatter(edit rng, viscosity * 4 / 5, viscosity * 3),
-      tolerance: if rng.chance(0.5) { 15 } else { rng.between(0, 100) },
-    },
-    viscosity: F64(viscosity) / 100.0,
-    smallest: scatter(edit rng, 200, largest),
-    largest,
-    air_gap: scatter(edit rng, 175, 50_000),
-    vessel: any_vessel(edit rng, 7 * largest + 50_000),
-  }
-}
-
-// Settings that are well clear of every refusal that README.md lists.
-fn Method.is_ordinary(self) -> Bool {
-  @viscosity >= 0.4
-    and F64(@liquid.flow) * @viscosity >= 15.0
-    and F64(@liquid.settle_ticks) >= 150.0 * @viscosity
-    and @liquid.tolerance <= 25
-    and @smallest >= 1_000
-}
-
-// About half of all methods are learned, so thirty refusals in a row mean that something is wrong.
-fn any_accepted_method(edit rng: Rng) -> (Method, Envelope) {
-  for _ in 0..30 {
-    method = any_method(edit rng)
-    seed = rng.below(1_000)
-    envelope = (if rng.chance(0.3) {
-      method.learn_from_kept_curves(seed)
-    } else {
-      method.learn(seed)
-    }) catch EnvelopeError(error) {
-      expect error is :volumes_too_far_apart(_) or not method.is_ordinary()
-      continue
-    }
-
-    return (method, envelope)
-  }
-
-  panic("learning refused thirty methods in a row")
-}
-
-// A draw of the learned liquid, from a tube that's not the one it was learned in.
-data Trial { method: Method, envelope: Envelope, volume: Nanoliters, sample: Contents, seed: Int }
-
-// The sample may be nearly used up. If it's refused as too little, it gets twice as much to spare.
-fn any_trial(edit rng: Rng) -> Trial {
-  (learned, envelope) = any_accepted_method(edit rng)
-  volume = scatter(edit rng, learned.smallest, learned.largest)
-  seed = rng.below(1_000)
-  extra = scatter(edit rng, 500, 1_000_000)
-  method = Method { ..learned, vessel: any_vessel(edit rng, volume + extra + 40_000) }
-
-  // A film of under 0.4 mm may not be found at all.
-  shape = method.vessel.shape()
-  var spare = shape.volume_at(400) + extra
-
-  // The bottom millimeter, the doubt about the level, and the point of a slender cone.
-  ample = shape.volume_at(1_000) + shape.capacity() - shape.volume_at(shape.depth - 250) + 20_000
-  loop {
-    sample = Contents { ..method.filling(0), nanoliters: F64(volume + spare) }
-    var lab = method.lab(sample, seed)
-    if lab.refuses_healthy(volume, envelope) {
-      expect spare < ample
-      spare *= 2
-      continue
-    }
-
-    return Trial { method, envelope, volume, sample, seed }
-  }
-}
-
-fn Trial.deliver(self, sample: Contents) -> F64? {
-  @method.deliver(@envelope, @volume, sample, @seed)
-}
-
-// The sample, but up to as thin or thick as the tolerance allows.
-fn Trial.any_deviant(self, edit rng: Rng) -> Contents {
-  deviation = F64(@method.liquid.tolerance * rng.between(-9, 10)) / 1_000.0
-  Contents { ..@sample, fluid: Fluid { viscosity: @method.viscosity * (1.0 + deviation) } }
 }
 
 test "whatever was learned, a transfer that passes lost at most 250 nL and 1%" (seed: Int) {
@@ -692,23 +498,6 @@ fn Method.record(self, sample: Contents, idle_ticks: Int, seed: Int) -> (Curve, 
   (curve, lab.bench.wasted)
 }
 
-// Trouble is hardest to see before there's any drag, as the plunger stops, and near the limit.
-fn Method.any_spoiled(self, edit rng: Rng, healthy: F64) -> Contents {
-  flow = F64(@liquid.flow)
-  lag_ticks = 20.0 * @viscosity
-  at_stop = healthy - flow * lag_ticks * (1.0 - (-F64(@largest) / flow / lag_ticks).exp())
-  after = match rng.below(4) {
-    0 => 0.0
-    1 => at_stop + flow * (3.0 * rng.float() - 1.0)
-    2 => healthy - 250.0 - F64(@largest) / 100.0 - 100.0 * rng.float()
-    else => healthy * rng.float()
-  }
-
-  // The search lets in up to 4 nL, and air that came sooner would leave the surface unconfirmed.
-  medium = if rng.chance(0.5) { Medium.air } else { :foam }
-  Contents { ..@stock(), hazard: Hazard { medium, after: max(after, 5.0) } }
-}
-
 test "whatever is learned, air or foam cost none of its draws more than 250 nL and 1%" (seed: Int) {
   set_time_limit(120s)
   var rng = random.new(seed)
@@ -738,7 +527,7 @@ test "whatever is learned, air or foam cost none of its draws more than 250 nL a
     var curves = copy above, least = healthy, sample = method.stock(), idle_ticks = 0
     for draw in 0..3 {
       if draw == 0 or not is_alike {
-        sample = method.any_spoiled(edit rng, healthy)
+        sample = any_spoiled(edit rng, method, healthy)
         idle_ticks = rng.below(9)
       }
 
@@ -750,23 +539,6 @@ test "whatever is learned, air or foam cost none of its draws more than 250 nL a
     _ = Envelope.new(method.liquid, curves) catch EnvelopeError(_) { continue }
     expect healthy - least <= 250.0 + F64(volume) / 100.0
   }
-}
-
-// Up to four cones and cylinders of any width, on a wide base and under a wide top. It also returns
-// a stock whose level reaches the bottom of one of them within this many nanoliters.
-fn any_stack(edit rng: Rng, nanoliters: Int) -> (Vessel, Int) {
-  var sections = List<Section>()
-  sections.push(Section { height: 4_000, bottom_diameter: 30_000, top_diameter: 30_000 })
-  for _ in 0..rng.between(1, 4) {
-    top_diameter = scatter(edit rng, 500, 20_000)
-    bottom_diameter = if rng.chance(0.6) { top_diameter } else { scatter(edit rng, 500, 20_000) }
-    sections.push(Section { height: scatter(edit rng, 500, 20_000), bottom_diameter, top_diameter })
-  }
-
-  level = sections[..rng.between(1, sections.size)].sum(section => section.height)
-  sections.push(Section { height: 8_000, bottom_diameter: 20_000, top_diameter: 20_000 })
-  vessel = Vessel.stacked(sections)
-  (vessel, vessel.shape().volume_at(level) + rng.below(nanoliters))
 }
 
 test "in a tube of any shape, a healthy draw passes or is refused with nothing drawn" (seed: Int) {
@@ -796,11 +568,6 @@ test "learning in a tube of any shape is refused as too little, or else suits an
       expect method.deliver(envelope, volume, water(2_000), rng.below(1_000)) is not none
     }
   }
-}
-
-// Half the time, it's one of the two ends.
-fn any_edge(edit rng: Rng, low: Int, high: Int) -> Int {
-  if rng.chance(0.5) { scatter(edit rng, low, high) } else if rng.chance(0.5) { low } else { high }
 }
 
 test "ordinary settings are learned at the edges of their ranges too" (seed: Int) {
