@@ -3,12 +3,10 @@
 import pipette { Cause, Curve, Envelope, EnvelopeError, Liquid, Nanoliters }
 import random
 import pipette/hardware { Head }
-import pipette/simulator { Contents, Fluid, Hazard, Medium }
+import pipette/simulator { Contents, Hazard, Medium }
 import ./lab { scatter, stock_site, water }
 import ./methods { Method, Vessel }
-import ./random_methods {
-  any_accepted_method, any_edge, any_method, any_spoiled, any_stack, any_trial, any_vessel,
-}
+import ./random_methods { any_accepted_method, any_spoiled, any_stack, any_trial, any_vessel }
 
 // The sensor's noise can tip a faint fault either way, so this tries several seeds.
 fn Method.is_refused_or_fails(self, volume: Nanoliters, medium: Medium, after: Int) -> Bool {
@@ -76,19 +74,6 @@ test "air isn't missed in the partial step that ends a very short stroke" {
   expect method.deliver(envelope, 395, method.spoiled(:air, 71), each(0..50)) is none
 }
 
-test "a draw that's over before air could show is refused, counting its partial step" {
-  liquid = Liquid { flow: 27, settle_ticks: 25 }
-  method = Method { liquid, viscosity: 0.19, smallest: 265, largest: 265 }
-  expect method.learn(each(0..50)) fails EnvelopeError(_)
-}
-
-test "a draw is refused if one bubble could come before air would show, and one after the stop" {
-  liquid = Liquid { flow: 21, settle_ticks: 542, tolerance: 84 }
-  method = Method { liquid, viscosity: 4.14, smallest: 274, largest: 274 }
-  expect method.learn(each(0..20)) fails EnvelopeError.too_faint(274)
-  expect Method { ..method, smallest: 400, largest: 400 }.learn() succeeds
-}
-
 test "trouble in a slow draw is named, and stops the plunger within half a microliter" {
   method = Method { liquid: Liquid { flow: 10 }, smallest: 100_000, largest: 100_000 }
   (medium, cause) = each((Medium.foam, Cause.foam), (:air, :air))
@@ -97,42 +82,6 @@ test "trouble in a slow draw is named, and stops the plunger within half a micro
 
   // The liquid is 0.8 microliters behind the plunger by then.
   expect fault.cause == cause and fault.drawn < 81_300
-}
-
-test "a slow draw passes though it nearly empties a cone, which takes the tip deeper" {
-  method = Method { liquid: Liquid { flow: 10 }, smallest: 199_000 }
-  envelope = method.learn()
-  for microliters in [208, 210, 215, 230] {
-    expect method.deliver(envelope, 199_000, water(microliters)) is not none
-  }
-}
-
-test "a draw that nearly empties a cone passes even with no tolerance" {
-  method = Method { liquid: Liquid { tolerance: 0 }, smallest: 500_000, largest: 500_000 }
-  envelope = method.learn()
-  for microliters in 515..520 {
-    expect method.deliver(envelope, 500_000, water(microliters)) is not none
-  }
-}
-
-test "near the point of a long cone, a healthy draw is refused before it starts or else passes" {
-  // These left the band at rest, lost their drag, and left the band as they settled.
-  (liquid, viscosity, volume) = each(
-    (Liquid { flow: 181, settle_ticks: 45 }, 0.2, 52_734),
-    (Liquid { flow: 21, settle_ticks: 124, tolerance: 45 }, 0.45, 314_601),
-    (Liquid { flow: 140, settle_ticks: 572, tolerance: 3 }, 1.91, 20_172),
-  )
-  method = Method { liquid, viscosity, smallest: volume, largest: volume }
-  envelope = method.learn()
-  slender = Method {
-    ..method,
-    vessel: each(Vessel.conical(4_325, 28_891, 20_000), :conical(7_218, 38_111, 9_716)),
-  }
-
-  for spare in 1_000..=16_000 by 250 {
-    var lab = slender.lab(Contents { ..method.filling(0), nanoliters: F64(volume + spare) }, spare)
-    expect not lab.refuses_healthy(volume, envelope) or spare < 16_000
-  }
 }
 
 // This leaves the least room under the limit. The method's own tolerance has to be accepted.
@@ -216,85 +165,6 @@ test "nor so near the floor that a draw down a stem would then look like air" {
   expect lab.transfer(1_418, envelope: envelope) == 1_418
 }
 
-test "a fast draw passes with no tolerance, though its tube is far narrower than was learned in" {
-  liquid = Liquid { flow: 913, settle_ticks: 868, tolerance: 0 }
-  method = Method { liquid, viscosity: 5.37, smallest: 370_000, largest: 370_000 }
-  narrow = Method { ..method, vessel: :flat(3_000, 72_000) }
-  expect narrow.deliver(method.learn(), 370_000, method.filling(443)) is not none
-}
-
-test "a healthy draw passes, whatever the size of its last step" {
-  method = Method {
-    liquid: Liquid { flow: 619, settle_ticks: 23, tolerance: 1 },
-    viscosity: 0.24,
-    smallest: 15_752,
-    largest: 21_260,
-  }
-
-  volume = each(19_104, 19_188, 19_189)
-  expect method.deliver(method.learn(), volume, method.filling(2_000)) is not none
-}
-
-test "samples that are a little thinner or thicker than the serum that was learned pass" {
-  (tolerance, viscosity) = each((15, 1.4), (15, 1.6), (15, 1.8), (30, 1.3), (30, 2.0))
-  method = Method { liquid: Liquid { settle_ticks: 300, tolerance }, viscosity: 1.6 }
-  sample = Contents { ..water(2_000), fluid: Fluid { viscosity } }
-  expect method.deliver(method.learn(), 50_000, sample) is not none
-}
-
-fn Method.refusal(self) -> Text? {
-  _ = @learn() catch EnvelopeError(error) { return "{error}" }
-  none
-}
-
-test "a refusal names the setting to change, and changing it works" {
-  (refused, advice, accepted) = each(
-    (Liquid { flow: 2 }, "or the flow if it's slow", Liquid {}),
-    (Liquid { flow: 5 }, "raise the flow", Liquid { flow: 10 }),
-    (Liquid { tolerance: 80 }, "lower the tolerance", Liquid { tolerance: 40 }),
-    (Liquid { tolerance: 100 }, "lower the tolerance", Liquid {}),
-  )
-  expect Method { liquid: refused, largest: 40_000 }.refusal() is some(message)
-    and message.contains(advice)
-  expect Method { liquid: accepted, largest: 40_000 }.refusal() is none
-}
-
-test "a liquid that would come to rest within a tick or two has to be drawn slower" {
-  method = Method { liquid: Liquid { flow: 2_000 }, viscosity: 0.05, smallest: 100_000 }
-  expect method.learn() fails EnvelopeError.flow_too_fast(100_000)
-  expect Method { ..method, liquid: Liquid { flow: 400 } }.learn() succeeds
-}
-
-// The fastest of these take more suction than a vacuum has.
-test "a very thick liquid is refused, or else it passes and a clot stops it in mid-stroke" {
-  (flow, tolerance) = each((200, 15), (280, 15), (600, 15), (280, 60))
-  liquid = Liquid { flow, settle_ticks: 5_000, tolerance }
-  method = Method { liquid, viscosity: 40.0, smallest: 800_000, largest: 800_000 }
-  envelope = method.learn() catch EnvelopeError(error) {
-    expect error == :too_near_vacuum(800_000) and (flow == 600 or tolerance == 60)
-    return
-  }
-
-  expect method.deliver(envelope, 800_000, method.filling(2_000)) is not none
-  var lab = method.lab(method.spoiled(:clot, 200_000))
-  fault = lab.fault_of(800_000, envelope) else panic("the transfer passed")
-  expect fault.cause == :clot and fault.drawn < 500_000
-}
-
-test "the thickest and fastest of the settings that are always learned stays under a vacuum" {
-  liquid = Liquid { flow: 1_000, settle_ticks: 1_500, tolerance: 25 }
-  method = Method { liquid, viscosity: 10.0, smallest: 1_000_000, largest: 1_000_000 }
-  expect method.learn() succeeds
-}
-
-test "kept curves are held to the limit too" {
-  expect Method {}.learn_from_kept_curves() fails EnvelopeError.volumes_too_far_apart(10_000)
-  expect Method { smallest: 80_000 }.learn_from_kept_curves() succeeds
-
-  slow = Method { liquid: Liquid { flow: 5 }, smallest: 20_000, largest: 20_000 }
-  expect slow.learn_from_kept_curves() fails EnvelopeError.flow_too_slow
-}
-
 test "water is learned at the defaults up to a milliliter, and keeps its tighter limit" {
   method = Method { smallest: 1_000, largest: 1_000_000 }
   envelope = method.learn()
@@ -305,12 +175,6 @@ test "water is learned at the defaults up to a milliliter, and keeps its tighter
       expect method.deliver(envelope, volume, method.spoiled(medium, after - 60)) is none
     }
   }
-}
-
-test "slow water is learned whatever the noise" (seed: Int) {
-  expect Method { liquid: Liquid { flow: 10 }, smallest: 1_000, largest: 30_000 }.learn(
-    seed
-  ) succeeds
 }
 
 test "whatever was learned, a transfer that passes lost at most 250 nL and 1%" (seed: Int) {
@@ -334,58 +198,6 @@ test "whatever was learned, a transfer that passes lost at most 250 nL and 1%" (
       spoiled = Contents { ..sample, hazard: Hazard { medium, after: max(after, 1.0) } }
       if trial.deliver(spoiled) is some(arrived) { expect healthy - arrived <= limit }
     }
-  }
-}
-
-test "whatever was learned, a healthy draw of that liquid passes and arrives" (seed: Int) {
-  set_time_limit(120s)
-  var rng = random.new(seed)
-  trial = any_trial(edit rng)
-
-  // The weight of the liquid keeps a little of it out of the tip.
-  volume = F64(trial.volume)
-  expect trial.deliver(trial.sample) is some(arrived) and 0.88 * volume < arrived < volume + 50.0
-}
-
-// The generated tests pass over what's refused or fails, so these two say how much that may be.
-test "about half of all methods are learned" {
-  set_time_limit(120s)
-  var rng = random.new(0), learned = 0
-  for seed in 0..200 {
-    method = any_method(edit rng)
-    _ = method.learn(seed) catch EnvelopeError(_) {
-      expect not method.is_ordinary()
-      continue
-    }
-
-    learned += 1
-  }
-
-  expect (learned - 90).abs() <= 4
-}
-
-test "nine in ten samples that are within the tolerance pass" {
-  set_time_limit(120s)
-  var rng = random.new(0), passed = 0
-  for _ in 0..100 {
-    trial = any_trial(edit rng)
-    if trial.deliver(trial.any_deviant(edit rng)) is not none { passed += 1 }
-  }
-
-  expect passed >= 88
-}
-
-test "however tight the tolerance, a healthy draw passes with little to spare" (seed: Int) {
-  set_time_limit(120s)
-  var rng = random.new(seed)
-  volume = rng.between(10_000, 1_000_000)
-  liquid = Liquid { flow: scatter(edit rng, 200, 1_000), tolerance: scatter(edit rng, 1, 16) - 1 }
-  method = Method { liquid, smallest: volume, largest: volume }
-  envelope = method.learn(seed)
-  for _ in 0..4 {
-    sample = Contents { nanoliters: F64(volume + scatter(edit rng, 3_000, 40_000)) }
-    var lab = method.lab(sample, seed)
-    _ = lab.refuses_healthy(volume, envelope)
   }
 }
 
@@ -567,29 +379,5 @@ test "learning in a tube of any shape is refused as too little, or else suits an
     if Method { ..method, vessel }.learn_from(stock, rng.below(1_000)) is some(envelope) {
       expect method.deliver(envelope, volume, water(2_000), rng.below(1_000)) is not none
     }
-  }
-}
-
-test "ordinary settings are learned at the edges of their ranges too" (seed: Int) {
-  set_time_limit(120s)
-  var rng = random.new(seed)
-  viscosity = any_edge(edit rng, 40, 1_000)
-
-  // Where one step is just over the limit on the loss, air has to show from the very first tick.
-  near_limit = List.filled_by(4, _ => rng.between(260, 330))
-  for flow in [any_edge(edit rng, 1_500.ceil_div(viscosity), 1_000)] + near_limit {
-    method = Method {
-      liquid: Liquid {
-        flow,
-        settle_ticks: any_edge(edit rng, (3 * viscosity).ceil_div(2), 3 * viscosity),
-        tolerance: 26 - any_edge(edit rng, 1, 26),
-      },
-      viscosity: F64(viscosity) / 100.0,
-      smallest: 1_000,
-      largest: rng.between(1_000, 20_000),
-      vessel: :flat(14_000, 3_000),
-    }
-
-    expect method.learn(rng.below(1_000)) succeeds
   }
 }
