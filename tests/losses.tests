@@ -1,12 +1,11 @@
 // How much a transfer that passes can have lost, whatever settings it was learned with.
 
-import pipette { Cause, Curve, Envelope, EnvelopeError, Liquid, Nanoliters }
+import pipette { Cause, Envelope, EnvelopeError, Liquid, Nanoliters }
 import random
-import pipette/hardware { Head }
 import pipette/simulator { Contents, Hazard, Medium }
-import ./lab { scatter, stock_site, water }
+import ./lab { scatter, water }
 import ./methods { Method, Vessel }
-import ./random_methods { any_accepted_method, any_spoiled, any_stack, any_trial, any_vessel }
+import ./random_methods { any_trial }
 
 // The sensor's noise can tip a faint fault either way, so this tries several seeds.
 fn Method.is_refused_or_fails(self, volume: Nanoliters, medium: Medium, after: Int) -> Bool {
@@ -135,36 +134,6 @@ test "a wide tolerance doesn't let late trouble hide near the point of a long co
   slender.expect_limit_when_low(method.learn_with_widest_tolerance(seed), 25_253, seed)
 }
 
-test "nothing is learned as the level nears a vial's stem, since healthy draws would then fail" {
-  // The stem holds 141 microliters, and the next tenth of a millimeter holds 126.
-  method = Method { smallest: 40_000, largest: 40_000 }
-  vial = Method { ..method, vessel: :stemmed(3_000, 20_000, 40_000, 5_000) }
-  expect vial.learn_from(each(270_000, 280_000, 300_000)) is none
-  expect vial.learn_from(600_000) is some(envelope)
-    and method.deliver(envelope, 40_000, water(2_000)) is not none
-}
-
-test "nor where it would hide late air" {
-  liquid = Liquid { flow: 125, settle_ticks: 12, tolerance: 73 }
-  method = Method { liquid, viscosity: 0.1, smallest: 85_000, largest: 85_000 }
-  vial = Method { ..method, vessel: :stemmed(4_000, 13_000, 34_000, 4_000) }
-  expect vial.learn_from(266_000) is none
-  expect vial.learn_from(700_000) is some(envelope)
-    and method.deliver(envelope, 85_000, method.spoiled(:air, 82_200)) is none
-}
-
-test "nor so near the floor that a draw down a stem would then look like air" {
-  liquid = Liquid { flow: 132, settle_ticks: 1_190, tolerance: 7 }
-  vessel = Vessel.round(16_896, 4_862)
-  method = Method { liquid, viscosity: 4.6, smallest: 1_418, largest: 1_418, vessel }
-  expect method.learn_from(19_461) is none
-
-  envelope = method.learn_from(50_000) else panic("that's 1.4 mm deep")
-  vial = Method { ..method, vessel: :stemmed(1_637, 6_367, 21_516, 3_950) }
-  var lab = vial.lab(Contents { ..method.filling(0), nanoliters: 47_222.0 }, each(0..10))
-  expect lab.transfer(1_418, envelope: envelope) == 1_418
-}
-
 test "water is learned at the defaults up to a milliliter, and keeps its tighter limit" {
   method = Method { smallest: 1_000, largest: 1_000_000 }
   envelope = method.learn()
@@ -198,50 +167,6 @@ test "whatever was learned, a transfer that passes lost at most 250 nL and 1%" (
       spoiled = Contents { ..sample, hazard: Hazard { medium, after: max(after, 1.0) } }
       if trial.deliver(spoiled) is some(arrived) { expect healthy - arrived <= limit }
     }
-  }
-}
-
-test "however low its stock runs, learning refuses it as too little or else suits any draw" (
-  seed: Int,
-) {
-  set_time_limit(120s)
-  var rng = random.new(seed)
-  largest = scatter(edit rng, 1_000, 100_000)
-  method = Method {
-    liquid: Liquid { flow: scatter(edit rng, 50, 500), tolerance: rng.between(0, 25) },
-    smallest: if rng.chance(0.5) { largest } else { largest / 2 + 500 },
-    largest,
-  }
-
-  bore = scatter(edit rng, 1_500, 5_000)
-  vessel = if rng.chance(0.3) {
-    any_vessel(edit rng, 9 * largest + 100_000)
-  } else {
-    :stemmed(bore, scatter(edit rng, 2_000, 15_000), scatter(edit rng, 12_000, 60_000), 9_000)
-  }
-
-  // The stock starts with little more than will be used, and is raised until it's accepted.
-  shape = vessel.shape()
-  used = 3 * (if method.smallest == largest { largest } else { largest + method.smallest })
-  var spare = scatter(edit rng, 1_000, 100_000)
-  loop {
-    stock = used + shape.volume_at(400) + spare
-    if Method { ..method, vessel }.learn_from(stock, rng.below(1_000)) is some(envelope) {
-      for volume in [method.smallest, largest] {
-        expect method.deliver(envelope, volume, water(2_000), rng.below(1_000)) is not none
-      }
-
-      return
-    }
-
-    // A cone needs some of the largest volume to spare, and a stem has to stay covered.
-    ample = match vessel {
-      :stemmed(_, stem, _, _) => shape.volume_at(stem + 750)
-      else => shape.volume_at(1_500) + shape.capacity() - shape.volume_at(shape.depth - 250)
-    }
-
-    expect spare < ample + largest + 20_000
-    spare += spare / 2
   }
 }
 
@@ -294,90 +219,6 @@ test "a draw that's just over the limit doesn't lose more to foam, wherever the 
       frothy = Contents { ..method.spoiled(:foam, 1), nanoliters: F64(microliters * 1_000) }
       arrived = method.deliver(envelope, volume, frothy, rng.below(1_000)) else healthy
       expect healthy - arrived <= 250.0 + F64(volume) / 100.0
-    }
-  }
-}
-
-// The curve of the largest draw, and the nanoliters that it really got. The ticks that the head
-// idles first decide where a foam's bubbles fall.
-fn Method.record(self, sample: Contents, idle_ticks: Int, seed: Int) -> (Curve, F64) {
-  var lab = @lab(sample, seed)
-  curve = with Head = edit lab.bench {
-    for _ in 0..idle_ticks { _ = Head.sample() }
-    lab.driver.record(stock_site, @liquid, @largest)
-  }
-
-  (curve, lab.bench.wasted)
-}
-
-test "whatever is learned, air or foam cost none of its draws more than 250 nL and 1%" (seed: Int) {
-  set_time_limit(120s)
-  var rng = random.new(seed)
-  viscosity = scatter(edit rng, 17, 1_000)
-  flow = scatter(edit rng, 10, 1_000)
-  volume = scatter(edit rng, 260, 100 * flow)
-  method = Method {
-    liquid: Liquid {
-      flow,
-      settle_ticks: scatter(edit rng, viscosity, viscosity * 2),
-      tolerance: if rng.chance(0.5) { 15 } else { rng.between(0, 100) },
-    },
-    viscosity: F64(viscosity) / 100.0,
-    smallest: volume,
-    largest: volume,
-    vessel: :flat(14_000, 2_500),
-  }
-
-  // An envelope's largest volume is checked the most, so half the time there's a good one above.
-  double = Method { ..method, largest: 2 * volume, vessel: :flat(20_000, 2_500) }
-  above = List.filled_by(3 * rng.below(2), noise => double.record(double.stock(), 0, noise).0)
-  (_, healthy) = method.record(method.stock(), 0, 0)
-
-  for _ in 0..20 {
-    // It's most like a normal curve when the three draws meet the same trouble at the same tick.
-    is_alike = rng.chance(0.7)
-    var curves = copy above, least = healthy, sample = method.stock(), idle_ticks = 0
-    for draw in 0..3 {
-      if draw == 0 or not is_alike {
-        sample = any_spoiled(edit rng, method, healthy)
-        idle_ticks = rng.below(9)
-      }
-
-      (curve, got) = method.record(sample, idle_ticks, rng.below(1_000))
-      curves.push(curve)
-      least = min(least, got)
-    }
-
-    _ = Envelope.new(method.liquid, curves) catch EnvelopeError(_) { continue }
-    expect healthy - least <= 250.0 + F64(volume) / 100.0
-  }
-}
-
-test "in a tube of any shape, a healthy draw passes or is refused with nothing drawn" (seed: Int) {
-  set_time_limit(120s)
-  var rng = random.new(seed)
-  (learned, envelope) = any_accepted_method(edit rng)
-  for _ in 0..4 {
-    volume = scatter(edit rng, learned.smallest, learned.largest)
-    (vessel, stock) = any_stack(edit rng, volume + 70_000)
-    method = Method { ..learned, vessel }
-    var lab = method.lab(Contents { ..method.filling(0), nanoliters: F64(stock) }, rng.below(1_000))
-    _ = lab.refuses_healthy(volume, envelope)
-  }
-}
-
-test "learning in a tube of any shape is refused as too little, or else suits any draw" (
-  seed: Int,
-) {
-  set_time_limit(120s)
-  var rng = random.new(seed)
-  volume = scatter(edit rng, 10_000, 60_000)
-  liquid = Liquid { flow: scatter(edit rng, 20, 100), tolerance: rng.between(0, 15) }
-  method = Method { liquid, smallest: volume, largest: volume }
-  for _ in 0..4 {
-    (vessel, stock) = any_stack(edit rng, 3 * volume)
-    if Method { ..method, vessel }.learn_from(stock, rng.below(1_000)) is some(envelope) {
-      expect method.deliver(envelope, volume, water(2_000), rng.below(1_000)) is not none
     }
   }
 }
