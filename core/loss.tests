@@ -192,7 +192,7 @@ test "the compliance is never understated, and after the blind start air always 
   }
 }
 
-test "nor is it understated by noise in a fall that's over in two ticks" {
+test "the compliance isn't understated by noise in a fall that's over in two ticks" {
   model = Model { compliance: 3.0, lag_ticks: 1.0, flow: 997, volume: 596_755 }
   expect model.measure(each(0..100)).0.compliance >= 3.0
 }

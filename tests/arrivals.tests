@@ -98,7 +98,7 @@ test "the first, the last and any other portion arrive, in any well and on top o
 type Trouble = Medium where it != :liquid
 type Shortfall = Int where 0 <= it <= 2_000
 
-test "so do they after trouble that's too late to fail the draw" (
+test "portions arrive after trouble that's too late to fail the draw" (
   recipe: Recipe,
   medium: Trouble,
   volumes: (Small, Middle, Small),
@@ -181,7 +181,7 @@ test "a thick sample that passes its draw isn't then called a blocked tip" {
   expect is_all_delivered(distribute_and_weigh(edit lab, portions, :fast_water), portions)
 }
 
-test "a large portion fails at a late clot too, though 4% of it would be more" {
+test "a large portion fails at a late clot, though 4% of it would be more" {
   var lab = plate(2)
   lab.bench.wells[1].contents = Contents {
     ..water(100),

@@ -13,7 +13,7 @@ test "a tip that touches a sample goes to the waste, however shallow that is" {
   expect trips.map(trip => trip.sites) == [[0, 1], [0, 2]] and report.dispensed == 10_000
 }
 
-test "so does one that only touches foam" {
+test "a tip that only touches foam goes to the waste" {
   var lab = plate(2)
   lab.bench.wells[1].contents.foam = each(250.0, 3_000.0)
   (_, trips) = track(edit lab, portions_of([5_000, 5_000]))

@@ -11,7 +11,7 @@ table Recipe | viscosity: F64 | flow: Int | settle_ticks: Int {
   syrup      | 10.0           | 10        | 1_500
 }
 
-test "other liquids pass when they're good, and fail when they aren't" (
+test "thin, thick, slow and fast liquids pass when they're good, and fail when they aren't" (
   recipe: Recipe,
   volume: Volume,
 ) {

@@ -54,7 +54,7 @@ test "trouble at any point gives a fault, or else nearly all of the volume" (
   expect shortfall(trouble, volume, volume * onset / 1_000, seed) <= noise_floor(volume)
 }
 
-test "so does trouble in the last microliter, after the plunger has stopped" {
+test "trouble after the plunger has stopped gives a fault, or else nearly all of the volume" {
   volume: Volume = each(1_000, 1_500, 3_100, 12_000, 49_000, 99_000)
   after = volume - each(50, 100, 150, 200, 300, 500, 750, 1_000)
   expect shortfall(each(Trouble.all), volume, after, 0) <= noise_floor(volume)

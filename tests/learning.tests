@@ -40,13 +40,13 @@ test "a fault that's in every draw isn't learned as normal" {
   expect lab.learn(Liquid {}, each(1_000, 10_000), 10_000) fails EnvelopeError(_)
 }
 
-test "nor is foam that's faint enough to stay inside the bands" {
+test "foam that's faint enough to stay inside the bands isn't learned as normal" {
   hazard = Hazard { medium: :foam, after: 45_000.0 }
   var lab = rack(Contents { ..water(500), hazard })
   expect lab.learn(Liquid { flow: 10 }, 50_000, 50_000) fails EnvelopeError.curves_disagree(50_000)
 }
 
-test "nor is air or foam that comes just as the plunger stops" {
+test "air or foam that comes just as the plunger stops isn't learned as normal" {
   (flow, largest, medium, after) = each(
     (250, 10_000, Medium.air, 5_850.0),
     (50, 2_000, :air, 1_160.0),

@@ -57,7 +57,7 @@ test "a very thick liquid is refused, or else it passes and a clot stops it in m
   expect fault.cause == :clot and fault.drawn < 500_000
 }
 
-test "kept curves are held to the limit too" {
+test "kept curves are held to the limit on the loss" {
   expect Method {}.learn_from_kept_curves() fails EnvelopeError.volumes_too_far_apart(10_000)
   expect Method { smallest: 80_000 }.learn_from_kept_curves() succeeds
 
@@ -77,7 +77,7 @@ test "slow water is learned whatever the noise" (seed: Int) {
   ) succeeds
 }
 
-test "ordinary settings are learned at the edges of their ranges too" (seed: Int) {
+test "ordinary settings are learned at the edges of their ranges" (seed: Int) {
   set_time_limit(120s)
   var rng = random.new(seed)
   viscosity = any_edge(edit rng, 40, 1_000)

@@ -154,7 +154,7 @@ test "no spike lets a transfer or a portion overflow a vial, however shallow its
   }
 }
 
-test "low readings don't lower the surface that's found in a source either" {
+test "low readings don't lower the surface that's found in a source" {
   // The draw would be refused if the surface seemed 0.2 mm lower.
   var lab = lab_into(0)
   lab.bench.wells[0].contents.nanoliters = 39_000.0

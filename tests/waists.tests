@@ -17,7 +17,7 @@ test "a healthy draw through a narrow waist passes, or is refused with nothing d
   }
 }
 
-test "one that stays above the waist, or starts in it or under it, passes" {
+test "a draw that stays above the waist, or starts in it or under it, passes" {
   var lab = plate(1, water(each(3_000, 3_180, 3_500, 5_000)), source_shape: hourglass())
   expect lab.transfer(199_000) == 199_000
 }
@@ -44,7 +44,7 @@ test "nothing is learned as the level nears a vial's stem, since healthy draws w
     and method.deliver(envelope, 40_000, water(2_000)) is not none
 }
 
-test "nor where it would hide late air" {
+test "nothing is learned so near a vial's stem that it would hide late air" {
   liquid = Liquid { flow: 125, settle_ticks: 12, tolerance: 73 }
   method = Method { liquid, viscosity: 0.1, smallest: 85_000, largest: 85_000 }
   vial = Method { ..method, vessel: :stemmed(4_000, 13_000, 34_000, 4_000) }
@@ -53,7 +53,7 @@ test "nor where it would hide late air" {
     and method.deliver(envelope, 85_000, method.spoiled(:air, 82_200)) is none
 }
 
-test "nor so near the floor that a draw down a stem would then look like air" {
+test "nothing is learned so near the floor that a draw down a stem would then look like air" {
   liquid = Liquid { flow: 132, settle_ticks: 1_190, tolerance: 7 }
   vessel = Vessel.round(16_896, 4_862)
   method = Method { liquid, viscosity: 4.6, smallest: 1_418, largest: 1_418, vessel }
