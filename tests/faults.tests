@@ -1,6 +1,8 @@
-import pipette { Cause, Fault }
+import pipette { Cause, Fault, Request }
+import pipette/hardware { Head }
 import pipette/simulator { Contents, Defects, Hazard, Medium }
-import ./lab { Lab, first_well, rack, round_tube, stock_site, water }
+import ./failing { Failing }
+import ./lab { Lab, first_well, plate, rack, round_tube, stock_site, water, water_envelope }
 
 type Volume = Int where 1_000 <= it <= 100_000
 type Permille = Int where 1 <= it <= 1_000
@@ -116,4 +118,23 @@ test "a stall at any move of a good transfer is reported, with what arrived" {
   expect lab.totals()
     == (fault.drawn, fault.dispensed, fault.drawn - fault.dispensed - fault.held, fault.held)
   expect lab.volume_in(first_well) <= F64(fault.dispensed)
+}
+
+test "a tip that a second stall keeps from the waste holds its liquid until it's discarded" {
+  var lab = plate(1)
+  var head = Failing { bench: lab.bench, defects: Defects { stalls: 2 }, site: first_well }
+  request = Request { source: stock_site, destination: first_well, volume: 10_000 }
+  with Head = edit head {
+    expect lab.driver.transfer(request, water_envelope) fails Fault {
+      cause: :stalled(:gantry),
+      drawn: 10_000,
+      dispensed: 0,
+      held: 10_000,
+    }
+
+    expect lab.driver.discard_tip() succeeds
+  }
+
+  expect lab.totals() == (10_000, 0, 10_000, 0)
+  expect head.bench.wells[first_well].contents.nanoliters == 0.0
 }

@@ -67,6 +67,12 @@ test "two ticks are too few to see a liquid come to rest" {
   expect lab.learn(liquid, 50_000, 50_000) fails EnvelopeError.never_settles
 }
 
+test "settings are only judged after the last draw, so a refusal still uses up the stock" {
+  var lab = plate(0, water(1_600))
+  expect lab.learn(Liquid { settle_ticks: 2 }, 1_000, 199_000) fails EnvelopeError.never_settles
+  expect lab.totals() == (1_192_329, 0, 1_192_329, 0)
+}
+
 test "air from the very start is caught before any draw" {
   var lab = rack(Contents { ..water(500), hazard: Hazard { medium: :air, after: 0.0 } })
   expect lab.learn(Liquid {}, 1_000, 10_000) fails Fault {

@@ -1,6 +1,6 @@
 // A distribution that gives its leftover back to the source.
 
-import pipette { Liquid, Nanoliters, Outcome, Report }
+import pipette { Liquid, Nanoliters, Outcome, Report, Shape }
 import pipette/hardware { Head }
 import pipette/simulator { Contents, Defects, Hazard }
 import ./failing { Failing }
@@ -109,6 +109,15 @@ test "a clot that's too late to fail the last portion ends the job in the return
   lab.bench.wells[1].contents = Contents { nanoliters: 6_500.0, hazard }
   report = lab.distribute(portions_of([21_000]), save_leftover: true)
   expect report.outcomes == [:delivered(21_000)] and report.fault == :blocked_tip
+}
+
+test "a clot that's too late to fail the draw blocks its return from a well that's too small" {
+  stock = Contents { ..water(1_500), hazard: Hazard { medium: :clot, after: 10_950.0 } }
+  var lab = plate(1, stock, well_shape: Shape.flat(1_500, 4_000))
+  report = lab.distribute(portions_of([10_000]), save_leftover: true)
+  expect report.outcomes == [:failed(:destination_full, 0)] and report.fault == :blocked_tip
+  expect 0 < report.returned < 1_500
+  expect totals_of(report) == (11_200 - report.returned, 0, 11_200 - report.returned, 0)
 }
 
 test "a return never fills its source to within 0.14 mm of the rim" {

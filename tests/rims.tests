@@ -1,8 +1,8 @@
 // How full a transfer can leave its destination, by the simulator's own geometry.
 
-import pipette { Fault, Section, Shape, Tube }
+import pipette { Cause, Fault, Section, Shape, Tube }
 import pipette/simulator { Contents }
-import ./lab { Lab, water }
+import ./lab { Lab, first_well, pair, plate, portions_of, stock_site, totals_of, water }
 
 type Kind = flat | conical | round | vial
 type Diameter = Int where 4_000 <= it <= 20_000
@@ -101,4 +101,32 @@ test "foam on a destination counts as liquid" {
   var lab = lab_into(Shape.flat(3_500, 11_500), 50_000.0)
   lab.bench.wells[1].contents.foam = each(6_000.0, 9_000.0)
   expect lab.transfer(10_000) fails Fault { cause: :destination_full, .. }
+}
+
+test "an empty dish of 63.6 microliters takes 28, and not 29" {
+  dish = Shape.flat(9_000, 1_000)
+  expect plate(1, well_shape: dish).transfer(28_000) == 28_000
+  expect plate(1, well_shape: dish).fault_of(29_000)
+    == Fault { cause: :destination_full, drawn: 29_000, dispensed: 0, held: 0 }
+}
+
+test "mixing a nearly full well fails for lack of room, and discards what was drawn" {
+  well = Shape.flat(6_500, 11_000)
+  expect pair(well, water(350), 200_000).transfer(199_000, destination: stock_site) == 199_000
+
+  var lab = pair(well, water(358), 200_000)
+  expect lab.fault_of(199_000, destination: stock_site)?.cause == :destination_full
+  expect lab.totals() == (199_000, 0, 199_000, 0)
+  expect (lab.volume_in(stock_site) - 160_000.0).abs() < 1_000.0
+}
+
+// From 10 mm, this foam stands 5 mm over every rim, and wets the probe as it's zeroed.
+test "a well under tall foam fails its portion as full, or as unconfirmed if the foam hides it" {
+  (foam, cause) = each((9_900.0, Cause.destination_full), (10_100.0, :surface_unconfirmed))
+  tubes = [20_000, 6_500].map(diameter => Tube { shape: Shape.flat(diameter, 11_000), floor: 0 })
+  var lab = Lab.new(tubes, water(1_500))
+  lab.bench.wells[first_well].contents = Contents { ..water(200), foam }
+  report = lab.distribute(portions_of([180_000]))
+  expect report.outcomes == [:failed(cause, 0)] and report.fault is none
+  expect totals_of(report) == (184_600, 0, 184_600, 0)
 }

@@ -1,6 +1,6 @@
-import pipette { AirGap, Fault, Liquid }
+import pipette { AirGap, Cause, Fault, Liquid, Shape }
 import pipette/simulator { Contents, Fluid }
-import ./lab { envelope_for, first_well, rack, round_tube, stock_site, water }
+import ./lab { envelope_for, first_well, plate, rack, round_tube, stock_site, water }
 
 type Volume = Int where 1_000 <= it <= 100_000
 type Site = Int where 0 <= it <= 2
@@ -76,4 +76,12 @@ test "a request that can't be met is refused before anything moves" {
 
 test "an air gap that's too small to confirm a surface is refused" {
   expect AirGap.of(each(0, 115, 174)) is none and AirGap.of(175) == 175
+}
+
+test "a nearly empty source is refused with nothing drawn, for a cause that depends on its depth" {
+  (microliters, cause) =
+    each((6, Cause.no_liquid), (8, :surface_unconfirmed), (12, :not_enough_liquid))
+  var lab = plate(1, water(microliters), source_shape: Shape.flat(6_500, 11_000))
+  expect lab.fault_of(1_000) == Fault { cause, drawn: 0, dispensed: 0, held: 0 }
+  expect lab.totals() == (0, 0, 0, 0)
 }
