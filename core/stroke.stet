@@ -8,7 +8,8 @@ import ./fault { Cause }
 import ./monitor { Diagnosis, Monitor }
 import ./plunger { Plunger }
 import ./shape { level_step }
-import ./surface { Zero, back_pressure_pascals, debounce_ticks, descend, feels_oil, overshoot }
+import ./streak { Streak, debounce_ticks }
+import ./surface { Zero, back_pressure_pascals, descend, feels_oil, overshoot }
 import ./units { Microns, Nanoliters, Suction }
 
 // How many microns under the surface the tip is kept, and the least that will do near the floor.
@@ -36,9 +37,7 @@ const pascals_per_microliter = 400
 pub data Source { tube: read Tube, surface: Size, zero: Zero }
 
 // A draw that's under way. `available` is what the source held when it began.
-type Intake { source: Source, flow: Flow, volume: Nanoliters, available: Size, dry_ticks: Dry = 0 }
-
-type Dry = Int where 0 <= it < debounce_ticks
+type Intake { source: Source, flow: Flow, volume: Nanoliters, available: Size, dry: Streak }
 
 // Fails unless the tip can stay `least_depth` microns under the surface to the end.
 fn Intake.begin(source: Source, flow: Flow, volume: Nanoliters, least_depth: Microns) -> Intake
@@ -49,7 +48,7 @@ fn Intake.begin(source: Source, flow: Flow, volume: Nanoliters, least_depth: Mic
     fail Cause.not_enough_liquid
   }
 
-  Intake { source, flow, volume, available }
+  Intake { source, flow, volume, available, dry: Streak.new() }
 }
 
 // Takes the next step, if there's any left to draw, and returns the tick's suction.
@@ -63,12 +62,7 @@ fn Intake.tick(edit self, edit plunger: Plunger) -> Suction fails Cause | Stall 
   }
 
   reading = Head.sample()
-  @dry_ticks = if @source.zero.is_wet(reading) {
-    0
-  } else {
-    Dry.of(@dry_ticks + 1) else fail Cause.air
-  }
-
+  if @dry.confirms(not @source.zero.is_wet(reading)) { fail Cause.air }
   @source.zero.suction(reading)
 }
 
@@ -499,7 +493,7 @@ fn push_out(
 
   kept = plunger.ledger.held - volume
   full = tube.shape.volume_at((contact else tube.lowest()) - tube.floor) + volume
-  var high_ticks = 0
+  var blocked = Streak.new()
   for tick in 0..profile.liquid.ticks_to_move(volume) {
     invariant plunger.ledger.held == kept + max(volume - tick * profile.liquid.flow, 0)
 
@@ -512,8 +506,7 @@ fn push_out(
     // Its weight now helps, so liquid needs no more pressure to leave than it needed to come in.
     pressure = -zero.suction(Head.sample())
     is_high = tick < watched_ticks and pressure - back_pressure_pascals > profile.band_at(tick).high
-    high_ticks = if is_high { high_ticks + 1 } else { 0 }
-    if high_ticks == debounce_ticks { fail Cause.blocked_tip }
+    if blocked.confirms(is_high) { fail Cause.blocked_tip }
   }
 }
 
@@ -530,10 +523,9 @@ fn blow_out(plunger: Plunger, tube: Tube, zero: Zero, liquid: Liquid) fails Caus
   Head.move_height(max(tube.rim(), tube.lowest()))
   plunger.set_air(0)
 
-  var clear_ticks = 0
+  var clear = Streak.new()
   for _ in 0..liquid.settle_ticks + debounce_ticks {
-    clear_ticks = if zero.has_back_pressure(Head.sample()) { 0 } else { clear_ticks + 1 }
-    if clear_ticks == debounce_ticks { return }
+    if clear.confirms(not zero.has_back_pressure(Head.sample())) { return }
   }
 
   fail Cause.blocked_tip

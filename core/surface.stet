@@ -5,10 +5,8 @@ import ../hardware { Head, Reading, Stall }
 import ./deck { Tube }
 import ./fault { Cause }
 import ./plunger { Plunger }
+import ./streak { Streak, debounce_ticks }
 import ./units { Microns, Nanoliters, Suction }
-
-// A sensor is believed when it says the same for this many ticks in a row.
-pub const debounce_ticks = 3
 
 const contact_femtofarads = 200
 pub const back_pressure_pascals = 40
@@ -107,18 +105,15 @@ pub fn descend(tube: Tube, zero: Zero, start: Size) -> Size? fails Cause | Stall
 }
 
 fn lower_until_wet(tube: Tube, zero: Zero, start: Size) -> Size? fails Cause | Stall {
-  var height = start, wet_ticks = 0, sunk_ticks = 0
+  var height = start, wet = Streak.new(), sunk = Streak.new()
   loop {
     invariant Head.move_height.calls.size == Head.sample.calls.size
-    invariant 0 <= wet_ticks < debounce_ticks and 0 <= sunk_ticks < debounce_ticks
 
     height = max(height - descent_microns_per_tick, tube.lowest())
     Head.move_height(height)
     reading = Head.sample()
-    wet_ticks = if zero.is_wet(reading) { wet_ticks + 1 } else { 0 }
-    sunk_ticks = if zero.has_back_pressure(reading) { sunk_ticks + 1 } else { 0 }
-    if wet_ticks == debounce_ticks { return height }
-    if sunk_ticks == debounce_ticks { fail Cause.surface_unconfirmed }
+    if wet.confirms(zero.is_wet(reading)) { return height }
+    if sunk.confirms(zero.has_back_pressure(reading)) { fail Cause.surface_unconfirmed }
     if height == tube.lowest() { return none }
   }
 }
@@ -126,22 +121,18 @@ fn lower_until_wet(tube: Tube, zero: Zero, start: Size) -> Size? fails Cause | S
 // Holds the tip at a height until the probe has read dry three times in a row, which no spike can
 // make it do, or else wet `wet_limit` times in all.
 fn is_dry_at(zero: Zero, height: Size, wet_limit: Size) -> Bool fails Stall {
-  var dry_ticks = 0, wet_ticks = 0
-  while dry_ticks < debounce_ticks and wet_ticks < wet_limit {
+  var dry = Streak.new(), wet_readings = 0
+  while wet_readings < wet_limit {
     invariant Head.move_height.calls.size == Head.sample.calls.size
-    invariant 0 <= dry_ticks <= debounce_ticks
-    invariant every back in 1..=dry_ticks { is_dry_by(zero, Head.sample.calls.size - back, height) }
+    invariant every back in 1..=dry.ticks { is_dry_by(zero, Head.sample.calls.size - back, height) }
 
     Head.move_height(height)
-    if zero.is_wet(Head.sample()) {
-      dry_ticks = 0
-      wet_ticks += 1
-    } else {
-      dry_ticks += 1
-    }
+    is_wet = zero.is_wet(Head.sample())
+    if dry.confirms(not is_wet) { return true }
+    if is_wet { wet_readings += 1 }
   }
 
-  dry_ticks == debounce_ticks
+  false
 }
 
 // In a descent, where each reading follows one move, three in a row were dry this low or lower.
@@ -163,10 +154,9 @@ spec fn is_dry_by(zero: Zero, tick: Int, height: Int) -> Bool {
 // Waits where a descent ended, and says whether the pressure shows that the tip is deep in oil. Oil
 // has to push its way in past the tip's own liquid, so with a thick one it lags far behind.
 pub fn feels_oil(zero: Zero, ticks: Size) -> Bool {
-  var sunk_ticks = 0
+  var sunk = Streak.new()
   for _ in 0..ticks {
-    sunk_ticks = if zero.suction(Head.sample()) <= -oil_pascals { sunk_ticks + 1 } else { 0 }
-    if sunk_ticks == debounce_ticks { return true }
+    if sunk.confirms(zero.suction(Head.sample()) <= -oil_pascals) { return true }
   }
 
   false
@@ -180,12 +170,11 @@ fn puff_is_resisted(plunger: Plunger, zero: Zero) -> Bool fails Stall {
     last Head.sample returned reading and reading.pressure >= zero.pressure + back_pressure_pascals
   }
 
-  var air = plunger.air_gap, resisted_ticks = 0
+  var air = plunger.air_gap, resisted = Streak.new()
   while air > 0 {
     air = max(air - puff_nanoliters_per_tick, 0)
     plunger.set_air(air)
-    resisted_ticks = if zero.has_back_pressure(Head.sample()) { resisted_ticks + 1 } else { 0 }
-    if resisted_ticks == debounce_ticks { return true }
+    if resisted.confirms(zero.has_back_pressure(Head.sample())) { return true }
   }
 
   false
