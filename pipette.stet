@@ -7,8 +7,10 @@ pub module
 must only panic explicitly
 
 import ./core/deck
+import ./core/destination
 import ./core/envelope { Profile, curves_per_volume, profile_of }
 import ./core/fault
+import ./core/moves { drain }
 import ./core/plunger { Plunger }
 import ./core/portions { Limits, counts_as_marked, total_of, with_implied_marks }
 import ./core/report { dispensed_by, report_of }
@@ -122,7 +124,7 @@ pub fn Driver.transfer(edit self, request: Request, learned: Envelope) -> Int fa
 
   // Only the second search for oil takes a zero at a rim, and that's just for the tip's pressure.
   claim before Zero.measure() {
-    is_clear_of_rims(old @deck) or (stroke.draw returned _ and surface.feels_oil returned true)
+    is_clear_of_rims(old @deck) or (stroke.draw returned _ and destination.feels_oil returned true)
   }
 
   claim never uses Plunger.return_to
@@ -390,7 +392,7 @@ fn carry(deck: Deck, edit plunger: Plunger, request: Request, profile: Profile)
   stroke.draw(edit plunger, source, profile)
 
   // A drop that's yet to fall has already raised the tip's pressure, which would hide oil.
-  if source.may_leave_drop(profile) { stroke.drain(source.tube, profile.liquid) }
+  if source.may_leave_drop(profile) { drain(source.tube, profile.liquid) }
 
   travel(deck, :tube(request.destination))
   stroke.dispense(edit plunger, deck.tubes[request.destination], profile, source.zero.pressure)
@@ -481,7 +483,7 @@ fn serve_next_draw(
 
   // A tip that ends deep in a cone has taken more than it can hold in the open. That would be added
   // to the first portion.
-  stroke.drain(found.tube, limits.learned.liquid)
+  drain(found.tube, limits.learned.liquid)
 
   for index in first..first + draw.count {
     invariant outcomes.size == index and serve.calls.size == index - first

@@ -3,13 +3,15 @@
 import ../hardware { Head, Stall }
 import ./bubble { Watch, noise }
 import ./deck { Tube, floor_clearance }
+import ./destination { find_room, fits, has_room, search }
 import ./envelope { Flow, Leeway, Liquid, Profile }
 import ./fault { Cause }
 import ./monitor { Diagnosis, Monitor }
+import ./moves { drain, follow_level, lift_to_rim }
 import ./plunger { Plunger }
 import ./shape { level_step }
 import ./streak { Streak, debounce_ticks }
-import ./surface { Zero, back_pressure_pascals, descend, feels_oil, overshoot }
+import ./surface { Zero, back_pressure_pascals, descend, overshoot }
 import ./units { Microns, Nanoliters, Suction }
 
 // How many microns under the surface the tip is kept, and the least that will do near the floor.
@@ -26,9 +28,6 @@ const waist_leeway = Leeway { shortfall: 1_000, depth: recording_leeway }
 
 // A tip can hold in the open all that it took from this many microns deeper than usual.
 const holding_leeway = 500
-
-// The fewest microns that a dispense leaves under the rim. Doubt about the level adds up to 100.
-const headroom = 150
 
 // Liquid that doesn't leave when the plunger pushes it raises the tip's pressure by this much.
 const pascals_per_microliter = 400
@@ -442,41 +441,6 @@ pub fn give_back(edit plunger: Plunger, source: Source, drawn: Profile) fails Ca
   blow_out(plunger, source.tube, source.zero, drawn.liquid)
 }
 
-// Lifts the tip to the rim, and lets any drop that it can't hold in the open fall into this tube.
-pub fn drain(tube: Tube, liquid: Liquid) fails Stall {
-  Head.move_height(max(tube.rim(), tube.lowest()))
-  for _ in 0..liquid.settle_ticks { _ = Head.sample() }
-}
-
-// Searches a destination from its rim down, and returns the height at which the probe got wet.
-fn search(tube: Tube, in_open: Zero, liquid: Liquid) -> Size? fails Cause | Stall {
-  // Any liquid that can be learned gets seven eighths of the way to rest in this time.
-  patience = liquid.settle_ticks / 2
-  contact = descend(tube, in_open, tube.rim())
-  if contact is not none or not feels_oil(in_open, patience) { return contact }
-
-  // Oil feels up to 2 mm deeper to a tip that held less than it could. This one no longer does, so
-  // a second try tells shallow oil from deep.
-  drain(tube, liquid)
-  full = Zero { ..in_open, pressure: Zero.measure().pressure }
-  again = descend(tube, full, tube.rim())
-  if feels_oil(full, patience) { fail Cause.surface_unconfirmed }
-  again
-}
-
-fn find_room(tube: Tube, in_open: Zero, liquid: Liquid, volume: Nanoliters) -> Size?
-    fails Cause | Stall {
-  contact = search(tube, in_open, liquid)
-  if not fits(tube, contact, volume) { fail Cause.destination_full }
-  contact
-}
-
-fn fits(tube: Tube, contact: Size?, volume: Nanoliters) -> Bool {
-  level = (contact else tube.lowest()) - tube.floor
-  most = tube.shape.volume_at(level + overshoot + level_step)
-  most + volume <= tube.shape.volume_at(tube.shape.depth - headroom)
-}
-
 // Pushes out a volume, rising with the surface, and waits for it to settle. For the first
 // `watched_ticks`, too much pressure stops it. `step_to` makes and records each of the moves.
 fn push_out(
@@ -510,17 +474,11 @@ fn push_out(
   }
 }
 
-// If the surface is up to 0.2 mm above this height, the volume leaves it 0.15 mm under the rim.
-spec fn has_room(tube: Tube, height: Size, volume: Int) -> Bool {
-  tube.shape.volume_at(height + 200 - tube.floor) + volume
-    <= tube.shape.volume_at(tube.shape.depth - 150)
-}
-
 // Pushes the air gap out after the liquid. If the pressure falls again, the tip really is empty.
 fn blow_out(plunger: Plunger, tube: Tube, zero: Zero, liquid: Liquid) fails Cause | Stall {
   require plunger.ledger.held == 0
 
-  Head.move_height(max(tube.rim(), tube.lowest()))
+  lift_to_rim(tube)
   plunger.set_air(0)
 
   var clear = Streak.new()
@@ -529,9 +487,4 @@ fn blow_out(plunger: Plunger, tube: Tube, zero: Zero, liquid: Liquid) fails Caus
   }
 
   fail Cause.blocked_tip
-}
-
-// Puts the tip `depth` microns under the level of a volume, or as near to that as the floor allows.
-fn follow_level(tube: Tube, volume: Int, depth: Microns) fails Stall {
-  Head.move_height(max(tube.floor + tube.shape.level_of(volume) - depth, tube.lowest()))
 }

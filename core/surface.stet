@@ -11,9 +11,6 @@ import ./units { Microns, Nanoliters, Suction }
 const contact_femtofarads = 200
 pub const back_pressure_pascals = 40
 
-// Given time, 8 mm of oil raises a tip's pressure by over 50 pascals, if it has no drop to lose.
-const oil_pascals = 45
-
 const descent_microns_per_tick = 50
 const puff_nanoliters_per_tick = 25
 const zeroing_ticks = 8
@@ -149,17 +146,6 @@ spec fn is_dry_by(zero: Zero, tick: Int, height: Int) -> Bool {
     and Head.move_height.calls[tick].args.microns <= height
     and Head.sample.calls[tick].result is some(reading)
     and reading.capacitance < zero.capacitance + contact_femtofarads
-}
-
-// Waits where a descent ended, and says whether the pressure shows that the tip is deep in oil. Oil
-// has to push its way in past the tip's own liquid, so with a thick one it lags far behind.
-pub fn feels_oil(zero: Zero, ticks: Size) -> Bool {
-  var sunk = Streak.new()
-  for _ in 0..ticks {
-    if sunk.confirms(zero.suction(Head.sample()) <= -oil_pascals) { return true }
-  }
-
-  false
 }
 
 // Pushes out the air gap, and says whether anything resisted. It stops as soon as something does,

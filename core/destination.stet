@@ -1,0 +1,64 @@
+// Searches a tube that's about to be filled, and says whether it has room. The probe finds its
+// surface, but can't see oil, so a search that finds nothing goes on to feel for that by pressure.
+
+import ../hardware { Head, Stall }
+import ./deck { Tube }
+import ./envelope { Liquid }
+import ./fault { Cause }
+import ./moves { drain }
+import ./shape { level_step }
+import ./streak { Streak }
+import ./surface { Zero, descend, overshoot }
+import ./units { Nanoliters }
+
+// The fewest microns that a dispense leaves under the rim. Doubt about the level adds up to 100.
+const headroom = 150
+
+// Given time, 8 mm of oil raises a tip's pressure by over 50 pascals, if it has no drop to lose.
+const oil_pascals = 45
+
+// Searches a destination from its rim down, and returns the height at which the probe got wet.
+pub fn search(tube: Tube, in_open: Zero, liquid: Liquid) -> Size? fails Cause | Stall {
+  // Any liquid that can be learned gets seven eighths of the way to rest in this time.
+  patience = liquid.settle_ticks / 2
+  contact = descend(tube, in_open, tube.rim())
+  if contact is not none or not feels_oil(in_open, patience) { return contact }
+
+  // Oil feels up to 2 mm deeper to a tip that held less than it could. This one no longer does, so
+  // a second try tells shallow oil from deep.
+  drain(tube, liquid)
+  full = Zero { ..in_open, pressure: Zero.measure().pressure }
+  again = descend(tube, full, tube.rim())
+  if feels_oil(full, patience) { fail Cause.surface_unconfirmed }
+  again
+}
+
+// Waits where a descent ended, and says whether the pressure shows that the tip is deep in oil. Oil
+// has to push its way in past the tip's own liquid, so with a thick one it lags far behind.
+fn feels_oil(zero: Zero, ticks: Size) -> Bool {
+  var sunk = Streak.new()
+  for _ in 0..ticks {
+    if sunk.confirms(zero.suction(Head.sample()) <= -oil_pascals) { return true }
+  }
+
+  false
+}
+
+pub fn find_room(tube: Tube, in_open: Zero, liquid: Liquid, volume: Nanoliters) -> Size?
+    fails Cause | Stall {
+  contact = search(tube, in_open, liquid)
+  if not fits(tube, contact, volume) { fail Cause.destination_full }
+  contact
+}
+
+pub fn fits(tube: Tube, contact: Size?, volume: Nanoliters) -> Bool {
+  level = (contact else tube.lowest()) - tube.floor
+  most = tube.shape.volume_at(level + overshoot + level_step)
+  most + volume <= tube.shape.volume_at(tube.shape.depth - headroom)
+}
+
+// If the surface is up to 0.2 mm above this height, the volume leaves it 0.15 mm under the rim.
+pub spec fn has_room(tube: Tube, height: Size, volume: Int) -> Bool {
+  tube.shape.volume_at(height + 200 - tube.floor) + volume
+    <= tube.shape.volume_at(tube.shape.depth - 150)
+}
