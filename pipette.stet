@@ -7,6 +7,7 @@ pub module
 must only panic explicitly
 
 import ./core/deck
+import ./core/depth { may_leave_drop }
 import ./core/destination
 import ./core/envelope { Profile, curves_per_volume, profile_of }
 import ./core/fault
@@ -15,8 +16,8 @@ import ./core/plunger { Plunger }
 import ./core/portions { Limits, counts_as_marked, total_of, with_implied_marks }
 import ./core/report { dispensed_by, report_of }
 import ./core/shape
-import ./core/stroke { Source, TooLarge }
-import ./core/surface { Zero, find_surface }
+import ./core/stroke { TooLarge }
+import ./core/surface { Source, Zero, find_surface }
 import ./core/units
 import ./hardware { Head, Place, Stall }
 
@@ -392,7 +393,7 @@ fn carry(deck: Deck, edit plunger: Plunger, request: Request, profile: Profile)
   stroke.draw(edit plunger, source, profile)
 
   // A drop that's yet to fall has already raised the tip's pressure, which would hide oil.
-  if source.may_leave_drop(profile) { drain(source.tube, profile.liquid) }
+  if may_leave_drop(source, profile) { drain(source.tube, profile.liquid) }
 
   travel(deck, :tube(request.destination))
   stroke.dispense(edit plunger, deck.tubes[request.destination], profile, source.zero.pressure)

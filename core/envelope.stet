@@ -1,9 +1,9 @@
 // What a good draw of one liquid looks like, learned from recordings at several volumes.
 
-import ./bubble { Signs, Watch, air_over_rest, depth_allowance, has_sudden_fall, noise }
-import ./loss { Sensitivity, check_limit, depth_to_spare, keeps_limit }
+import ./bubble { Signs, Watch, depth_allowance, has_sudden_fall }
+import ./loss { Sensitivity, check_limit, keeps_limit }
 import ./monitor { Band, is_rejected, margin }
-import ./units { Microns, Nanoliters, Percent, Suction, max_microns }
+import ./units { Nanoliters, Percent, Suction }
 
 pub type Flow = Nanoliters where it >= 1
 pub type SettleTicks = Int where 1 <= it <= 3_600_000
@@ -176,7 +176,7 @@ fn median_curve(liquid: Liquid, volume: Nanoliters, repeats: [Curve]) -> List<Su
   )
 }
 
-fn band_around(suction: Suction, tolerance: Percent) -> Band {
+pub fn band_around(suction: Suction, tolerance: Percent) -> Band {
   // The liquid lags behind the plunger, so in a narrow tube the tip runs deeper than in a wide one.
   // That changes the suction by under a hundredth, down to a width of 2 mm.
   slack = suction.abs() * max(tolerance, 1) / 100
@@ -203,14 +203,14 @@ pub type Profile {
   stroke: [Band],
   smaller: [Band],
   larger: [Band],
-  signs: read Signs,
-  compliance: F64,
+  pub readonly signs: read Signs,
 
   // If its last step isn't the size of theirs, it can settle a tick sooner or later.
   slip: Size,
 
-  // As the plunger stops, twice as the drag dies away, and at rest.
-  pub readonly leeways: List<Leeway>,
+  // How well the pressure shows a loss, at each of those two volumes.
+  pub readonly below: read Sensitivity,
+  pub readonly above: read Sensitivity,
 }
   claim @stroke.size == @volume / @liquid.flow and @stroke.size <= @signs.air_levels.size
   claim @smaller.size == @liquid.settle_ticks and @larger.size == @liquid.settle_ticks
@@ -249,61 +249,10 @@ pub fn profile_of(envelope: Envelope, volume: Nanoliters) -> Profile? {
     smaller: below.settling,
     larger: above.settling,
     signs: above.signs,
-    compliance: above.sensitivity.compliance,
     slip: if below.volume % flow == volume % flow == above.volume % flow { 0 } else { 1 },
-    leeways: [1.0, 0.25, 0.0625, 0.0].map(share => {
-      leeway(envelope.liquid, volume, below.sensitivity, above.sensitivity, share)
-    }),
+    below: below.sensitivity,
+    above: above.sensitivity,
   }
-}
-
-// At one moment of a draw: the most liquid that the stretched air has left in the source,
-// and how much deeper than usual the tip can be before the draw looks like air, or could hide some.
-pub data Leeway { shortfall: Nanoliters, depth: Microns }
-
-// No more can be short than has been drawn, and each pascal is a hundred microns of water.
-fn Leeway.new(shortfall: F64, drawn: Nanoliters, pascals: F64) -> Leeway {
-  Leeway {
-    shortfall: shortfall.to_int_clamped(0, drawn),
-    depth: (100.0 * pascals).to_int_clamped(0, max_microns),
-  }
-}
-
-// A reading's noise, and the zero's.
-const noise_with_zero = 1.5 * F64(noise)
-
-// Works it out for when a share of the drag is left.
-fn leeway(
-  liquid: Liquid,
-  volume: Nanoliters,
-  smaller: Sensitivity,
-  larger: Sensitivity,
-  share: F64,
-) -> Leeway {
-  rest = smaller.rest
-  suction = (F64(rest) + share * larger.drag).to_int_clamped(0, 1 << 32)
-  in_band = F64(suction - band_around(suction, liquid.tolerance).low)
-  in_watch = max(larger.drag - F64(air_over_rest), F64(depth_allowance))
-
-  var pascals = min(in_band, in_watch) - noise_with_zero
-  if share == 0.0 {
-    pascals = min(pascals, depth_to_spare(liquid, volume, smaller, larger))
-  }
-
-  // The suction takes a while to answer to the depth, so it's an earlier shortfall that counts.
-  stretch = F64(rest) + share.sqrt() * larger.drag
-  Leeway.new(larger.compliance * stretch, volume, pascals)
-}
-
-// The leeway after one of the stroke's whole steps.
-pub fn Profile.leeway_at(self, tick: Size) -> Leeway {
-  require tick < @volume / @liquid.flow
-
-  // What was learned is never under the middle of its band.
-  band = @stroke[tick]
-  lowest = max(band.low, @signs.air_levels[tick] else band.low)
-  pascals = F64((band.low + band.high) / 2 - lowest) - noise_with_zero
-  Leeway.new(@compliance * F64(band.high), (tick + 1) * @liquid.flow, pascals)
 }
 
 pub fn Profile.watch(self) -> Watch {

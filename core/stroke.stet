@@ -2,52 +2,26 @@
 
 import ../hardware { Head, Stall }
 import ./bubble { Watch, noise }
-import ./deck { Tube, floor_clearance }
+import ./deck { Tube }
+import ./depth { immersion }
 import ./destination { find_room, fits, has_room, search }
-import ./envelope { Flow, Leeway, Liquid, Profile }
+import ./envelope { Flow, Liquid, Profile }
 import ./fault { Cause }
 import ./monitor { Diagnosis, Monitor }
 import ./moves { drain, follow_level, lift_to_rim }
 import ./plunger { Plunger }
-import ./shape { level_step }
 import ./streak { Streak, debounce_ticks }
-import ./surface { Zero, back_pressure_pascals, descend, overshoot }
-import ./units { Microns, Nanoliters, Suction }
-
-// How many microns under the surface the tip is kept, and the least that will do near the floor.
-const immersion = 1_500
-const least_immersion = 500
-
-// How many microns from the usual depth a curve may be recorded at. Their pressure is learned as
-// normal, so it has to be a small part of the margin that every band has.
-const recording_leeway = 500
-
-// How far the liquid lags isn't known until it's learned. A microliter rules out a waist that's
-// under about 2 mm wide, where the lag would change the suction by more than any band has to allow.
-const waist_leeway = Leeway { shortfall: 1_000, depth: recording_leeway }
-
-// A tip can hold in the open all that it took from this many microns deeper than usual.
-const holding_leeway = 500
+import ./surface { Source, Zero, back_pressure_pascals, descend }
+import ./units { Nanoliters, Suction }
 
 // Liquid that doesn't leave when the plunger pushes it raises the tip's pressure by this much.
 const pascals_per_microliter = 400
 
-// The tube that the tip is in, the height of its surface, and the sensors' zero above it.
-pub data Source { tube: read Tube, surface: Size, zero: Zero }
-
 // A draw that's under way. `available` is what the source held when it began.
 type Intake { source: Source, flow: Flow, volume: Nanoliters, available: Size, dry: Streak }
 
-// Fails unless the tip can stay `least_depth` microns under the surface to the end.
-fn Intake.begin(source: Source, flow: Flow, volume: Nanoliters, least_depth: Microns) -> Intake
-    fails Cause {
-  shape = source.tube.shape
-  available = shape.volume_at(source.surface - source.tube.floor)
-  if available - volume < shape.volume_at(floor_clearance + least_depth) {
-    fail Cause.not_enough_liquid
-  }
-
-  Intake { source, flow, volume, available, dry: Streak.new() }
+fn Intake.new(source: Source, flow: Flow, volume: Nanoliters) -> Intake {
+  Intake { source, flow, volume, available: source.least_volume(), dry: Streak.new() }
 }
 
 // Takes the next step, if there's any left to draw, and returns the tick's suction.
@@ -80,12 +54,9 @@ pub fn record(
     position == old plunger.air_gap + next_held(liquid, volume)
   }
 
-  if source.extra_depth(volume, 0) > recording_leeway
-      or source.sinks_in_waist(volume, liquid.flow, _ => waist_leeway) {
-    fail Cause.not_enough_liquid
-  }
+  depth.check_recording(source, volume, liquid.flow)
 
-  var intake = Intake.begin(source, liquid.flow, volume, immersion - recording_leeway)
+  var intake = Intake.new(source, liquid.flow, volume)
   var curve = List<Suction>()
   for tick in 0..liquid.ticks_to_move(volume) {
     invariant plunger.ledger.held == min(tick * liquid.flow, volume)
@@ -160,15 +131,9 @@ pub fn draw(edit plunger: Plunger, source: Source, profile: Profile) fails Cause
       or (last Head.sample returned reading and not source.zero.is_wet(reading))
   }
 
-  if profile.leeways.any(each => source.extra_depth(profile.volume, each.shortfall) > each.depth) {
-    fail Cause.not_enough_liquid
-  }
+  depth.check_draw(source, profile)
 
-  if source.sinks_in_waist(profile.volume, profile.liquid.flow, tick => profile.leeway_at(tick)) {
-    fail Cause.not_enough_liquid
-  }
-
-  var intake = Intake.begin(source, profile.liquid.flow, profile.volume, least_immersion)
+  var intake = Intake.new(source, profile.liquid.flow, profile.volume)
   var monitor = Monitor.new(), bubbles = profile.watch()
   for tick in 0..profile.liquid.ticks_to_move(profile.volume) {
     invariant plunger.ledger.held == min(tick * profile.liquid.flow, profile.volume)
@@ -194,40 +159,6 @@ pub fn draw(edit plunger: Plunger, source: Source, profile: Profile) fails Cause
   }
 
   if monitor.finish() is some(found) { fail cause_of(found) }
-}
-
-// The tip follows the least that the source could hold. Where a tube narrows, a few more
-// microliters stand so much higher that their pressure would make a healthy draw look like air.
-// This is the most microns deeper than usual that the tip can be, once a volume has been taken.
-fn Source.extra_depth(self, volume: Nanoliters, shortfall: Nanoliters) -> Int {
-  shape = @tube.shape
-  level = @surface - @tube.floor
-  least_left = shape.volume_at(level) - volume
-  most_left = shape.volume_at(level + overshoot + level_step - 1) - volume
-  followed = max(shape.level_of(least_left), floor_clearance + immersion)
-  shape.level_of(most_left + shortfall) - followed
-}
-
-// In most tubes the tip is deepest near the end of a draw. But it goes down a waist ahead of the
-// liquid, and can be back at its usual depth by the end. So there, each step is checked.
-fn Source.sinks_in_waist(
-  self,
-  volume: Nanoliters,
-  flow: Flow,
-  leeway_at: fn(Size) -> Leeway,
-) -> Bool {
-  if not @tube.shape.has_waist() { return false }
-  for tick in 0..volume / flow {
-    leeway = leeway_at(tick)
-    if @extra_depth((tick + 1) * flow, leeway.shortfall) > leeway.depth { return true }
-  }
-
-  false
-}
-
-// Whether the tip could come to rest so deep that it has taken more than it can hold in the open.
-pub fn Source.may_leave_drop(self, profile: Profile) -> Bool {
-  profile.leeways.all(each => @extra_depth(profile.volume, each.shortfall) > holding_leeway)
 }
 
 // The plunger takes one step for each reading, which is what keeps it in time with the bands.

@@ -1,6 +1,6 @@
 import ../hardware { Place, Reading }
 import ./envelope { Curve, Envelope, profile_of }
-import ./shape { Shape }
+import ./shape { Shape, level_step }
 
 // A head that plays back readings, and then repeats the last. It notes each move along with the
 // number of readings that came before it.

@@ -166,6 +166,12 @@ fn puff_is_resisted(plunger: Plunger, zero: Zero) -> Bool fails Stall {
   false
 }
 
+// The tube that the tip is in, the height of its surface, and the sensors' zero above it.
+pub data Source { tube: read Tube, surface: Size, zero: Zero }
+
+// The search ended just under the surface, so the source holds at least this many nanoliters.
+pub fn Source.least_volume(self) -> Size { @tube.shape.volume_at(@surface - @tube.floor) }
+
 // Returns a height just under the surface, and leaves the tip there. It starts at `above`.
 pub fn find_surface(tube: Tube, plunger: Plunger, zero: Zero, above: Microns) -> Size
     fails Cause | Stall {
