@@ -11,12 +11,13 @@ import ./core/depth { may_leave_drop }
 import ./core/destination
 import ./core/envelope { Profile, curves_per_volume, profile_of }
 import ./core/fault
+import ./core/intake
 import ./core/moves { drain }
+import ./core/outflow { TooLarge }
 import ./core/plunger { Plunger }
 import ./core/portions { Limits, counts_as_marked, total_of, with_implied_marks }
 import ./core/report { dispensed_by, report_of }
 import ./core/shape
-import ./core/stroke { TooLarge }
 import ./core/surface { Source, Zero, find_surface }
 import ./core/units
 import ./hardware { Head, Place, Stall }
@@ -106,33 +107,33 @@ pub fn Driver.transfer(edit self, request: Request, learned: Envelope) -> Int fa
   // plunger doesn't move again.
   claim before Head.go_to(place) {
     place == :waste
-      or (place == :tube(request.source) and has_new_tip() and stroke.draw never called)
-      or (place == :tube(request.destination) and stroke.draw returned _)
+      or (place == :tube(request.source) and has_new_tip() and intake.draw never called)
+      or (place == :tube(request.destination) and intake.draw returned _)
   }
 
-  claim before Head.move_plunger(_) { stroke.draw never failed }
+  claim before Head.move_plunger(_) { intake.draw never failed }
   claim before Plunger.dispense_to(_, _) {
-    stroke.draw returned _ and is_over(:tube(request.destination))
+    intake.draw returned _ and is_over(:tube(request.destination))
   }
 
   claim before Plunger.draw_to(_, _) { find_surface returned _ and is_over(:tube(request.source)) }
 
   // The draw is judged by what was learned for this volume, and by a zero from the open air.
-  claim before stroke.draw(_, source, profile) {
+  claim before intake.draw(_, source, profile) {
     identical(profile_of(learned, request.volume), some(profile))
       and last Zero.measure returned source.zero
   }
 
   // Only the second search for oil takes a zero at a rim, and that's just for the tip's pressure.
   claim before Zero.measure() {
-    is_clear_of_rims(old @deck) or (stroke.draw returned _ and destination.feels_oil returned true)
+    is_clear_of_rims(old @deck) or (intake.draw returned _ and destination.feels_oil returned true)
   }
 
   claim never uses Plunger.return_to
 
   // Only `dispense` puts liquid in a tube, and it judges the room by the destination's own shape.
-  claim never uses Plunger.dispense_to except [stroke.dispense]
-  claim before stroke.dispense(_, tube, _, _) {
+  claim never uses Plunger.dispense_to except [outflow.dispense]
+  claim before outflow.dispense(_, tube, _, _) {
     0 <= request.destination < old @deck.tubes.size
       and identical(tube, (old @deck).tubes[request.destination])
   }
@@ -304,7 +305,7 @@ pub fn Driver.learn(
 pub fn Driver.record(edit self, source: Int, liquid: Liquid, volume: Nanoliters) -> Curve
     fails Fault uses Head {
   claim before Head.go_to(place) {
-    place == :waste or (place == :tube(source) and has_new_tip() and stroke.record never called)
+    place == :waste or (place == :tube(source) and has_new_tip() and intake.record never called)
   }
 
   claim before Plunger.draw_to(_, _) { find_surface returned _ and is_over(:tube(source)) }
@@ -314,7 +315,7 @@ pub fn Driver.record(edit self, source: Int, liquid: Liquid, volume: Nanoliters)
 
   {
     found = enter_source(@deck, edit @plunger, source)
-    suction = stroke.record(edit @plunger, found, liquid, volume)
+    suction = intake.record(edit @plunger, found, liquid, volume)
     discard(@deck, edit @plunger)
     Curve { volume, suction }
   } catch trouble {
@@ -390,13 +391,13 @@ fn carry(deck: Deck, edit plunger: Plunger, request: Request, profile: Profile)
   }
 
   source = enter_source(deck, edit plunger, request.source)
-  stroke.draw(edit plunger, source, profile)
+  intake.draw(edit plunger, source, profile)
 
   // A drop that's yet to fall has already raised the tip's pressure, which would hide oil.
   if may_leave_drop(source, profile) { drain(source.tube, profile.liquid) }
 
   travel(deck, :tube(request.destination))
-  stroke.dispense(edit plunger, deck.tubes[request.destination], profile, source.zero.pressure)
+  outflow.dispense(edit plunger, deck.tubes[request.destination], profile, source.zero.pressure)
   Head.move_height(deck.travel_height)
 }
 
@@ -421,37 +422,37 @@ fn serve_next_draw(
   // the source once, if the same goes for its last tube, or if that was the source itself.
   spec start = old outcomes.size
   claim before Head.go_to(place) {
-    next = start + stroke.dispense_portion.calls.size
+    next = start + outflow.dispense_portion.calls.size
     place == :waste
       or (place == :tube(source)
         and has_new_tip()
-        and stroke.draw never called
-        and stroke.dispense_portion never called)
-      or (stroke.draw returned _
-        and stroke.give_back never called
-        and stroke.dispense_portion never failed
-        and stroke.dispense_portion never returned true
+        and intake.draw never called
+        and outflow.dispense_portion never called)
+      or (intake.draw returned _
+        and outflow.give_back never called
+        and outflow.dispense_portion never failed
+        and outflow.dispense_portion never returned true
         and next < portions.size
         and place == :tube(portions[next].destination)
         and every index in start..next { not portions[index].holds_liquid })
       or (place == :tube(source)
         and save_leftover
-        and stroke.draw returned _
-        and stroke.give_back never called
+        and intake.draw returned _
+        and outflow.give_back never called
         and (is_over(:tube(source)) or is_tip_clean(portions, start, next)))
   }
 
   // Liquid is only returned from a draw that passed, and over the source, whose own shape is used.
-  claim never uses Plunger.return_to except [stroke.give_back]
+  claim never uses Plunger.return_to except [outflow.give_back]
   claim before Plunger.return_to(_, _) { is_over(:tube(source)) }
-  claim before stroke.give_back(_, into, _) {
-    save_leftover and stroke.draw returned _ and identical(into.tube, deck.tubes[source])
+  claim before outflow.give_back(_, into, _) {
+    save_leftover and intake.draw returned _ and identical(into.tube, deck.tubes[source])
   }
 
-  claim before Head.move_plunger(_) { stroke.draw never failed }
+  claim before Head.move_plunger(_) { intake.draw never failed }
   claim before Plunger.draw_to(_, _) { find_surface returned _ and is_over(:tube(source)) }
   claim before Zero.measure() { find_surface called or is_clear_of_rims(deck) }
-  claim before stroke.draw(_, found, profile) {
+  claim before intake.draw(_, found, profile) {
     identical(profile_of(limits.learned, limits.next_draw(portions[start..]).volume), some(profile))
       and last Zero.measure returned found.zero
   }
@@ -480,7 +481,7 @@ fn serve_next_draw(
   draw = limits.next_draw(portions[first..])
   profile = checked_profile(limits.learned, draw.volume)
   found = enter_source(deck, edit plunger, source)
-  stroke.draw(edit plunger, found, profile)
+  intake.draw(edit plunger, found, profile)
 
   // A tip that ends deep in a cone has taken more than it can hold in the open. That would be added
   // to the first portion.
@@ -488,11 +489,11 @@ fn serve_next_draw(
 
   for index in first..first + draw.count {
     invariant outcomes.size == index and serve.calls.size == index - first
-    invariant stroke.dispense_portion.calls.size == index - first
+    invariant outflow.dispense_portion.calls.size == index - first
     invariant dispensed_by(outcomes) - dispensed_by(old outcomes)
       == plunger.ledger.dispensed - was.dispensed
     invariant plunger.ledger.held >= total_of(portions[index..first + draw.count])
-    invariant stroke.dispense_portion never failed and stroke.dispense_portion never returned true
+    invariant outflow.dispense_portion never failed and outflow.dispense_portion never returned true
     invariant every earlier in first..index { not portions[earlier].holds_liquid }
 
     portion = portions[index]
@@ -528,7 +529,7 @@ fn serve_next_draw(
 
   if save_leftover {
     travel(deck, :tube(source))
-    stroke.give_back(edit plunger, found, profile) catch Cause.destination_full
+    outflow.give_back(edit plunger, found, profile) catch Cause.destination_full
       | Cause.surface_unconfirmed {}
   }
 }
@@ -538,10 +539,10 @@ fn serve_next_draw(
 spec fn is_tip_clean(portions: [Portion], start: Int, end: Int) -> Bool {
   0 <= start <= end <= portions.size
     and (every index in start..end { not portions[index].holds_liquid })
-    and stroke.dispense_portion never returned true
-    and stroke.dispense_portion never failed Cause(_)
-    and stroke.dispense_portion never failed Stall(_)
-    and (stroke.dispense_portion never failed or last TooLarge.is_tip_dry returned true)
+    and outflow.dispense_portion never returned true
+    and outflow.dispense_portion never failed Cause(_)
+    and outflow.dispense_portion never failed Stall(_)
+    and (outflow.dispense_portion never failed or last TooLarge.is_tip_dry returned true)
 }
 
 // Takes a portion to its tube, and returns whether the probe found anything there.
@@ -558,8 +559,8 @@ fn serve(deck: Deck, edit plunger: Plunger, portion: Portion, learned: Envelope)
   claim plunger.ledger.returned == was.returned
 
   // Only `dispense_portion` puts liquid in a tube, and it's given that tube's own shape.
-  claim never uses Plunger.dispense_to except [stroke.dispense_portion]
-  claim before stroke.dispense_portion(_, tube, profile) {
+  claim never uses Plunger.dispense_to except [outflow.dispense_portion]
+  claim before outflow.dispense_portion(_, tube, profile) {
     is_over(:tube(portion.destination))
       and identical(tube, deck.tubes[portion.destination])
       and profile.volume == portion.volume
@@ -567,7 +568,7 @@ fn serve(deck: Deck, edit plunger: Plunger, portion: Portion, learned: Envelope)
 
   travel(deck, :tube(portion.destination))
   profile = checked_profile(learned, portion.volume)
-  stroke.dispense_portion(edit plunger, deck.tubes[portion.destination], profile)
+  outflow.dispense_portion(edit plunger, deck.tubes[portion.destination], profile)
 }
 
 fn checked_profile(learned: Envelope, volume: Nanoliters) -> Profile {
