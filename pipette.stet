@@ -10,7 +10,7 @@ import ./core/deck
 import ./core/depth { may_leave_drop }
 import ./core/destination
 import ./core/envelope { Profile, curves_per_volume, profile_of }
-import ./core/fault
+import ./core/fault { stall_as_cause }
 import ./core/intake
 import ./core/moves { drain }
 import ./core/outflow { TooLarge }
@@ -151,16 +151,13 @@ pub fn Driver.transfer(edit self, request: Request, learned: Envelope) -> Int fa
   claim if fails Fault(found) and found.cause is :clot | :foam | :air { found.dispensed == 0 }
 
   start = @ledger()
-  refusal =
-    @refusal(request.source, request.volume) else @refusal(request.destination, request.volume)
-  if refusal is some(cause) { fail @fault(cause, start) }
+  obstacle =
+    @obstacle(request.source, request.volume) else @obstacle(request.destination, request.volume)
+  if obstacle is some(cause) { fail @fault(cause, start) }
   profile = profile_of(learned, request.volume) else fail @fault(:volume_not_learned, start)
 
-  carry(@deck, edit @plunger, request, profile) catch trouble {
-    match trouble {
-      Cause(cause) => fail @abandon(cause, start)
-      Stall(stall) => fail @abandon(:stalled(stall.motor), start)
-    }
+  stall_as_cause(() => carry(@deck, edit @plunger, request, profile)) catch cause {
+    fail @abandon(cause, start)
   }
 
   @ledger().dispensed - start.dispensed
@@ -245,24 +242,15 @@ pub fn Driver.distribute(
     invariant save_leftover or @ledger().returned == start.returned
     invariant if @ledger().drawn == start.drawn { @ledger().held <= start.held }
 
-    serve_next_draw(
-      @deck,
-      edit @plunger,
-      source,
-      marked,
-      limits,
-      save_leftover,
-      edit outcomes,
-    ) catch trouble {
-      fault = match trouble {
-        Cause(cause) => cause
-        Stall(stall) => :stalled(stall.motor)
-      }
+    stall_as_cause(() => {
+      serve_next_draw(@deck, edit @plunger, source, marked, limits, save_leftover, edit outcomes)
+    }) catch cause {
+      fault = cause
     }
   }
 
   if not portions.is_empty() {
-    @discard_tip() catch Stall(stall) { fault = fault else Cause.stalled(stall.motor) }
+    stall_as_cause(() => @discard_tip()) catch cause { fault = fault else cause }
   }
 
   // This step and the invariant below spare the proofs about the report a long search.
@@ -311,18 +299,15 @@ pub fn Driver.record(edit self, source: Int, liquid: Liquid, volume: Nanoliters)
   claim before Plunger.draw_to(_, _) { find_surface returned _ and is_over(:tube(source)) }
 
   start = @ledger()
-  if @refusal(source, volume) is some(cause) { fail @fault(cause, start) }
+  if @obstacle(source, volume) is some(cause) { fail @fault(cause, start) }
 
-  {
+  stall_as_cause(() => {
     found = enter_source(@deck, edit @plunger, source)
     suction = intake.record(edit @plunger, found, liquid, volume)
     discard(@deck, edit @plunger)
     Curve { volume, suction }
-  } catch trouble {
-    match trouble {
-      Cause(cause) => fail @abandon(cause, start)
-      Stall(stall) => fail @abandon(:stalled(stall.motor), start)
-    }
+  }) catch cause {
+    fail @abandon(cause, start)
   }
 }
 
@@ -354,7 +339,7 @@ spec fn is_over(place: Place) -> Bool { last Head.go_to(latest) returned _ and l
 spec fn has_new_tip() -> Bool { Head.drop_tip returned _ and Head.fit_tip returned _ }
 
 // Why a volume can't be moved at a site, if that's known before anything moves.
-fn Driver.refusal(self, site: Int, volume: Nanoliters) -> Cause? {
+fn Driver.obstacle(self, site: Int, volume: Nanoliters) -> Cause? {
   if not (0 <= site < @deck.tubes.size) { return :no_such_site(site) }
   if volume > @plunger.room() { :over_capacity } else { none }
 }

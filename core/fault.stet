@@ -1,6 +1,6 @@
 // Why a job can fail.
 
-import ../hardware { Motor }
+import ../hardware { Motor, Stall }
 
 pub type Cause =
   | no_such_site(Int)
@@ -35,6 +35,11 @@ pub Cause is Shown {
       :stalled(motor) => "the {motor.name} motor stalled"
     }
   }
+}
+
+// Runs part of a job. If a motor stalls, it fails with that as its cause.
+pub fn stall_as_cause<T>(work: fn() -> T fails Cause | Stall) -> T fails Cause {
+  work() catch Stall(stall) { fail :stalled(stall.motor) }
 }
 
 // The volumes are the failed call's, in nanoliters. `dispensed` is 0 unless the draw was good and
