@@ -116,6 +116,8 @@ fn recording_leeway(stage: Stage) -> Leeway {
 // The tip may be as much deeper as leaves a healthy draw inside its band, and clear of any sign of
 // a bubble.
 fn draw_leeway(profile: Profile, stage: Stage) -> Leeway {
+  require if stage is :step(tick) { tick < profile.volume / profile.liquid.flow }
+
   match stage {
     :step(tick) => step_leeway(profile, tick)
     :settling(share) => settling_leeway(profile, share)
