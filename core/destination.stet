@@ -17,12 +17,23 @@ const headroom = 150
 // Given time, 8 mm of oil raises a tip's pressure by over 50 pascals, if it has no drop to lose.
 const oil_pascals = 45
 
-// Searches a destination from its rim down, and returns the height at which the probe got wet.
-pub fn search(tube: Tube, in_open: Zero, liquid: Liquid) -> Size? fails Cause | Stall {
+// A tube that has just been searched. `in_open` is what the sensors read above it, with the tip
+// already full, and `contact` is the height at which the probe got wet.
+pub type Destination {
+  pub readonly tube: read Tube,
+  pub readonly in_open: Zero,
+  pub readonly contact: Size?,
+}
+
+// Searches the tube that the tip is over, from its rim down, and leaves the tip where that ends.
+pub fn search(tube: Tube, liquid: Liquid) -> Destination fails Cause | Stall {
   // Any liquid that can be learned gets seven eighths of the way to rest in this time.
   patience = liquid.settle_ticks / 2
+  in_open = Zero.measure()
   contact = descend(tube, in_open, tube.rim())
-  if contact is not none or not feels_oil(in_open, patience) { return contact }
+  if contact is not none or not feels_oil(in_open, patience) {
+    return Destination { tube, in_open, contact }
+  }
 
   // Oil feels up to 2 mm deeper to a tip that held less than it could. This one no longer does, so
   // a second try tells shallow oil from deep.
@@ -30,7 +41,7 @@ pub fn search(tube: Tube, in_open: Zero, liquid: Liquid) -> Size? fails Cause | 
   full = Zero { ..in_open, pressure: Zero.measure().pressure }
   again = descend(tube, full, tube.rim())
   if feels_oil(full, patience) { fail Cause.surface_unconfirmed }
-  again
+  Destination { tube, in_open, contact: again }
 }
 
 // Waits where a descent ended, and says whether the pressure shows that the tip is deep in oil. Oil
@@ -44,17 +55,19 @@ fn feels_oil(zero: Zero, ticks: Size) -> Bool {
   false
 }
 
-pub fn find_room(tube: Tube, in_open: Zero, liquid: Liquid, volume: Nanoliters) -> Size?
-    fails Cause | Stall {
-  contact = search(tube, in_open, liquid)
-  if not fits(tube, contact, volume) { fail Cause.destination_full }
-  contact
+// How far above the floor the search ended.
+pub fn Destination.level(self) -> Int { (@contact else @tube.lowest()) - @tube.floor }
+
+// Whether the probe got wet. In shallow liquid, the search gets as low as it may go before it has
+// believed the probe, so this also takes what the sensors read at its end.
+pub fn Destination.found_anything(self, at_end: Zero) -> Bool {
+  @contact is not none or @in_open.is_wet(at_end.as_reading())
 }
 
-pub fn fits(tube: Tube, contact: Size?, volume: Nanoliters) -> Bool {
-  level = (contact else tube.lowest()) - tube.floor
-  most = tube.shape.volume_at(level + overshoot + level_step)
-  most + volume <= tube.shape.volume_at(tube.shape.depth - headroom)
+pub fn Destination.check_room(self, volume: Nanoliters) fails Cause {
+  shape = @tube.shape
+  most = shape.volume_at(@level() + overshoot + level_step)
+  if most + volume > shape.volume_at(shape.depth - headroom) { fail Cause.destination_full }
 }
 
 // If the surface is up to 0.2 mm above this height, the volume leaves it 0.15 mm under the rim.

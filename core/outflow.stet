@@ -3,7 +3,7 @@
 import ../hardware { Head, Stall }
 import ./bubble { noise }
 import ./deck { Tube }
-import ./destination { find_room, fits, has_room, search }
+import ./destination { Destination, has_room, search }
 import ./envelope { Liquid, Profile }
 import ./fault { Cause }
 import ./moves { drain, follow_level, lift_to_rim }
@@ -42,13 +42,13 @@ pub fn dispense(edit plunger: Plunger, tube: Tube, profile: Profile, room_pressu
     last descend returned contact and not has_room(tube, contact else tube.lowest(), profile.volume)
   }
 
-  // The descent watches for a change from the pressure that the full tip has in the open.
-  in_open = Zero.measure()
-  zero = Zero { ..in_open, pressure: room_pressure }
-  contact = find_room(tube, in_open, profile.liquid, profile.volume)
-  ticks = profile.liquid.ticks_to_move(profile.volume)
-  push_out(edit plunger, tube, contact, profile.volume, profile, zero, ticks, Plunger.dispense_to)
-  blow_out(plunger, tube, zero, profile.liquid)
+  into = search(tube, profile.liquid)
+  into.check_room(profile.volume)
+
+  in_room = Zero { ..into.in_open, pressure: room_pressure }
+  blockage = Blockage { profile, zero: in_room, watches_settling: true }
+  push_out(edit plunger, into, profile.volume, blockage, Plunger.dispense_to)
+  blow_out(plunger, tube, in_room, profile.liquid)
 }
 
 // A portion is too large for a tube in which the search found nothing. The tip is where that ended.
@@ -103,38 +103,25 @@ pub fn dispense_portion(edit plunger: Plunger, tube: Tube, profile: Profile) -> 
     descend never returned some(_) and last Zero.is_wet returned false
   }
 
-  // What's kept hangs in the tip, and its suction could hide a small portion's blockage. So each
-  // pressure is judged against the tip's own, and not the room's.
-  in_open = Zero.measure()
-  contact = search(tube, in_open, profile.liquid)
-  if not fits(tube, contact, profile.volume) {
-    if contact is none { fail TooLarge { in_open } }
-    fail Cause.destination_full
+  into = search(tube, profile.liquid)
+  into.check_room(profile.volume) catch cause {
+    if into.contact is none { fail TooLarge { in_open: into.in_open } }
+    fail cause
   }
 
+  // What's kept hangs in the tip, and its suction could hide a small portion's blockage. So each
+  // pressure is judged against the tip's own, and not the room's. The steps repeat the start of the
+  // draw, but a thick sample can have passed that and still settle too late for these bands.
   at_surface = Zero.measure()
-
-  // Only the steps are watched. They repeat the start of the draw, but a thick sample can have
-  // passed that and still settle too late for this volume's bands.
-  steps = profile.volume / profile.liquid.flow
-  push_out(
-    edit plunger,
-    tube,
-    contact,
-    profile.volume,
-    profile,
-    at_surface,
-    steps,
-    Plunger.dispense_to,
-  )
+  blockage = Blockage { profile, zero: at_surface, watches_settling: false }
+  push_out(edit plunger, into, profile.volume, blockage, Plunger.dispense_to)
 
   // There's no blow-out to show that the tip is clear, but what didn't leave still presses on it.
   drain(tube, profile.liquid)
-  rise = Int(Zero.measure().pressure) - in_open.pressure
+  rise = Int(Zero.measure().pressure) - into.in_open.pressure
   if rise >= blocked_rise(profile) { fail Cause.blocked_tip }
 
-  // In shallow liquid, the search gets as low as it may go before it has believed the probe.
-  contact is not none or in_open.is_wet(at_surface.as_reading())
+  into.found_anything(at_surface)
 }
 
 // The rise in pascals that fails a portion: what could leave it short by 100 nL plus 4%, or else
@@ -178,45 +165,50 @@ pub fn give_back(edit plunger: Plunger, source: Source, drawn: Profile) fails Ca
   }
 
   leftover = plunger.ledger.held
-  in_open = Zero.measure()
-  contact = find_room(source.tube, in_open, drawn.liquid, leftover)
+  into = search(source.tube, drawn.liquid)
+  into.check_room(leftover)
 
-  // Only the steps are watched. If the draw came up short, it's air that's left to leave after
-  // them, which can take more pressure than liquid. The blow-out shows a late blockage.
-  steps = leftover / drawn.liquid.flow
-  push_out(edit plunger, source.tube, contact, leftover, drawn, in_open, steps, Plunger.return_to)
+  // If the draw came up short, it's air that's left to leave after the steps, which can take more
+  // pressure than liquid. The blow-out shows a late blockage.
+  blockage = Blockage { profile: drawn, zero: into.in_open, watches_settling: false }
+  push_out(edit plunger, into, leftover, blockage, Plunger.return_to)
   blow_out(plunger, source.tube, source.zero, drawn.liquid)
 }
 
-// Pushes out a volume, rising with the surface, and waits for it to settle. For the first
-// `watched_ticks`, too much pressure stops it. `step_to` makes and records each of the moves.
+// When a stroke counts as blocked: once its pressure, measured from `zero`, is too far over the
+// suction that the profile allows a draw. That's watched in the stroke's whole steps, and in the
+// time that it takes to settle only if `watches_settling` is set.
+data Blockage { profile: read Profile, zero: Zero, watches_settling: Bool }
+
+// Pushes out a volume, rising with the surface, and waits for it to settle. `step_to` makes and
+// records each of the moves.
 fn push_out(
   edit plunger: Plunger,
-  tube: Tube,
-  contact: Size?,
+  into: Destination,
   volume: Nanoliters,
-  profile: Profile,
-  zero: Zero,
-  watched_ticks: Size,
+  blockage: Blockage,
   step_to: fn(edit Plunger, Nanoliters) fails Stall,
 ) fails Cause | Stall {
-  require volume <= plunger.ledger.held, volume <= profile.volume
+  require volume <= plunger.ledger.held, volume <= blockage.profile.volume
 
+  liquid = blockage.profile.liquid
+  ticks = liquid.ticks_to_move(volume)
+  watched_ticks = if blockage.watches_settling { ticks } else { volume / liquid.flow }
   kept = plunger.ledger.held - volume
-  full = tube.shape.volume_at((contact else tube.lowest()) - tube.floor) + volume
+  full = into.tube.shape.volume_at(into.level()) + volume
   var blocked = Streak.new()
-  for tick in 0..profile.liquid.ticks_to_move(volume) {
-    invariant plunger.ledger.held == kept + max(volume - tick * profile.liquid.flow, 0)
+  for tick in 0..ticks {
+    invariant plunger.ledger.held == kept + max(volume - tick * liquid.flow, 0)
 
     if plunger.ledger.held > kept {
-      to_go = max(plunger.ledger.held - kept - profile.liquid.flow, 0)
-      follow_level(tube, full - to_go, 0)
+      to_go = max(plunger.ledger.held - kept - liquid.flow, 0)
+      follow_level(into.tube, full - to_go, 0)
       step_to(edit plunger, kept + to_go)
     }
 
     // Its weight now helps, so liquid needs no more pressure to leave than it needed to come in.
-    pressure = -zero.suction(Head.sample())
-    is_high = tick < watched_ticks and pressure - back_pressure_pascals > profile.band_at(tick).high
+    excess = -blockage.zero.suction(Head.sample()) - back_pressure_pascals
+    is_high = tick < watched_ticks and excess > blockage.profile.band_at(tick).high
     if blocked.confirms(is_high) { fail Cause.blocked_tip }
   }
 }
