@@ -8,17 +8,17 @@ must only panic explicitly
 
 import ./core/deck
 import ./core/depth { may_leave_drop }
-import ./core/destination
+import ./core/destination { Destination, search }
 import ./core/envelope { Profile, curves_per_volume, profile_of }
 import ./core/fault { stall_as_cause }
 import ./core/intake
 import ./core/moves { drain }
-import ./core/outflow { TooLarge }
+import ./core/outflow
 import ./core/plunger { Plunger }
 import ./core/portions { Limits, counts_as_marked, total_of, with_implied_marks }
 import ./core/report { dispensed_by, report_of }
 import ./core/shape
-import ./core/surface { Source, Zero, find_surface }
+import ./core/surface { Source, Zero, descend, find_surface }
 import ./core/units
 import ./hardware { Head, Place, Stall }
 
@@ -131,12 +131,11 @@ pub fn Driver.transfer(edit self, request: Request, learned: Envelope) -> Int fa
 
   claim never uses Plunger.return_to
 
-  // Only `dispense` puts liquid in a tube, and it judges the room by the destination's own shape.
+  // Only `dispense` puts liquid in a tube, and it judges the room by a search of the destination
+  // that's made after the draw.
   claim never uses Plunger.dispense_to except [outflow.dispense]
-  claim before outflow.dispense(_, tube, _, _) {
-    0 <= request.destination < old @deck.tubes.size
-      and identical(tube, (old @deck).tubes[request.destination])
-  }
+  claim before enter_destination(_, _, _) { intake.draw returned _ }
+  claim before outflow.dispense(_, into, _, _) { has_entered(old @deck, request.destination, into) }
 
   // The answer agrees with the ledger.
   spec was = (old self).ledger()
@@ -188,7 +187,7 @@ pub fn Driver.distribute(
 
   // The portions are tried in order, and each at most once.
   claim never uses Plunger.dispense_to except [serve]
-  claim before serve(_, _, portion, _) {
+  claim before serve(_, _, portion, _, _) {
     index = serve.calls.size
     index < portions.size
       and portion.destination == portions[index].destination
@@ -336,6 +335,16 @@ spec fn is_clear_of_rims(deck: Deck) -> Bool {
 
 spec fn is_over(place: Place) -> Bool { last Head.go_to(latest) returned _ and latest == place }
 
+// The tip is at this site, and this is what its latest search found, in that tube's own shape.
+spec fn has_entered(deck: Deck, site: Int, into: Destination) -> Bool {
+  is_over(:tube(site))
+    and 0 <= site < deck.tubes.size
+    and identical(into.tube, deck.tubes[site])
+    and last enter_destination(_, entered, _) returned found
+    and entered == site
+    and identical(found, into)
+}
+
 spec fn has_new_tip() -> Bool { Head.drop_tip returned _ and Head.fit_tip returned _ }
 
 // Why a volume can't be moved at a site, if that's known before anything moves.
@@ -381,8 +390,8 @@ fn carry(deck: Deck, edit plunger: Plunger, request: Request, profile: Profile)
   // A drop that's yet to fall has already raised the tip's pressure, which would hide oil.
   if may_leave_drop(source, profile) { drain(source.tube, profile.liquid) }
 
-  travel(deck, :tube(request.destination))
-  outflow.dispense(edit plunger, deck.tubes[request.destination], profile, source.zero.pressure)
+  into = enter_destination(deck, request.destination, profile.liquid)
+  outflow.dispense(edit plunger, into, profile, source.zero)
   Head.move_height(deck.travel_height)
 }
 
@@ -407,31 +416,29 @@ fn serve_next_draw(
   // the source once, if the same goes for its last tube, or if that was the source itself.
   spec start = old outcomes.size
   claim before Head.go_to(place) {
-    next = start + outflow.dispense_portion.calls.size
+    next = start + serve.calls.size
     place == :waste
       or (place == :tube(source)
         and has_new_tip()
         and intake.draw never called
-        and outflow.dispense_portion never called)
+        and serve never called)
       or (intake.draw returned _
-        and outflow.give_back never called
-        and outflow.dispense_portion never failed
-        and outflow.dispense_portion never returned true
+        and return_leftover never called
+        and has_stayed_clean(portions, start, next)
+        and (every serve returned visit { visit.outcome is :delivered(_) })
         and next < portions.size
-        and place == :tube(portions[next].destination)
-        and every index in start..next { not portions[index].holds_liquid })
+        and place == :tube(portions[next].destination))
       or (place == :tube(source)
         and save_leftover
         and intake.draw returned _
-        and outflow.give_back never called
-        and (is_over(:tube(source)) or is_tip_clean(portions, start, next)))
+        and return_leftover never called
+        and (is_over(:tube(source)) or has_stayed_clean(portions, start, next)))
   }
 
-  // Liquid is only returned from a draw that passed, and over the source, whose own shape is used.
-  claim never uses Plunger.return_to except [outflow.give_back]
-  claim before Plunger.return_to(_, _) { is_over(:tube(source)) }
-  claim before outflow.give_back(_, into, _) {
-    save_leftover and intake.draw returned _ and identical(into.tube, deck.tubes[source])
+  // Liquid is only returned from a draw that passed, and to the source.
+  claim never uses Plunger.return_to except [return_leftover]
+  claim before return_leftover(on, _, site, _, _) {
+    save_leftover and intake.draw returned _ and identical(on, deck) and site == source
   }
 
   claim before Head.move_plunger(_) { intake.draw never failed }
@@ -443,7 +450,7 @@ fn serve_next_draw(
   }
 
   // Each portion that it tries is the next one, and gets an outcome that agrees with the ledger.
-  claim before serve(_, _, portion, _) {
+  claim before serve(_, _, portion, _, _) {
     start + serve.calls.size < portions.size and portion == portions[start + serve.calls.size]
   }
 
@@ -472,88 +479,117 @@ fn serve_next_draw(
   // to the first portion.
   drain(found.tube, limits.learned.liquid)
 
+  var may_go_back = true
   for index in first..first + draw.count {
     invariant outcomes.size == index and serve.calls.size == index - first
-    invariant outflow.dispense_portion.calls.size == index - first
     invariant dispensed_by(outcomes) - dispensed_by(old outcomes)
       == plunger.ledger.dispensed - was.dispensed
     invariant plunger.ledger.held >= total_of(portions[index..first + draw.count])
-    invariant outflow.dispense_portion never failed and outflow.dispense_portion never returned true
+    invariant every serve returned visit { visit.is_tip_clean and visit.outcome is :delivered(_) }
     invariant every earlier in first..index { not portions[earlier].holds_liquid }
 
     portion = portions[index]
-    had = plunger.ledger.held
-    was_wet = serve(deck, edit plunger, portion, limits.learned) catch trouble {
-      cause = match trouble {
-        Cause(cause) => cause
-        Stall(stall) => :stalled(stall.motor)
-        TooLarge(_) => :destination_full
-      }
-
-      outcomes.push(:failed(cause, had - plunger.ledger.held))
-
-      // A well that's too small, but empty, has left the tip clean.
-      if save_leftover
-          and not portion.holds_liquid
-          and trouble is TooLarge(well)
-          and well.is_tip_dry() {
-        break
-      }
-
-      if cause is :destination_full | :surface_unconfirmed { return }
+    Visit { outcome, is_tip_clean } =
+      serve(deck, edit plunger, portion, limits.learned, save_leftover)
+    outcomes.push(outcome)
+    if outcome is :failed(cause, _) and cause is not :destination_full | :surface_unconfirmed {
       fail cause
     }
 
-    outcomes.push(:delivered(portion.volume))
-    if was_wet or portion.holds_liquid {
-      // What the tip has touched can only go to the source if it came from there.
-      if portion.destination == source { break }
-      return
-    }
+    // What the tip has touched can only go to the source if it came from there.
+    is_delivered = outcome is :delivered(_)
+    may_go_on = is_tip_clean and is_delivered
+    may_go_back = is_tip_clean or (is_delivered and portion.destination == source)
+    if not may_go_on { break }
   }
 
-  if save_leftover {
-    travel(deck, :tube(source))
-    outflow.give_back(edit plunger, found, profile) catch Cause.destination_full
-      | Cause.surface_unconfirmed {}
+  if save_leftover and may_go_back {
+    return_leftover(deck, edit plunger, source, profile, found.zero)
   }
 }
 
-// None of these portions is marked, and nothing was found in any tube that the tip has been to. If
-// a portion failed, it was too large for its tube, and the tip was still dry at the search's end.
-spec fn is_tip_clean(portions: [Portion], start: Int, end: Int) -> Bool {
+// None of these portions is marked, and the tip has come clean from every tube that it has served.
+spec fn has_stayed_clean(portions: [Portion], start: Int, end: Int) -> Bool {
   0 <= start <= end <= portions.size
     and (every index in start..end { not portions[index].holds_liquid })
-    and outflow.dispense_portion never returned true
-    and outflow.dispense_portion never failed Cause(_)
-    and outflow.dispense_portion never failed Stall(_)
-    and (outflow.dispense_portion never failed or last TooLarge.is_tip_dry returned true)
+    and every serve returned visit { visit.is_tip_clean }
 }
 
-// Takes a portion to its tube, and returns whether the probe found anything there.
-fn serve(deck: Deck, edit plunger: Plunger, portion: Portion, learned: Envelope) -> Bool
-    fails Cause | Stall | TooLarge {
+// What came of a portion, and whether the tip is known to have touched nothing in its tube.
+data Visit { outcome: Outcome, is_tip_clean: Bool }
+
+// Takes a portion to its tube. Whatever goes wrong there is the portion's outcome.
+fn serve(
+  deck: Deck,
+  edit plunger: Plunger,
+  portion: Portion,
+  learned: Envelope,
+  save_leftover: Bool,
+) -> Visit {
   require 0 <= portion.destination < deck.tubes.size, portion.volume <= plunger.ledger.held
 
   spec was = old plunger.ledger
   claim plunger.ledger.drawn == was.drawn and plunger.ledger.discarded == was.discarded
-  claim was.held - portion.volume <= plunger.ledger.held <= was.held
-  claim if succeeds { plunger.ledger.held == was.held - portion.volume }
-  claim if fails Cause(cause) and cause != :blocked_tip { plunger.ledger == was }
-  claim if fails TooLarge(_) { plunger.ledger == was }
   claim plunger.ledger.returned == was.returned
-
-  // Only `dispense_portion` puts liquid in a tube, and it's given that tube's own shape.
-  claim never uses Plunger.dispense_to except [outflow.dispense_portion]
-  claim before outflow.dispense_portion(_, tube, profile) {
-    is_over(:tube(portion.destination))
-      and identical(tube, deck.tubes[portion.destination])
-      and profile.volume == portion.volume
+  claim plunger.ledger.held == was.held - result.outcome.dispensed()
+  claim result.outcome.is_within(portion.volume) and result.outcome != :not_tried
+  claim (result.outcome is :delivered(_)) == outflow.dispense_portion returned _
+  claim if result.outcome is :failed(cause, _) and cause is not :blocked_tip | :stalled(_) {
+    plunger.ledger == was
   }
 
-  travel(deck, :tube(portion.destination))
-  profile = checked_profile(learned, portion.volume)
-  outflow.dispense_portion(edit plunger, deck.tubes[portion.destination], profile)
+  // The tip goes to that tube alone. Only `dispense_portion` puts liquid there, after a search.
+  claim before Head.go_to(place) { place == :tube(portion.destination) and search never called }
+  claim never uses Plunger.dispense_to except [outflow.dispense_portion]
+  claim before outflow.dispense_portion(_, into, profile) {
+    has_entered(deck, portion.destination, into) and profile.volume == portion.volume
+  }
+
+  // A tip is only clean if the tube is unmarked, and the probe stayed dry to the search's end. If
+  // its portion failed, that was for lack of room.
+  claim if result.is_tip_clean {
+    not portion.holds_liquid
+      and descend never returned some(_)
+      and last Zero.is_wet returned false
+      and (outflow.dispense_portion returned _
+        or outflow.dispense_portion failed Cause.destination_full)
+  }
+
+  had = plunger.ledger.held
+  stall_as_cause(() => {
+    into = enter_destination(deck, portion.destination, learned.liquid)
+    profile = checked_profile(learned, portion.volume)
+    was_wet = outflow.dispense_portion(edit plunger, into, profile) catch Cause.destination_full {
+      // A well that's too small, but empty, has left the tip clean. It takes a few ticks to be sure
+      // of that, so they're only spent if they could save the leftover.
+      could_save = save_leftover and not portion.holds_liquid and into.contact is none
+      is_tip_clean = could_save and not into.found_anything(Zero.measure())
+      return Visit { outcome: :failed(:destination_full, 0), is_tip_clean }
+    }
+
+    is_tip_clean = not (was_wet or portion.holds_liquid)
+    Visit { outcome: :delivered(portion.volume), is_tip_clean }
+  }) catch cause {
+    Visit { outcome: :failed(cause, had - plunger.ledger.held), is_tip_clean: false }
+  }
+}
+
+// Takes what's left of a draw back to its source. If that has no room, or its surface is
+// unconfirmed, the leftover stays in the tip, and that's no fault.
+fn return_leftover(deck: Deck, edit plunger: Plunger, source: Int, drawn: Profile, in_room: Zero)
+    fails Cause | Stall {
+  require 0 <= source < deck.tubes.size, plunger.ledger.held <= drawn.volume
+
+  // The tip goes to the source alone. Only `give_back` returns liquid there, after a search.
+  claim before Head.go_to(place) { place == :tube(source) and search never called }
+  claim never uses Plunger.return_to except [outflow.give_back]
+  claim before Plunger.return_to(_, _) { is_over(:tube(source)) }
+  claim before outflow.give_back(_, into, _, _) { has_entered(deck, source, into) }
+
+  {
+    into = enter_destination(deck, source, drawn.liquid)
+    outflow.give_back(edit plunger, into, drawn, in_room)
+  } catch Cause.destination_full | Cause.surface_unconfirmed {}
 }
 
 fn checked_profile(learned: Envelope, volume: Nanoliters) -> Profile {
@@ -582,6 +618,16 @@ fn enter_source(deck: Deck, edit plunger: Plunger, site: Int) -> Source fails Ca
   zero = Zero.measure()
   height = find_surface(deck.tubes[site], plunger, zero, deck.travel_height)
   Source { tube: deck.tubes[site], surface: height, zero }
+}
+
+// Takes a tip that holds liquid to a site, and searches the tube there.
+fn enter_destination(deck: Deck, site: Int, liquid: Liquid) -> Destination fails Cause | Stall {
+  require 0 <= site < deck.tubes.size
+  claim before search(tube, _) { is_over(:tube(site)) and identical(tube, deck.tubes[site]) }
+  claim if succeeds { last search returned found and identical(found, result) }
+
+  travel(deck, :tube(site))
+  search(deck.tubes[site], liquid)
 }
 
 fn discard(deck: Deck, edit plunger: Plunger) fails Stall {

@@ -27,6 +27,17 @@ pub type Destination {
 
 // Searches the tube that the tip is over, from its rim down, and leaves the tip where that ends.
 pub fn search(tube: Tube, liquid: Liquid) -> Destination fails Cause | Stall {
+  claim before descend(searched, _, start) {
+    identical(searched, tube) and start == tube.floor + tube.shape.depth
+  }
+
+  claim if succeeds {
+    identical(result.tube, tube) and last descend returned contact and contact == result.contact
+  }
+
+  claim if succeeds and result.contact is none { descend never returned some(_) }
+  claim if fails Cause(cause) { cause == :surface_unconfirmed }
+
   // Any liquid that can be learned gets seven eighths of the way to rest in this time.
   patience = liquid.settle_ticks / 2
   in_open = Zero.measure()
@@ -70,8 +81,11 @@ pub fn Destination.check_room(self, volume: Nanoliters) fails Cause {
   if most + volume > shape.volume_at(shape.depth - headroom) { fail Cause.destination_full }
 }
 
-// If the surface is up to 0.2 mm above this height, the volume leaves it 0.15 mm under the rim.
-pub spec fn has_room(tube: Tube, height: Size, volume: Int) -> Bool {
+// If the surface is up to 0.2 mm above where the search ended, the volume leaves it 0.15 mm under
+// the rim.
+pub spec fn has_room(into: Destination, volume: Int) -> Bool {
+  tube = into.tube
+  height = into.contact else tube.lowest()
   tube.shape.volume_at(height + 200 - tube.floor) + volume
     <= tube.shape.volume_at(tube.shape.depth - 150)
 }

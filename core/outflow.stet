@@ -1,70 +1,51 @@
-// Strokes that push liquid out of the tip, which rises with the level.
+// The three strokes that push liquid out of the tip, into a tube that has just been searched. Each
+// checks for room, pushes out at the surface, and then makes sure that the liquid has left.
+//
+//                      pushes out    judges the pressure by          watches it    makes sure by
+//   dispense           all of it     the room's                      to the end    a blow-out
+//   dispense_portion   one portion   the tip's own, at the surface   in the steps  the pressure
+//   give_back          all of it     the tip's own, in the open      in the steps  a blow-out
 
 import ../hardware { Head, Stall }
 import ./bubble { noise }
 import ./deck { Tube }
-import ./destination { Destination, has_room, search }
+import ./destination { Destination, has_room }
 import ./envelope { Liquid, Profile }
 import ./fault { Cause }
 import ./moves { drain, follow_level, lift_to_rim }
 import ./plunger { Plunger }
 import ./streak { Streak, debounce_ticks }
-import ./surface { Source, Zero, back_pressure_pascals, descend }
+import ./surface { Zero, back_pressure_pascals }
 import ./units { Nanoliters }
 
 // Liquid that doesn't leave when the plunger pushes it raises the tip's pressure by this much.
 const pascals_per_microliter = 400
 
-// Empties the tip into the tube below it, at the surface and rising with it. `room_pressure` comes
-// from the source, since a tip with liquid in it doesn't feel the room's.
-pub fn dispense(edit plunger: Plunger, tube: Tube, profile: Profile, room_pressure: i32)
+// Empties the tip. `in_room` is the zero from before the draw, since a tip with liquid in it
+// doesn't feel the room's pressure.
+pub fn dispense(edit plunger: Plunger, into: Destination, profile: Profile, in_room: Zero)
     fails Cause | Stall {
   require plunger.ledger.held == profile.volume
   claim if succeeds { plunger.ledger.held == 0 }
-  claim if fails Cause(cause) {
-    cause is :blocked_tip | :destination_full | :surface_unconfirmed
-  }
-
+  claim if fails Cause(cause) { cause is :blocked_tip | :destination_full }
   claim plunger.ledger.drawn == old plunger.ledger.drawn
   claim plunger.ledger.discarded == old plunger.ledger.discarded
 
-  // Nothing is dispensed until the probe has searched down from the rim, and the volume has been
-  // found to fit. That's also the only reason for calling the tube full.
-  claim before descend(searched, _, start) {
-    identical(searched, tube) and start == tube.floor + tube.shape.depth
-  }
+  // Nothing is dispensed unless it fits, and that's the only reason for calling the tube full.
+  claim before Head.move_plunger(_) { has_room(into, profile.volume) }
+  claim if fails Cause.destination_full { not has_room(into, profile.volume) }
 
-  claim before Head.move_plunger(_) {
-    last descend returned contact and has_room(tube, contact else tube.lowest(), profile.volume)
-  }
-
-  claim if fails Cause.destination_full {
-    last descend returned contact and not has_room(tube, contact else tube.lowest(), profile.volume)
-  }
-
-  into = search(tube, profile.liquid)
   into.check_room(profile.volume)
 
-  in_room = Zero { ..into.in_open, pressure: room_pressure }
   blockage = Blockage { profile, zero: in_room, watches_settling: true }
   push_out(edit plunger, into, profile.volume, blockage, Plunger.dispense_to)
-  blow_out(plunger, tube, in_room, profile.liquid)
+  blow_out(plunger, into.tube, in_room, profile.liquid)
 }
 
-// A portion is too large for a tube in which the search found nothing. The tip is where that ended.
-pub type TooLarge { in_open: Zero }
-
-// In shallow liquid, the search gets as low as it may go before it has believed the probe.
-pub fn TooLarge.is_tip_dry(self) -> Bool {
-  claim if result { last Zero.is_wet returned false }
-
-  not @in_open.is_wet(Zero.measure().as_reading())
-}
-
-// Dispenses the profile's volume into the tube below, and keeps the rest of what's in the tip.
-// Returns whether the probe found anything there.
-pub fn dispense_portion(edit plunger: Plunger, tube: Tube, profile: Profile) -> Bool
-    fails Cause | Stall | TooLarge {
+// Dispenses the profile's volume, and keeps the rest of what's in the tip. Returns whether the
+// probe found anything in the tube.
+pub fn dispense_portion(edit plunger: Plunger, into: Destination, profile: Profile) -> Bool
+    fails Cause | Stall {
   require profile.volume <= plunger.ledger.held
   claim plunger.ledger.drawn == old plunger.ledger.drawn
   claim plunger.ledger.discarded == old plunger.ledger.discarded
@@ -74,40 +55,16 @@ pub fn dispense_portion(edit plunger: Plunger, tube: Tube, profile: Profile) -> 
   claim kept <= plunger.ledger.held <= old plunger.ledger.held
   claim if succeeds { plunger.ledger.held == kept }
   claim if fails Cause(cause) {
-    cause == :blocked_tip
-      or (cause is :destination_full | :surface_unconfirmed
-        and plunger.ledger == old plunger.ledger)
+    cause == :blocked_tip or (cause == :destination_full and plunger.ledger == old plunger.ledger)
   }
 
-  claim if fails TooLarge(_) { plunger.ledger == old plunger.ledger }
-
-  // The tube is searched and checked as in `dispense`, for this portion alone.
-  claim before descend(searched, _, start) {
-    identical(searched, tube) and start == tube.floor + tube.shape.depth
-  }
-
-  claim before Head.move_plunger(_) {
-    last descend returned contact and has_room(tube, contact else tube.lowest(), profile.volume)
-  }
-
-  claim if fails Cause.destination_full {
-    last descend returned contact and not has_room(tube, contact else tube.lowest(), profile.volume)
-  }
-
-  claim if fails TooLarge(_) {
-    descend never returned some(_) and not has_room(tube, tube.lowest(), profile.volume)
-  }
+  claim before Head.move_plunger(_) { has_room(into, profile.volume) }
+  claim if fails Cause.destination_full { not has_room(into, profile.volume) }
 
   // If the probe got wet, in the search or at its end, the caller is told.
-  claim if succeeds and not result {
-    descend never returned some(_) and last Zero.is_wet returned false
-  }
+  claim if succeeds and not result { into.contact is none and last Zero.is_wet returned false }
 
-  into = search(tube, profile.liquid)
-  into.check_room(profile.volume) catch cause {
-    if into.contact is none { fail TooLarge { in_open: into.in_open } }
-    fail cause
-  }
+  into.check_room(profile.volume)
 
   // What's kept hangs in the tip, and its suction could hide a small portion's blockage. So each
   // pressure is judged against the tip's own, and not the room's. The steps repeat the start of the
@@ -117,25 +74,17 @@ pub fn dispense_portion(edit plunger: Plunger, tube: Tube, profile: Profile) -> 
   push_out(edit plunger, into, profile.volume, blockage, Plunger.dispense_to)
 
   // There's no blow-out to show that the tip is clear, but what didn't leave still presses on it.
-  drain(tube, profile.liquid)
+  drain(into.tube, profile.liquid)
   rise = Int(Zero.measure().pressure) - into.in_open.pressure
   if rise >= blocked_rise(profile) { fail Cause.blocked_tip }
 
   into.found_anything(at_surface)
 }
 
-// The rise in pascals that fails a portion: what could leave it short by 100 nL plus 4%, or else
-// what would fail a transfer. A healthy portion gains some too, as the tip's column gets lighter,
-// but at most 37 of the 52 that the smallest is allowed.
-fn blocked_rise(profile: Profile) -> Int {
-  spoiled = (100 + profile.volume / 25) * pascals_per_microliter / 1_000 - noise
-  at_rest = profile.band_at(profile.liquid.ticks_to_move(profile.volume) - 1)
-  min(spoiled, at_rest.high + back_pressure_pascals)
-}
-
-// Empties the tip into its source, which it's over again. `drawn` is the profile that filled it.
-// A leftover of any size is judged by that, since a short stroke is the start of a longer one.
-pub fn give_back(edit plunger: Plunger, source: Source, drawn: Profile) fails Cause | Stall {
+// Empties the tip into its source. `drawn` is the profile that filled it. A leftover of any size is
+// judged by that, since a short stroke is the start of a longer one.
+pub fn give_back(edit plunger: Plunger, into: Destination, drawn: Profile, in_room: Zero)
+    fails Cause | Stall {
   require plunger.ledger.held <= drawn.volume
 
   // What leaves the tip is recorded as returned, and as nothing else.
@@ -145,34 +94,20 @@ pub fn give_back(edit plunger: Plunger, source: Source, drawn: Profile) fails Ca
   claim plunger.ledger.returned - was.returned == was.held - plunger.ledger.held
   claim if succeeds { plunger.ledger.held == 0 }
   claim if fails Cause(cause) {
-    cause == :blocked_tip
-      or (cause is :destination_full | :surface_unconfirmed and plunger.ledger == was)
+    cause == :blocked_tip or (cause == :destination_full and plunger.ledger == was)
   }
 
-  // The source is searched and checked as in `dispense`.
-  claim before descend(searched, _, start) {
-    identical(searched, source.tube) and start == source.tube.floor + source.tube.shape.depth
-  }
-
-  claim before Head.move_plunger(_) {
-    last descend returned contact
-      and has_room(source.tube, contact else source.tube.lowest(), was.held)
-  }
-
-  claim if fails Cause.destination_full {
-    last descend returned contact
-      and not has_room(source.tube, contact else source.tube.lowest(), was.held)
-  }
+  claim before Head.move_plunger(_) { has_room(into, was.held) }
+  claim if fails Cause.destination_full { not has_room(into, was.held) }
 
   leftover = plunger.ledger.held
-  into = search(source.tube, drawn.liquid)
   into.check_room(leftover)
 
   // If the draw came up short, it's air that's left to leave after the steps, which can take more
   // pressure than liquid. The blow-out shows a late blockage.
   blockage = Blockage { profile: drawn, zero: into.in_open, watches_settling: false }
   push_out(edit plunger, into, leftover, blockage, Plunger.return_to)
-  blow_out(plunger, source.tube, source.zero, drawn.liquid)
+  blow_out(plunger, into.tube, in_room, drawn.liquid)
 }
 
 // When a stroke counts as blocked: once its pressure, measured from `zero`, is too far over the
@@ -226,4 +161,13 @@ fn blow_out(plunger: Plunger, tube: Tube, zero: Zero, liquid: Liquid) fails Caus
   }
 
   fail Cause.blocked_tip
+}
+
+// The rise in pascals that fails a portion: what could leave it short by 100 nL plus 4%, or else
+// what would fail a transfer. A healthy portion gains some too, as the tip's column gets lighter,
+// but at most 37 of the 52 that the smallest is allowed.
+fn blocked_rise(profile: Profile) -> Int {
+  spoiled = (100 + profile.volume / 25) * pascals_per_microliter / 1_000 - noise
+  at_rest = profile.band_at(profile.liquid.ticks_to_move(profile.volume) - 1)
+  min(spoiled, at_rest.high + back_pressure_pascals)
 }

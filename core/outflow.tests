@@ -1,6 +1,7 @@
 import ../hardware { Reading }
+import ./destination { search }
 import ./envelope { profile_of }
-import ./script { Rig, dry, learned, narrow_tube, volume, wet, zero }
+import ./script { Rig, dry, learned, liquid, narrow_tube, volume, wet, zero }
 import ./shape { level_step }
 
 // A search whose probe first reads wet `dry_steps` steps under the rim. It takes 3 readings to
@@ -21,7 +22,7 @@ fn Rig.over(dry_steps: Size, pressures: [Int]) -> Rig {
 fn Rig.dispense(edit self) {
   profile = profile_of(learned, volume) else panic("it was learned")
   with Head = edit @head {
-    dispense(edit @plunger, narrow_tube(), profile, zero.pressure)
+    dispense(edit @plunger, search(narrow_tube(), liquid), profile, zero)
   }
 }
 
@@ -96,7 +97,9 @@ const empty_tube = List.filled(196 + 3 + 15 + 8, dry(300))
 
 fn Rig.dispense_portion(edit self) -> Bool {
   profile = profile_of(learned, volume) else panic("it was learned")
-  with Head = edit @head { dispense_portion(edit @plunger, narrow_tube(), profile) }
+  with Head = edit @head {
+    dispense_portion(edit @plunger, search(narrow_tube(), liquid), profile)
+  }
 }
 
 test "a portion leaves the rest in the tip, which drains at the rim and isn't blown out" {
@@ -171,7 +174,7 @@ fn Rig.returning(leftover: Nanoliters, dry_steps: Size, rises: [Int]) -> Rig {
 fn Rig.give_back(edit self) {
   drawn = profile_of(learned, volume) else panic("it was learned")
   with Head = edit @head {
-    give_back(edit @plunger, Source { tube: narrow_tube(), surface: 9_000, zero }, drawn)
+    give_back(edit @plunger, search(narrow_tube(), liquid), drawn, zero)
   }
 }
 
