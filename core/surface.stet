@@ -71,10 +71,14 @@ pub fn descend(tube: Tube, zero: Zero, start: Size) -> Size? fails Cause | Stall
       and reading.pressure >= zero.pressure + back_pressure_pascals
   }
 
-  claim if succeeds and result is not none {
-    any Head.sample returned reading {
-      reading.capacitance >= zero.capacitance + contact_femtofarads
-    }
+  // Each reading follows one move, which says how high it was taken.
+  claim before Head.sample() { Head.move_height.calls.size == Head.sample.calls.size + 1 }
+
+  // The probe read wet at the height of a find, or at most 0.1 mm above it, and the tip ends there.
+  claim if succeeds and result is some(found) {
+    was_wet_between(zero, found, found + 100)
+      and last Head.move_height(end) returned _
+      and end == found
   }
 
   // It ends within 0.15 mm of its start, or of a height where the probe read dry for longer than a
@@ -88,6 +92,9 @@ pub fn descend(tube: Tube, zero: Zero, start: Size) -> Size? fails Cause | Stall
   var contact = lower_until_wet(tube, zero, start), height = contact else tube.lowest()
   while height + overshoot < start {
     invariant Head.move_height.calls.size == Head.sample.calls.size
+    invariant if contact is some(found) {
+      found == height and was_wet_between(zero, found, found + 100)
+    }
 
     // A high spike mustn't make a find. Once there is one, it only errs on the safe side, and a
     // full tip seeps for as long as it waits under the surface.
@@ -130,6 +137,14 @@ fn is_dry_at(zero: Zero, height: Size, wet_limit: Size) -> Bool fails Stall {
   }
 
   false
+}
+
+spec fn was_wet_between(zero: Zero, low: Int, high: Int) -> Bool {
+  any tick in 0..min(Head.sample.calls.size, Head.move_height.calls.size) {
+    low <= Head.move_height.calls[tick].args.microns <= high
+      and Head.sample.calls[tick].result is some(reading)
+      and reading.capacitance >= zero.capacitance + contact_femtofarads
+  }
 }
 
 // In a descent, where each reading follows one move, three in a row were dry this low or lower.
