@@ -124,9 +124,17 @@ pub fn Driver.transfer(edit self, request: Request, learned: Envelope) -> Int fa
       and last Zero.measure returned source.zero
   }
 
-  // Only the second search for oil takes a zero at a rim, and that's just for the tip's pressure.
+  // The first two zeros are taken above every rim. The only other is for the second search for oil,
+  // and is taken at the destination's rim.
   claim before Zero.measure() {
-    is_clear_of_rims(old @deck) or (intake.draw returned _ and destination.feels_oil returned true)
+    if Zero.measure.calls.size < 2 {
+      is_clear_of_rims(old @deck)
+    } else {
+      Zero.measure.calls.size == 2
+        and intake.draw returned _
+        and destination.feels_oil returned true
+        and is_at_rim(old @deck, request.destination)
+    }
   }
 
   claim never uses Plunger.return_to
@@ -331,6 +339,14 @@ spec fn is_above_floor(deck: Deck, height: Int) -> Bool {
 spec fn is_clear_of_rims(deck: Deck) -> Bool {
   last Head.move_height(height) returned _
     and every tube in deck.tubes { height > tube.floor + tube.shape.depth }
+}
+
+// The tip is level with this tube's rim, or as low as it may go in a dish that's shallower.
+spec fn is_at_rim(deck: Deck, site: Int) -> Bool {
+  is_over(:tube(site))
+    and 0 <= site < deck.tubes.size
+    and last Head.move_height(height) returned _
+    and height == deck.tubes[site].floor + max(deck.tubes[site].shape.depth, 200)
 }
 
 spec fn is_over(place: Place) -> Bool { last Head.go_to(latest) returned _ and latest == place }

@@ -31,6 +31,13 @@ pub fn search(tube: Tube, liquid: Liquid) -> Destination fails Cause | Stall {
     identical(searched, tube) and start == tube.floor + tube.shape.depth
   }
 
+  // The probe keeps its first zero, since at the rim it could be wet.
+  claim before descend(_, zero, _) {
+    Zero.measure called
+      and Zero.measure.calls[0].result is some(first)
+      and zero.capacitance == first.capacitance
+  }
+
   claim if succeeds {
     identical(result.tube, tube) and last descend returned contact and contact == result.contact
   }
