@@ -12,6 +12,9 @@ pub fn Streak.new() -> Streak { Streak { ticks: 0 } }
 
 // Takes whether the next reading shows it, and returns whether it's now believed.
 pub fn Streak.confirms(edit self, is_shown: Bool) -> Bool {
+  claim @ticks == if is_shown { min(old @ticks + 1, 3) } else { 0 }
+  claim result == (@ticks == 3)
+
   @ticks = if is_shown { min(@ticks + 1, debounce_ticks) } else { 0 }
   @ticks == debounce_ticks
 }

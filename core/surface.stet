@@ -127,6 +127,7 @@ fn lower_until_wet(tube: Tube, zero: Zero, start: Size) -> Size? fails Cause | S
 fn is_dry_at(zero: Zero, height: Size, wet_limit: Size) -> Bool fails Stall {
   var dry = Streak.new(), wet_readings = 0
   while wet_readings < wet_limit {
+    decreases (wet_limit - wet_readings) * (debounce_ticks + 1) - dry.ticks
     invariant Head.move_height.calls.size == Head.sample.calls.size
     invariant every back in 1..=dry.ticks { is_dry_by(zero, Head.sample.calls.size - back, height) }
 
