@@ -423,8 +423,11 @@ fn serve_next_draw(
   save_leftover: Bool,
   edit outcomes: List<Outcome>,
 ) fails Cause | Stall {
-  require 0 <= source < deck.tubes.size, outcomes.size < portions.size
+  require outcomes.size < portions.size
   require limits.sites == deck.tubes.size, limits.room == plunger.room()
+
+  // These come from `Limits.check`. With a plain `require`, `stet add` can't prove the first.
+  proved require 0 <= source < deck.tubes.size
   proved require every portion in portions { limits.allows(portion) }
 
   // A new tip goes to the source. It goes on to a portion's tube only if its draw has passed, and
