@@ -460,6 +460,11 @@ fn serve_next_draw(
     save_leftover and intake.draw returned _ and identical(on, deck) and site == source
   }
 
+  // After a portion that failed, only a clean tip returns any, even if it's already in the source.
+  claim before return_leftover(_, _, _, _, _) {
+    every serve returned visit { visit.is_tip_clean or visit.outcome is :delivered(_) }
+  }
+
   claim before Head.move_plunger(_) { intake.draw never failed }
   claim before Plunger.draw_to(_, _) { find_surface returned _ and is_over(:tube(source)) }
   claim before Zero.measure() { find_surface called or is_clear_of_rims(deck) }
