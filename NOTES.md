@@ -112,8 +112,7 @@ None.
 - The source is checked first, even if the list is empty, and then each portion in turn. For one
   portion, the causes rank as `no_such_site`, `portion_too_small` (under 1 µL), `over_capacity` and
   `volume_not_learned`.
-- A draw takes no portion past a marked one. Its reserve's 2% is of the draw's portions, and is
-  rounded up to a nanoliter.
+- The reserve's 2% is of the draw's portions, and is rounded up to a nanoliter.
 - A tube that came earlier in the list counts as marked even if that earlier portion failed.
 - A portion is being tried from when the tip sets out for its tube, until the pressure has shown
   that it left the tip. A stall in that time fails the portion, and any other fails only the job.
